@@ -1,0 +1,56 @@
+import ./samples { locked, process, snapshot_of }
+
+const writer = Role { name: "writer", program: "sign", folder: "/srv", holds: ["/north", "/log"] }
+
+fn flaws_as(role: Role, candidate: Process) -> List<Flaw> {
+  flaws(candidate, role, snapshot_of([]))
+}
+
+test "a process answers to a role by its whole name" {
+  expect answers_to(process(2, "sign --fast"), writer)
+  expect answers_to(process(2, "sign", state: :stopped), writer)
+  expect not answers_to(process(2, each("signs", "sig", "less sign")), writer)
+  expect not answers_to(process(2, "sign", state: :zombie), writer)
+}
+
+test "the words of an arguments line have to be side by side" {
+  role = Role { name: "north", program: "sign", arguments: [["--id", "1"], ["-q"]] }
+  expect answers_to(process(2, each("sign --id 1 -q", "sign -q --port 2 --id 1")), role)
+  expect not answers_to(process(2, each("sign --id 1", "sign -q --id 2 --port 1", "sign")), role)
+  expect not answers_to(process(2, "sign"), Role { ..role, arguments: [["sign"]] })
+}
+
+fn is_sign_writer(command_line: [Text]) -> Bool {
+  candidate = Process { ..process(2, "causeway-sign-w"), command_line }
+  runs_program(candidate, "causeway-sign-writer")
+}
+
+test "long names that Linux cuts alike are told apart by the command line" {
+  expect is_sign_writer(["causeway-sign-writer"])
+  expect is_sign_writer(["/bin/sh", "/opt/causeway-sign-writer"])
+  expect is_sign_writer(["a title of its own"])
+  expect not is_sign_writer(["causeway-sign-watcher", "/opt/causeway-sign-writer"])
+  expect not runs_program(process(2, "causeway-sign-writer"), "causeway-sign-w")
+}
+
+test "each condition that isn't met is a flaw" {
+  expect flaws_as(writer, process(2, "sign", folder: "/srv", holds: ["/log", "/tide", "/north"]))
+    == []
+  expect flaws_as(writer, process(2, "sign", holds: ["/log"], state: :stopped))
+    == [:not_running, :wrong_folder("/srv"), :not_holding("/north")]
+}
+
+test "what couldn't be read is a doubt, if the role asks for it" {
+  hidden = locked(process(2, "sign"))
+  expect flaws_as(writer, hidden)
+    == [:unread_folder, :unread_files("/north"), :unread_files("/log")]
+  expect flaws_as(writer, hidden).all(flaw => flaw.is_doubt())
+  expect flaws_as(Role { name: "any", program: "sign" }, hidden) == []
+}
+
+test "a path that's missing can't be held, and one that can't be looked up is a doubt" {
+  expect flaws_as(Role { ..writer, folder: "/gone", holds: ["/private"] }, process(2, "sign"))
+    == [:missing_path("/gone"), :unread_path("/private")]
+  expect flaws_as(Role { ..writer, folder: "/private", holds: ["/gone"] }, process(2, "sign"))
+    == [:unread_path("/private"), :missing_path("/gone")]
+}

@@ -1,0 +1,44 @@
+// Processes and snapshots for the other tests.
+import ./fit
+import ./snapshot { FileId, Identity, Process, Snapshot, State, Target }
+
+const existing_paths: List<Text> = ["/", "/srv", "/tide", "/north", "/south", "/log"]
+
+pub fn file(path: Str) -> FileId {
+  FileId { device: 1, inode: existing_paths.find(path) else panic("it's one of existing_paths") }
+}
+
+// A process that could be read in full. One with a higher pid started later.
+pub fn process(
+  pid: Int,
+  command: Str,
+  parent: Int = 1,
+  folder: Str = "/",
+  holds: [Str] = [],
+  state: State = :running,
+) -> Process {
+  words: List<Text> = command.words().map(word => copy word)
+  Process {
+    id: Identity { started: pid, pid },
+    parent_pid: parent,
+    state,
+    name: copy fit.short_name(words[0]),
+    command_line: if state is :zombie { [] } else { words },
+    folder: file(folder),
+    open_files: Set.of(holds.map(path => file(path))),
+    has_unread_files: false,
+  }
+}
+
+// The same process as another user sees it.
+pub fn locked(readable: Process) -> Process {
+  Process { ..readable, folder: none, open_files: Set(), has_unread_files: true }
+}
+
+pub fn snapshot_of(processes: [Process]) -> Snapshot {
+  var targets = Map<Text, Target>()
+  for path in existing_paths { targets[path] = :found(file(path)) }
+  targets["/gone"] = :missing
+  targets["/private"] = :unreadable
+  Snapshot { processes, targets }
+}

@@ -1,0 +1,33 @@
+// What one look at the machine found.
+
+// Linux keeps only this much of a process's name.
+pub const max_name_bytes = 15
+
+// Files are compared by what they are and not by name, so a link or a second mount makes no
+// difference, and a file that has been deleted or replaced isn't taken for the new one.
+pub data FileId { device: Int, inode: Int }
+
+pub type State = running | stopped | zombie
+
+// Linux reuses pids, so it takes the start time as well to name one process.
+pub data Identity { started: Int, pid: Int }
+
+pub data Process {
+  id: Identity,
+  parent_pid: Int,
+  state: State = :running,
+  name: List<u8>,
+  command_line: List<Text> = [],
+  folder: FileId? = none,  // none if it wasn't read
+  open_files: Set<FileId> = Set(),
+  has_unread_files: Bool = true,
+}
+
+// What a path in the roster leads to.
+pub type Target = found(FileId) | missing | unreadable
+
+pub data Snapshot { processes: List<Process>, targets: Map<Text, Target> }
+
+pub fn Snapshot.target(self, path: Str) -> Target {
+  @targets.get(path) else panic("every path in the roster is looked up")
+}
