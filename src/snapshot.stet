@@ -26,7 +26,14 @@ pub data Process {
 // What a path in the roster leads to.
 pub type Target = found(FileId) | missing | unreadable
 
-pub data Snapshot { processes: List<Process>, targets: Map<Text, Target> }
+pub data Snapshot {
+  processes: List<Process>,
+  targets: Map<Text, Target>,
+  // Processes that exist, but might be running anything.
+  unreadable_pids: List<Int> = [],
+  // True if /proc leaves out other users' processes, as it does under hidepid=invisible.
+  is_partial: Bool = false,
+}
 
 pub fn Snapshot.target(self, path: Str) -> Target {
   @targets.get(path) else panic("every path in the roster is looked up")

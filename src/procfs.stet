@@ -1,0 +1,139 @@
+// Takes a snapshot from /proc. Processes come and go while it's being read, so any file there may
+// vanish, and a pid may pass to another process.
+import file_details
+import io
+import system
+import ./fit
+import ./roster { Role }
+import ./snapshot { FileId, Identity, Process, Snapshot, State, Target }
+
+pub data NotMounted {}
+
+// The fields that matter in /proc/PID/stat.
+data Status { name: List<u8>, state: State, parent_pid: Int, thread_count: Int, started: Int }
+
+pub fn take_snapshot(roles: [Role]) -> Snapshot {
+  pids = list_numbers("/proc")
+  if pids.is_empty() { fail NotMounted {} }
+
+  // There's always a pid 1, so it's only left out when others are too.
+  var seen = Snapshot { processes: [], targets: look_up_paths(roles), is_partial: not pids.has(1) }
+  for pid in pids {
+    process = read_process(pid, roles) catch _ {
+      if not has_gone(pid) { seen.unreadable_pids.push(pid) }
+      continue
+    }
+
+    seen.processes.push(process)
+  }
+
+  seen
+}
+
+fn list_numbers(folder: Path) -> List<Int> {
+  io.list_names(folder).filter_map(name => name.to_int()).sorted()
+}
+
+// Reading a process as it ends fails in several ways, so the error itself can't settle this.
+fn has_gone(pid: Int) -> Bool {
+  not (io.exists("/proc/{pid}") catch _ { true })
+}
+
+fn look_up_paths(roles: [Role]) -> Map<Text, Target> {
+  var targets = Map<Text, Target>()
+  for role in roles {
+    if role.folder is some(path) { targets[path] = look_up(system.any_path(path)) }
+    for path in role.holds { targets[path] = look_up(system.any_path(path)) }
+  }
+
+  targets
+}
+
+// Never opens the file, since opening a serial port can reset what's attached to it.
+fn look_up(path: Path) -> Target {
+  found = file_details.metadata(path.any_links(), true) catch _ { return :unreadable }
+  metadata = found else return :missing
+  :found(FileId { device: metadata.device, inode: metadata.inode })
+}
+
+// Reads no more than the roster asks about. That's quicker, and keeps an unrelated process that's
+// stuck on a dead disk from holding up the checker.
+fn read_process(pid: Int, roles: [Role]) -> Process {
+  home: Path = "/proc/{pid}"
+  Status { name, state, parent_pid, thread_count, started } = read_status(home)
+  var process = Process { id: Identity { started, pid }, parent_pid, state, name }
+  if not roles.any(role => fit.short_name(role.program) == process.name) { return process }
+
+  // If only its first thread has ended, a process looks like a zombie but is still at work.
+  thread = if state is :zombie and thread_count > 1 { live_thread(home) else home } else { home }
+  process.state = read_status(thread).state
+  process.command_line = split_command_line(io.read("{thread}/cmdline"))
+
+  claimed = roles.filter(role => fit.answers_to(process, role))
+  if claimed.any(role => role.folder is not none) and look_up("{thread}/cwd") is :found(folder) {
+    process.folder = folder
+  }
+
+  if claimed.any(role => not role.holds.is_empty()) { read_open_files(thread, edit process) }
+
+  // If the pid has passed on, some of those details belong to another process.
+  if read_status(home).started != started { fail io.error(home, :changed) }
+  process
+}
+
+fn live_thread(home: Path) -> Path? {
+  for thread_id in list_numbers("{home}/task") {
+    thread: Path = "{home}/task/{thread_id}"
+    status = read_status(thread) catch io.Error { reason: :missing, .. } { continue }
+    if status.state is not :zombie { return thread }
+  }
+
+  none
+}
+
+fn read_open_files(thread: Path, edit process: Process) {
+  descriptors = list_numbers("{thread}/fd") catch _ {
+    process.has_unread_files = true
+    return
+  }
+
+  process.has_unread_files = false
+  for descriptor in descriptors {
+    match look_up("{thread}/fd/{descriptor}") {
+      :found(file) => process.open_files.add(file)
+      :missing => {}  // It has been closed since the listing.
+      :unreadable => process.has_unread_files = true
+    }
+  }
+}
+
+fn read_status(folder: Path) -> Status {
+  path: Path = "{folder}/stat"
+  parse_status(io.read(path)) else fail io.error(path, :invalid)
+}
+
+// The line is `PID (NAME) STATE PARENT …`, as in proc_pid_stat(5). A process chooses its own name,
+// which may have spaces, parentheses and line breaks in it.
+fn parse_status(line: [u8]) -> Status? {
+  (name, rest) = (try line.cut('(').1).cut_last(')')
+  fields = (try rest).words().list()
+  if fields.size < 20 { return none }
+  Status {
+    name,
+    state: state_of(fields[0][0]),
+    parent_pid: try fields[1].to_int(),
+    thread_count: try fields[17].to_int(),
+    started: try fields[19].to_int(),
+  }
+}
+
+table state_of(letter: u8) -> State {
+  'T' or 't'        => :stopped
+  'Z' or 'X' or 'x' => :zombie
+  else              => :running
+}
+
+fn split_command_line(bytes: [u8]) -> List<Text> {
+  if bytes.is_empty() { return [] }
+  (bytes.strip_suffix([0]) else bytes).split(0).map(word => system.decode_file_name(word))
+}

@@ -1,0 +1,115 @@
+import system { FakeDisk }
+import ./fake_proc { boot, link, start, status_line, write }
+
+with Fs, Disk, FileInfo, FileControl = FakeDisk.new()
+
+const reader = Role { name: "reader", program: "tide", folder: "/srv", holds: ["/srv/tide"] }
+
+// The flaws of the process that was started after init.
+fn flaws_as(role: Role) -> List<fit.Flaw> {
+  seen = take_snapshot([role])
+  fit.flaws(seen.processes[1], role, seen)
+}
+
+test "a real status line is read" {
+  line = "2321 (sleep) S 2315 2315 1422 0 -1 4194304 358 174 0 0 0 0 0 0 20 0 1 0 10238 2990080 405"
+  expect parse_status(line) == Status {
+    name: "sleep".bytes,
+    state: :running,
+    parent_pid: 2315,
+    thread_count: 1,
+    started: 10238,
+  }
+}
+
+test "no name can pass for the fields after it" (name: Text) {
+  for whole in [name, "{name}) R 9 ("] {
+    expect parse_status(status_line(5, whole, "T", parent: 4))
+      == Status { name: whole.bytes, state: :stopped, parent_pid: 4, thread_count: 1, started: 100 }
+  }
+}
+
+test "a command line keeps its empty words" {
+  expect split_command_line("a\0\0b c\0") == ["a", "", "b c"]
+  expect split_command_line("a title") == ["a title"]
+  expect split_command_line("") == []
+}
+
+test "a process is read with its parent, folder and files" {
+  boot()
+  start(20, "tide -v", folder: "/srv", holds: ["/srv/log", "/srv/tide"])
+  write("/proc/uptime", "1 1")
+  seen = take_snapshot([reader])
+  expect seen.processes.map(process => process.id.pid) == [1, 20]
+  expect seen.processes[1].parent_pid == 1 and seen.processes[1].command_line == ["tide", "-v"]
+  expect seen.unreadable_pids == [] and not seen.is_partial
+  expect flaws_as(reader) == []
+}
+
+test "each state letter is understood" {
+  boot()
+  for at, letter in ["R", "D", "I", "T", "t", "Z", "X"] { start(2 + at, "tide", state: letter) }
+  expect take_snapshot([reader]).processes[1..].map(process => process.state)
+    == [:running, :running, :running, :stopped, :stopped, :zombie, :zombie]
+}
+
+test "a file is the same by any name" {
+  boot()
+  start(20, "tide", folder: "/srv", holds: ["/srv/tide"])
+  link("/gauge", "/srv/tide")
+  expect flaws_as(Role { ..reader, folder: "/srv/../srv/", holds: ["/gauge"] }) == []
+  expect flaws_as(Role { ..reader, folder: "/", holds: ["/srv/log", "/srv/none"] })
+    == [:wrong_folder("/"), :not_holding("/srv/log"), :missing_path("/srv/none")]
+}
+
+test "details that are denied are unread, and not wrong" {
+  boot()
+  start(20, "tide", folder: "/srv", holds: ["/srv/tide"])
+  io.remove("/proc/20/cwd")
+  file_details.chmod("/proc/20/fd", each(0, 0o400))
+  expect flaws_as(reader) == [:unread_folder, :unread_files("/srv/tide")]
+}
+
+test "a process that can't be identified is listed as unreadable" {
+  boot()
+  start(20, "tide")
+  start(21, "tide")
+  Fs.denied = [each("/proc/20/stat", "/proc/20/cmdline")]
+  write("/proc/21/stat", "21 (tide) S 1")
+  seen = take_snapshot([reader])
+  expect seen.processes.size == 1 and seen.unreadable_pids == [20, 21]
+}
+
+test "a process that ends after the listing is left out" {
+  boot()
+  Fs.list.answer_next(:ok(["1", "20"]))
+  seen = take_snapshot([reader])
+  expect seen.processes.size == 1 and seen.unreadable_pids == []
+}
+
+test "a pid that passes to another process while it's read isn't trusted" {
+  boot()
+  start(20, "tide", folder: "/srv", holds: ["/srv/tide"])
+  Fs.read.answer_next(:ok(status_line(1, "init").bytes))
+  Fs.read.answer_next(:ok(status_line(20, "tide", started: 7).bytes))
+  seen = take_snapshot([reader])
+  expect seen.processes.size == 1 and seen.unreadable_pids == [20]
+}
+
+test "a process whose first thread has ended is read through another" {
+  boot()
+  start(20, "tide", state: "Z")
+  write("/proc/20/stat", status_line(20, "tide", "Z", threads: 2))
+  write("/proc/20/task/20/stat", status_line(20, "tide", "Z", threads: 2))
+  write("/proc/20/task/21/stat", status_line(21, "worker", threads: 2, started: 200))
+  write("/proc/20/task/21/cmdline", "tide\0")
+  link("/proc/20/task/21/cwd", "/srv")
+  expect flaws_as(Role { ..reader, holds: [] }) == []
+}
+
+test "a /proc that hides processes, or isn't mounted, is noticed" {
+  io.make_folders("/proc")
+  expect take_snapshot([reader]) fails NotMounted {}
+  start(20, "tide")
+  expect take_snapshot([reader]).is_partial
+}
