@@ -1,0 +1,140 @@
+// Searches for the best way to seat processes in roles.
+//
+// Without parents this would be one matching. With them, what a process costs in a role depends on
+// where its parent sits. So the search makes a matching that assumes the best of every parent,
+// which no real seating can beat. If it leaned on a parent that ended up elsewhere, the search
+// tries again with that parent held in the role, and then with it kept out.
+import ./matching
+import ./puzzle { Choice, Puzzle }
+
+// Returns each member's role, or none for an extra. No other seating has fewer mismatches, or as
+// many with fewer flaws.
+pub fn search(puzzle: Puzzle) -> List<Size?> {
+  var state = Search.new(puzzle)
+  state.explore(Limits {})
+  state.best
+}
+
+// What one branch of the search has decided.
+type Limits {
+  held: Map<Size, Size> = Map(),      // the role that a member has to take
+  barred: Set<(Size, Size)> = Set(),  // a member, and a role that it can't take
+}
+
+// No seating within its limits costs less than `cost`. `lean` is a member and the role that its
+// child was wrongly assumed to find it in. If there's none, the seats really cost that little.
+type Estimate { seats: List<Size?>, cost: Int, lean: (Size, Size)? }
+
+type Search {
+  puzzle: read Puzzle,
+  // A flaw costs 1, and a mismatch costs more than all the flaws that there could be.
+  mismatch_cost: Int,
+  best: List<Size?>,
+  best_cost: Int,
+}
+
+fn Search.new(puzzle: Puzzle) -> Search {
+  most_flaws = puzzle.members.sum(member => {
+    1 + (member.choices.map(choice => choice.flaw_count).max() else 0)
+  })
+
+  Search { puzzle, mismatch_cost: most_flaws + 1, best: [], best_cost: Int.max_value() }
+}
+
+fn Search.explore(edit self, take limits: Limits) {
+  loop {
+    estimate = @estimate(limits) else return
+    cost = @cost(estimate.seats)
+    if cost < @best_cost {
+      @best = estimate.seats
+      @best_cost = cost
+    }
+
+    if estimate.cost >= @best_cost { return }
+    (member, role) = estimate.lean else panic("the seats cost more than was assumed")
+    var holding = limits
+    holding.held[member] = role
+    @explore(holding)
+
+    if estimate.cost >= @best_cost { return }
+    limits.barred.add((member, role))
+  }
+}
+
+// Returns none if no seating keeps to the limits.
+fn Search.estimate(self, limits: Limits) -> Estimate? {
+  open = @open_choices(limits)
+  outside = @puzzle.posts.size
+  var bidders = List<List<matching.Bid>>()
+  for member, choices in open {
+    var bids = choices.map(choice => {
+      has_parent = @puzzle.has_parent(member, choice.role, (parent, role) => {
+        open[parent].any(other => other.role == role)
+      })
+
+      matching.Bid { slot: choice.role, cost: u32(@price(choice, has_parent)) }
+    })
+
+    // One that stays outside is an extra, and leaves one more place empty than if it had sat down.
+    if not limits.held.has(member) {
+      bids.push(matching.Bid { slot: outside, cost: u32(2 * @mismatch_cost) })
+    }
+
+    bidders.push(bids)
+  }
+
+  capacities = @puzzle.posts.map(post => Size(post.count)) + [open.size]
+  won = try matching.cheapest(capacities, bidders)
+  seats: List<Size?> = won.map(bid => if bid.slot == outside { none } else { bid.slot })
+  cost = won.sum(bid => Int(bid.cost)) + (@puzzle.place_count() - open.size) * @mismatch_cost
+  Estimate { cost, lean: @find_lean(seats, open), seats }
+}
+
+// The choices that the limits leave to each member.
+fn Search.open_choices(self, limits: Limits) -> List<List<Choice>> {
+  var room = @puzzle.posts.map(post => Int(post.count))
+  for _, role in limits.held { room[role] -= 1 }
+
+  List.filled_by(@puzzle.members.size, member => {
+    @puzzle.members[member].choices.filter(choice => match limits.held.get(member) {
+      some(role) => choice.role == role
+      none => room[choice.role] > 0 and not limits.barred.has((member, choice.role))
+    })
+  })
+}
+
+fn Search.find_lean(self, seats: [Size?], open: [List<Choice>]) -> (Size, Size)? {
+  for member, seat in seats {
+    role = seat else continue
+    parent_role = @puzzle.posts[role].parent else continue
+    parent = @puzzle.members[member].parent else continue
+    if seats[parent] != parent_role and open[parent].any(choice => choice.role == parent_role) {
+      return (parent, parent_role)
+    }
+  }
+
+  none
+}
+
+fn Search.price(self, choice: Choice, has_parent: Bool) -> Int {
+  if not has_parent { return @mismatch_cost + choice.flaw_count + 1 }
+  if choice.is_wrong { @mismatch_cost + choice.flaw_count } else { choice.flaw_count }
+}
+
+fn Search.cost(self, seats: [Size?]) -> Int {
+  vacancies = @puzzle.place_count() - seats.count(seat => seat is not none)
+  var cost = vacancies * @mismatch_cost
+  for member, seat in seats {
+    role = seat else {
+      cost += @mismatch_cost
+      continue
+    }
+
+    choice = @puzzle.members[member].choices.first_where(each_one => each_one.role == role)
+      else panic("a member only bids for its choices")
+    has_parent = @puzzle.has_parent(member, role, (parent, wanted) => seats[parent] == wanted)
+    cost += @price(choice, has_parent)
+  }
+
+  cost
+}

@@ -1,0 +1,87 @@
+import random
+import ./puzzle { Member, Post }
+
+fn member(roles: [Size], parent: Size? = none) -> Member {
+  Member { parent, choices: roles.map(role => Choice { role }) }
+}
+
+test "parents that look alike are told apart by their children" {
+  posts: List<Post> = [
+    Post { count: 1 },
+    Post { count: 1 },
+    Post { count: 1, parent: 0 },
+    Post { count: 1, parent: 1 },
+  ]
+  members: List<Member> = [member([0, 1]), member([0, 1]), member([3], 0), member([2], 1)]
+  expect search(Puzzle { posts, members }) == [1, 0, 3, 2]
+}
+
+test "of two parents for one place, the one with the children keeps it" {
+  posts: List<Post> = [Post { count: 1 }, Post { count: 2, parent: 0 }]
+  members: List<Member> = [member([0]), member([0]), member([1], 1), member([1], 1)]
+  expect search(Puzzle { posts, members }) == [none, 0, 1, 1]
+}
+
+test "with no members, there's nothing to seat" {
+  expect search(Puzzle { posts: [Post { count: 3 }], members: [] }) == []
+}
+
+// The mismatches and the flaws of a seating, or none if it overfills a role.
+fn score(given: Puzzle, seats: [Size?]) -> (Int, Int)? {
+  var mismatches = seats.count(seat => seat is none), flaws = 0
+  for role, post in given.posts {
+    taken = seats.count(seat => seat == role)
+    if taken > post.count { return none }
+    mismatches += post.count - taken
+  }
+
+  for at, sitter in given.members {
+    role = seats[at] else continue
+    choice = try sitter.choices.first_where(each_one => each_one.role == role)
+    parent_seat = if sitter.parent is some(parent) { seats[parent] } else { none }
+    is_astray = given.posts[role].parent is not none and parent_seat != given.posts[role].parent
+    if choice.is_wrong or is_astray { mismatches += 1 }
+    flaws += choice.flaw_count + if is_astray { 1 } else { 0 }
+  }
+
+  (mismatches, flaws)
+}
+
+// Tries every seating that begins with `seats`.
+fn least_score(given: Puzzle, seats: [Size?]) -> (Int, Int)? {
+  next = given.members.get(seats.size) else return score(given, seats)
+  var options: List<Size?> = [none]
+  for choice in next.choices { options.push(choice.role) }
+  options.filter_map(seat => least_score(given, seats + [seat])).min()
+}
+
+// Most choices are flawless, so that it's often the parents that decide.
+fn random_puzzle(edit rng: random.Rng) -> Puzzle {
+  var posts = List<Post>(), members = List<Member>()
+  for role in 0..2 + rng.below(3) {
+    parent: Size? = if role > 0 and rng.below(4) > 0 { rng.below(role) } else { none }
+    posts.push(Post { count: rng.below(3), parent })
+  }
+
+  for at in 0..rng.below(8) {
+    var choices = List<Choice>()
+    for role in 0..posts.size {
+      if rng.below(2) == 0 { continue }
+      flaw_count = if rng.below(5) == 0 { 1 + rng.below(3) } else { 0 }
+      choices.push(Choice { role, flaw_count, is_wrong: flaw_count > 0 and rng.below(2) == 0 })
+    }
+
+    parent: Size? = if at > 0 and rng.below(4) > 0 { rng.below(at) } else { none }
+    members.push(Member { parent, choices })
+  }
+
+  Puzzle { posts, members }
+}
+
+test "trying every seating finds none better" (seed: u32) {
+  var rng = random.new(seed)
+  for _ in 0..20 {
+    given = random_puzzle(edit rng)
+    expect score(given, search(given)) == least_score(given, [])
+  }
+}
