@@ -16,18 +16,22 @@ pub fn take_snapshot(roles: [Role]) -> Snapshot {
   pids = list_numbers("/proc")
   if pids.is_empty() { fail NotMounted {} }
 
-  // There's always a pid 1, so it's only left out when others are too.
-  var seen = Snapshot { processes: [], targets: look_up_paths(roles), is_partial: not pids.has(1) }
+  var processes = List<Process>(), unreadable_pids = List<Int>()
   for pid in pids {
     process = read_process(pid, roles) catch _ {
-      if not has_gone(pid) { seen.unreadable_pids.push(pid) }
+      if not has_gone(pid) { unreadable_pids.push(pid) }
       continue
     }
 
-    seen.processes.push(process)
+    processes.push(process)
   }
 
-  seen
+  Snapshot {
+    processes: snapshot.family_tree(processes),
+    targets: look_up_paths(roles),
+    unreadable_pids,
+    is_partial: not pids.has(1),  // There's always a pid 1, so it's only left out when others are.
+  }
 }
 
 fn list_numbers(folder: Path) -> List<Int> {

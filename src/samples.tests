@@ -40,5 +40,5 @@ pub fn snapshot_of(processes: [Process]) -> Snapshot {
   for path in existing_paths { targets[path] = :found(file(path)) }
   targets["/gone"] = :missing
   targets["/private"] = :unreadable
-  Snapshot { processes, targets }
+  Snapshot { processes: snapshot.family_tree(processes), targets }
 }

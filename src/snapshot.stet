@@ -15,6 +15,7 @@ pub data Identity { started: Int, pid: Int }
 pub data Process {
   id: Identity,
   parent_pid: Int,
+  parent: Size? = none,  // the parent's position in the snapshot, if it's there
   state: State = :running,
   name: List<u8>,
   command_line: List<Text> = [],
@@ -27,7 +28,7 @@ pub data Process {
 pub type Target = found(FileId) | missing | unreadable
 
 pub data Snapshot {
-  processes: List<Process>,
+  processes: List<Process>,  // as `family_tree` returns them
   targets: Map<Text, Target>,
   // Processes that exist, but might be running anything.
   unreadable_pids: List<Int> = [],
@@ -37,4 +38,20 @@ pub data Snapshot {
 
 pub fn Snapshot.target(self, path: Str) -> Target {
   @targets.get(path) else panic("every path in the roster is looked up")
+}
+
+// Puts the oldest process first, whatever order they were listed in, and links each to its parent.
+pub fn family_tree(take processes: List<Process>) -> List<Process> {
+  processes.sort_by(process => (process.id.started, process.id.pid))
+  var positions = Map<Int, Size>()
+  for at, process in processes { positions[process.id.pid] = at }
+
+  for at in 0..processes.size {
+    parent = positions.get(processes[at].parent_pid) else continue
+
+    // One that's younger than the child has only inherited the parent's pid.
+    if processes[parent].id.started <= processes[at].id.started { processes[at].parent = parent }
+  }
+
+  processes
 }
