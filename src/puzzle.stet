@@ -20,3 +20,16 @@ pub fn Puzzle.has_parent(self, member: Size, role: Size, sits_in: fn(Size, Size)
   parent_role = @posts[role].parent else return true
   @members[member].parent is some(parent) and sits_in(parent, parent_role)
 }
+
+// The same puzzle with just these members, numbered in this order.
+pub fn Puzzle.only(self, kept: [Size]) -> Puzzle {
+  var positions = Map<Size, Size>()
+  for position, member in kept { positions[member] = position }
+
+  members = kept.map(member => {
+    parent: Size? = if @members[member].parent is some(at) { positions.get(at) } else { none }
+    Member { parent, choices: @members[member].choices }
+  })
+
+  Puzzle { posts: @posts, members }
+}

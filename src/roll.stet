@@ -1,0 +1,55 @@
+// One roll call: seats the processes of a snapshot, and says what's wrong.
+import ./audit { Finding }
+import ./fit
+import ./puzzle { Choice, Member, Post, Puzzle }
+import ./roster { Role }
+import ./seating
+import ./snapshot { Process, Snapshot }
+
+// `seats` has each process's role. A process only fills that place if no finding names it.
+pub data Roll { seats: List<Size?>, findings: List<Finding> }
+
+pub fn call(roles: [Role], seen: Snapshot) -> Roll {
+  claim result.findings.is_empty() == audit.satisfies(roles, seen, result.seats)
+
+  // Whatever the rules above come to say, a sign that's dark or unseen never passes as working.
+  claim if result.findings.is_empty() {
+    every at in 0..seen.processes.size {
+      if result.seats[at] is some(role) {
+        seen.processes[at].state is :running
+          and (roles[role].folder is none or seen.processes[at].folder is not none)
+          and (roles[role].holds.is_empty() or not seen.processes[at].open_files.is_empty())
+      }
+    }
+  }
+
+  seats = propose_seats(roles, seen)
+  Roll { findings: audit.findings(roles, seen, seats), seats }
+}
+
+fn propose_seats(roles: [Role], seen: Snapshot) -> List<Size?> {
+  posts = roles.map(role => Post { count: role.count, parent: role.parent })
+  members = seen.processes.map(process => {
+    Member { parent: process.parent, choices: choices_of(process, roles, seen) }
+  })
+
+  // Most processes answer to no role, and the search needn't see those.
+  answering =
+    List.filled_by(members.size, at => Size(at)).filter(at => not members[at].choices.is_empty())
+  chosen = seating.search(Puzzle { posts, members }.only(answering))
+  var seats = List<Size?>.filled(seen.processes.size, none)
+  for member, at in answering { seats[at] = chosen[member] }
+  seats
+}
+
+fn choices_of(process: Process, roles: [Role], seen: Snapshot) -> List<Choice> {
+  var choices = List<Choice>()
+  for position, role in roles {
+    if not fit.answers_to(process, role) { continue }
+    flaws = fit.flaws(process, role, seen)
+    is_wrong = flaws.any(flaw => not flaw.is_doubt())
+    choices.push(Choice { role: position, flaw_count: flaws.size, is_wrong })
+  }
+
+  choices
+}
