@@ -91,7 +91,7 @@ fn judge(roles: [Role], seen: Snapshot, seats: [Size?], at: Size) -> Finding? {
   var flaws = fit.flaws(process, wanted, seen)
   if wanted.parent is some(parent_role) {
     has_parent = process.parent is some(parent) and seats[parent] == parent_role
-    if not has_parent { flaws.push(:wrong_parent) }
+    if not has_parent { flaws.push(:wrong_parent(parent_role)) }
   }
 
   if flaws.is_empty() { none } else { :unfilled(position, at, flaws) }

@@ -35,7 +35,7 @@ test "a process that has inherited the parent's pid isn't the parent" {
   var processes = causeway()
   processes[1].id = Identity { started: 50, pid: 10 }
   expect findings(roles, snapshot_of(processes), [none, 1, 1, 0])
-    == [:unfilled(1, 1, [:wrong_parent]), :unfilled(1, 2, [:wrong_parent])]
+    == [:unfilled(1, 1, [:wrong_parent(0)]), :unfilled(1, 2, [:wrong_parent(0)])]
 }
 
 test "whatever couldn't be read is a finding" {

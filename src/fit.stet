@@ -5,7 +5,7 @@ import ./snapshot { Process, Snapshot, max_name_bytes }
 // A reason why a process doesn't fill a place. Each text is a path from the roster.
 pub type Flaw =
   | not_running
-  | wrong_parent
+  | wrong_parent(role: Size)
   | wrong_folder(Text)
   | not_holding(Text)
   | missing_path(Text)
@@ -16,7 +16,7 @@ pub type Flaw =
 // Whether this only says that something couldn't be checked, and not that it's wrong.
 pub fn Flaw.is_doubt(self) -> Bool {
   match self {
-    :not_running | :wrong_parent | :wrong_folder(_) | :not_holding(_) | :missing_path(_) => false
+    :not_running | :wrong_parent(_) | :wrong_folder(_) | :not_holding(_) | :missing_path(_) => false
     :unread_folder | :unread_files(_) | :unread_path(_) => true
   }
 }

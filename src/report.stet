@@ -1,0 +1,117 @@
+// Puts a roll call into words. Each line of trouble begins with vacant, extra, misplaced or
+// unverified.
+import printf
+import ./audit { Finding }
+import ./fit { Flaw }
+import ./roster { Role }
+import ./snapshot { Process, Snapshot }
+
+// Says who fills each role, for a roll call with no findings.
+pub fn attendance(roles: [Role], seen: Snapshot, seats: [Size?]) -> List<Text> {
+  var pids = List.filled(roles.size, List<Int>())
+  for at, seat in seats {
+    if seat is some(role) { pids[role].push(seen.processes[at].id.pid) }
+  }
+
+  var lines = List<Text>()
+  for position, role in roles {
+    if role.count > 0 {
+      lines.push("present: {role.name}: {pid_list(pids[position])}")
+    }
+  }
+
+  lines.map(line => printf.replace_control_chars(line))
+}
+
+pub fn troubles(roles: [Role], seen: Snapshot, findings: [Finding]) -> List<Text> {
+  var vacancies = Map<Size, Int>(), unreadable_pids = List<Int>(), details = List<Text>()
+  for finding in findings {
+    match finding {
+      :vacancy(role) => vacancies.increment(role)
+      :unfilled(role, at, flaws) => details += unfilled_lines(roles, seen, role, at, flaws)
+      :extra(at, doubts) => details += extra_lines(roles, seen, at, doubts)
+      :unreadable(pid) => unreadable_pids.push(pid)
+      :hidden_processes => details.push("unverified: /proc hides other users' processes")
+    }
+  }
+
+  var lines = vacancies.map((role, empty) => vacancy_line(roles[role], seen, empty)) + details
+  if not unreadable_pids.is_empty() {
+    lines.push("unverified: {pid_list(unreadable_pids)} can't be read at all")
+  }
+
+  // A process chooses its own name, which mustn't be able to forge a line.
+  lines.map(line => printf.replace_control_chars(line))
+}
+
+fn vacancy_line(role: Role, seen: Snapshot, empty: Int) -> Text {
+  var line =
+    "vacant: {role.name}: nobody fills {empty} of {role.count.with_noun("place", "places")}"
+  zombie = seen.processes.last_where(process => {
+    process.state is :zombie and fit.runs_program(process, role.program)
+  })
+
+  if zombie is some(process) { line.add(" (pid {process.id.pid} is a zombie)") }
+  line
+}
+
+fn unfilled_lines(
+  roles: [Role],
+  seen: Snapshot,
+  role: Size,
+  at: Size,
+  flaws: [Flaw],
+) -> List<Text> {
+  var lines = List<Text>()
+  faults = flaws.filter(flaw => not flaw.is_doubt())
+  doubts = flaws.filter(flaw => flaw.is_doubt())
+  if not faults.is_empty() {
+    kind = if faults.has(:not_running) { "vacant" } else { "misplaced" }
+    lines.push("{kind}: {roles[role].name}: {explain(roles, seen, at, faults)}")
+  }
+
+  if not doubts.is_empty() {
+    lines.push("unverified: {roles[role].name}: {explain(roles, seen, at, doubts)}")
+  }
+
+  lines
+}
+
+fn extra_lines(roles: [Role], seen: Snapshot, at: Size, doubts: [Flaw]) -> List<Text> {
+  process = seen.processes[at]
+  names = roles.filter(role => fit.answers_to(process, role)).map(role => role.name).join(" or ")
+  state = if process.state is :stopped { ", and is stopped" } else { "" }
+  var lines: List<Text> = ["extra: {names}: pid {process.id.pid} has no place{state}"]
+  if not doubts.is_empty() {
+    lines.push("unverified: {names}: {explain(roles, seen, at, doubts)}")
+  }
+
+  lines
+}
+
+fn explain(roles: [Role], seen: Snapshot, at: Size, flaws: [Flaw]) -> Text {
+  process = seen.processes[at]
+  reasons = flaws.map(flaw => match flaw {
+    :not_running => "is stopped"
+    :wrong_parent(role) =>
+      "has {parent_of(process, seen)} as its parent, not a member of {roles[role].name}"
+    :wrong_folder(path) => "isn't working in {path}"
+    :not_holding(path) => "doesn't hold {path} open"
+    :missing_path(path) => "needs {path}, which doesn't exist"
+    :unread_folder => "has a working folder that can't be read"
+    :unread_files(path) => "has open files that can't be read, so may not hold {path}"
+    :unread_path(path) => "needs {path}, which can't be looked up"
+  })
+
+  "pid {process.id.pid} {reasons.join("; ")}"
+}
+
+fn parent_of(process: Process, seen: Snapshot) -> Text {
+  at = process.parent else return "pid {process.parent_pid}"
+  "pid {process.parent_pid} ({seen.processes[at].name.utf8_lossy()})"
+}
+
+fn pid_list(pids: [Int]) -> Text {
+  noun = if pids.size == 1 { "pid" } else { "pids" }
+  "{noun} {pids.map(pid => "{pid}").join(", ")}"
+}

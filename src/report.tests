@@ -1,0 +1,88 @@
+import ./roll
+import ./samples { locked, process, snapshot_of }
+
+const causeway = """
+  role reader
+    program tide
+    folder /srv
+    holds /tide
+  role writer
+    program sign
+    count 2
+    parent reader
+  """
+
+fn reader() -> Process { process(10, "tide", folder: "/srv", holds: ["/tide"]) }
+
+fn writers() -> List<Process> {
+  [process(11, "sign", parent: 10), process(12, "sign", parent: 10)]
+}
+
+fn lines_for(processes: [Process], text: Str = causeway) -> List<Text> {
+  roles = roster.parse(text)
+  seen = snapshot_of(processes)
+  troubles(roles, seen, roll.call(roles, seen).findings)
+}
+
+test "a full roster lists who is present" {
+  roles = roster.parse("{causeway}\nrole retired\nprogram old\ncount 0")
+  seen = snapshot_of([reader()] + writers())
+  expect attendance(roles, seen, roll.call(roles, seen).seats)
+    == ["present: reader: pid 10", "present: writer: pids 11, 12"]
+}
+
+test "a role's vacancies share a line, which points out a zombie" {
+  expect lines_for([process(11, "sign", state: :zombie)]) == [
+    "vacant: reader: nobody fills 1 of 1 place",
+    "vacant: writer: nobody fills 2 of 2 places (pid 11 is a zombie)",
+  ]
+}
+
+test "a stopped member leaves its place vacant" {
+  expect lines_for([Process { ..reader(), state: :stopped }] + writers())
+    == ["vacant: reader: pid 10 is stopped"]
+}
+
+test "a misplaced member is one line, with every reason" {
+  expect lines_for([process(10, "tide")] + writers())
+    == ["misplaced: reader: pid 10 isn't working in /srv; doesn't hold /tide open"]
+  expect lines_for([process(2, "a")], "role a\nprogram a\nholds /gone")
+    == ["misplaced: a: pid 2 needs /gone, which doesn't exist"]
+}
+
+test "a wrong parent is named, and its name can't forge a line" {
+  shell = Process { ..process(5, "sh"), name: "sh\nok".bytes }
+  expect lines_for([
+    shell,
+    reader(),
+    process(11, "sign", parent: 5),
+    process(12, "sign", parent: 3),
+  ])
+    == [
+      "misplaced: writer: pid 11 has pid 5 (sh\u{fffd}ok) as its parent, not a member of reader",
+      "misplaced: writer: pid 12 has pid 3 as its parent, not a member of reader",
+    ]
+}
+
+test "an extra is listed under each role that it answers to" {
+  processes = [process(2, "x"), process(3, "x"), process(4, "x", state: :stopped)]
+  expect lines_for(processes, "role a\nprogram x\nrole b\nprogram x")
+    == ["extra: a or b: pid 4 has no place, and is stopped"]
+}
+
+test "an unreadable process is unverified, whatever else is wrong with it" {
+  text = "role a\nprogram x\nfolder /srv"
+  doubt = "unverified: a: pid 2 has a working folder that can't be read"
+  expect lines_for([locked(process(2, "x"))], text) == [doubt]
+  expect lines_for([locked(process(2, "x", state: :stopped))], text)
+    == ["vacant: a: pid 2 is stopped", doubt]
+  expect lines_for([locked(process(2, "x")), process(3, "x", folder: "/srv")], text)
+    == ["extra: a: pid 2 has no place", doubt]
+}
+
+test "what can't be seen at all is unverified" {
+  expect troubles([], snapshot_of([]), [:unreadable(4), :unreadable(7), :hidden_processes]) == [
+    "unverified: /proc hides other users' processes",
+    "unverified: pids 4, 7 can't be read at all",
+  ]
+}
