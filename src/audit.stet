@@ -12,6 +12,15 @@ pub type Finding =
   | unreadable(pid: Int)
   | hidden_processes
 
+// Whether this only says that something couldn't be checked, and not that it's wrong.
+pub fn Finding.is_doubt(self) -> Bool {
+  match self {
+    :vacancy(_) | :extra(_, _) => false
+    :unfilled(_, _, flaws) => flaws.all(flaw => flaw.is_doubt())
+    :unreadable(_) | :hidden_processes => true
+  }
+}
+
 // `seats` has one entry for each process, so no process can have two places.
 pub spec fn satisfies(roles: [Role], seen: Snapshot, seats: [Size?]) -> Bool {
   seats.size == seen.processes.size

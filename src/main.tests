@@ -1,15 +1,90 @@
-// These tests run the real main on a simulated machine.
-import server/scenarios { CommandResult, run_command, write_file }
+// These tests run the real main on a fake /proc. The scripts in test/ use real processes.
+import shlex
+import system { FakeDisk, FakeEnv, FakeLog, FakeStdout }
+import ./fake_proc { boot, end, start, write }
 
-test "a roster that's missing or has a mistake exits with 2" with scenarios {
-  scenarios.run(main, autostart: false, () => {
-    expect run_command("check roster")
-      == CommandResult { exit_code: 2, stderr: "rollcall: roster: no such file or folder\n" }
-    write_file("roster", "")
-    expect run_command("check roster")
-      == CommandResult { exit_code: 2, stderr: "rollcall: roster: there are no roles\n" }
-    write_file("roster", "role a\nprogram a\nparent b\n")
-    expect run_command("check roster")
-      == CommandResult { exit_code: 2, stderr: "rollcall: roster:3: there's no role b\n" }
-  })
+with Env = FakeEnv.new(),
+  Fs, Disk, FileInfo, FileControl = FakeDisk.new(),
+  Stdout, Console = FakeStdout.new(),
+  Log = FakeLog.new()
+
+const causeway = """
+  role reader
+    program tide
+    holds /srv/tide
+  role writer
+    program sign
+    count 2
+    parent reader
+  """
+
+const all_present = """
+  ok: the roster is met
+    present: reader: pid 10
+    present: writer: pids 11, 12
+
+  """
+
+fn open_causeway() {
+  boot()
+  write("/etc/roster", causeway)
+  start(10, "tide", holds: ["/srv/tide"])
+  start(11, "sign", parent: 10)
+  start(12, "sign", parent: 10)
+}
+
+// Returns the exit code and the output.
+fn rollcall(arguments: Str) -> (u8, Text) {
+  Env.arguments = shlex.split(arguments) else panic("the quotes are closed")
+  exit_code = main()
+  (exit_code, Stdout.out.utf8_lossy())
+}
+
+test "a roster that's met exits with 0" {
+  open_causeway()
+  expect rollcall("check /etc/roster") == (0, all_present)
+}
+
+test "a mismatch exits with 1, even beside something unverified" {
+  open_causeway()
+  end(12)
+  Fs.denied = ["/proc/1/stat"]
+  expected = """
+    mismatch: the roster isn't met
+      vacant: writer: nobody fills 1 of 2 places
+      unverified: pid 1 can't be read at all
+
+    """
+  expect rollcall("check /etc/roster") == (1, expected)
+}
+
+test "a member that can't be read exits with 3" {
+  open_causeway()
+  Fs.denied = ["/proc/10/fd"]
+  expected = """
+    unsure: the roster can't be verified
+      unverified: reader: pid 10 has open files that can't be read, so may not hold /srv/tide
+
+    """
+  expect rollcall("check /etc/roster") == (3, expected)
+}
+
+test "a roster that's missing or has a mistake exits with 2" {
+  expect rollcall("check /etc/roster") == (2, "")
+  write("/etc/roster", "")
+  expect rollcall("check /etc/roster") == (2, "")
+  write("/etc/roster", "role a\nprogram a\nparent b\n")
+  expect rollcall("check /etc/roster") == (2, "")
+  expect Log.lines == [
+    "rollcall: /etc/roster: no such file or folder",
+    "rollcall: /etc/roster: there are no roles",
+    "rollcall: /etc/roster:3: there's no role b",
+  ]
+}
+
+test "a machine with no /proc exits with 2" {
+  write("/etc/roster", causeway)
+  io.make_folders("/proc")
+  expect rollcall("check /etc/roster") == (2, "")
+  expect Log.lines == ["rollcall: can't list the processes: /proc isn't mounted"]
 }

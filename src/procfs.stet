@@ -9,6 +9,10 @@ import ./snapshot { FileId, Identity, Process, Snapshot, State, Target }
 
 pub data NotMounted {}
 
+pub NotMounted is Shown {
+  fn text(self) -> LogLine { "/proc isn't mounted" }
+}
+
 // The fields that matter in /proc/PID/stat.
 data Status { name: List<u8>, state: State, parent_pid: Int, thread_count: Int, started: Int }
 

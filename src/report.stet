@@ -6,8 +6,29 @@ import ./fit { Flaw }
 import ./roster { Role }
 import ./snapshot { Process, Snapshot }
 
+pub table Outcome | exit_code: u8 | headline: Str {
+  met             | 0             | "ok: the roster is met"
+  unmet           | 1             | "mismatch: the roster isn't met"
+  unverified      | 3             | "unsure: the roster can't be verified"
+}
+
+pub data Report { outcome: Outcome, lines: List<Text> }
+
+pub fn Report.text(self) -> Text {
+  "{@outcome.headline}\n" + @lines.map(line => "  {line}\n").join("")
+}
+
+pub fn met(roles: [Role], seen: Snapshot, seats: [Size?]) -> Report {
+  Report { outcome: :met, lines: attendance(roles, seen, seats) }
+}
+
+pub fn unmet(roles: [Role], seen: Snapshot, findings: [Finding]) -> Report {
+  outcome: Outcome = if findings.all(finding => finding.is_doubt()) { :unverified } else { :unmet }
+  Report { outcome, lines: troubles(roles, seen, findings) }
+}
+
 // Says who fills each role, for a roll call with no findings.
-pub fn attendance(roles: [Role], seen: Snapshot, seats: [Size?]) -> List<Text> {
+fn attendance(roles: [Role], seen: Snapshot, seats: [Size?]) -> List<Text> {
   var pids = List.filled(roles.size, List<Int>())
   for at, seat in seats {
     if seat is some(role) { pids[role].push(seen.processes[at].id.pid) }
@@ -23,7 +44,7 @@ pub fn attendance(roles: [Role], seen: Snapshot, seats: [Size?]) -> List<Text> {
   lines.map(line => printf.replace_control_chars(line))
 }
 
-pub fn troubles(roles: [Role], seen: Snapshot, findings: [Finding]) -> List<Text> {
+fn troubles(roles: [Role], seen: Snapshot, findings: [Finding]) -> List<Text> {
   var vacancies = Map<Size, Int>(), unreadable_pids = List<Int>(), details = List<Text>()
   for finding in findings {
     match finding {
