@@ -1,17 +1,27 @@
-// rollcall check ROSTER
+// rollcall check ROSTER [--grace DURATION] [--interval DURATION]
 import cli
 import io
 import system
-import ./procfs
+import ./monitor { Monitor }
 import ./report { Report }
-import ./roll
 import ./roster { Role }
 
 // Checks the running processes against a roster. Exits with 0 if it's met, 1 if it isn't, 2 if the
 // check can't be made, and 3 if the only trouble is that something can't be read.
-data Options { command: Command }
+data Options {
+  grace: Grace = 10s,       // how long a mismatch may last before it's reported
+  interval: Interval = 1s,  // the pause between two looks
+  command: Command,
+}
 
-Options is cli.Cli { command as "COMMAND" }
+Options is cli.Cli {
+  grace as "--grace DURATION"
+  interval as "--interval DURATION"
+  command as "COMMAND"
+}
+
+type Grace = Duration where it >= 0s, "can't be negative"
+type Interval = Duration where it > 0s, "has to be more than 0s"
 
 type Command =
   | check(roster: cli.File)  // say whether the roster is met, and exit
@@ -26,28 +36,26 @@ fn load_roster(file: cli.File) -> List<Role> {
   }
 }
 
-fn look(roles: [Role]) -> Report {
-  seen = procfs.take_snapshot(roles) catch e {
-    fail Failure { message: "can't list the processes: {e}" }
-  }
-
-  taken = roll.call(roles, seen)
-  if taken.findings.is_empty() { return report.met(roles, seen, taken.seats) }
-  report.unmet(roles, seen, taken.findings)
+fn next_report(edit lookout: Monitor) -> Report? {
+  lookout.next_report() catch e { fail Failure { message: "can't list the processes: {e}" } }
 }
 
 fn print(text: Str) {
   io.write_stdout(text) catch e { fail Failure { message: "the report was lost: {e}" } }
 }
 
-fn check(file: cli.File) -> u8 {
-  found = look(load_roster(file))
+fn check(take lookout: Monitor) -> u8 {
+  found = next_report(edit lookout) else fail Failure { message: "the check was interrupted" }
   print(found.text())
   found.outcome.exit_code
 }
 
+fn run(options: Options) -> u8 {
+  :check(file) = options.command
+  check(Monitor.new(load_roster(file), options.grace, options.interval))
+}
+
 fn main() -> u8 {
   options = cli.read<Options>("rollcall") catch e { return cli.report(e) }
-  :check(file) = options.command
-  check(file) catch e { io.report(2, "rollcall: {system.unquoted_line(e.message)}") }
+  run(options) catch e { io.report(2, "rollcall: {system.unquoted_line(e.message)}") }
 }

@@ -1,6 +1,8 @@
 // These tests run the real main on a fake /proc. The scripts in test/ use real processes.
 import shlex
+import sim
 import system { FakeDisk, FakeEnv, FakeLog, FakeStdout }
+import tasks
 import ./fake_proc { boot, end, start, write }
 
 with Env = FakeEnv.new(),
@@ -87,4 +89,38 @@ test "a machine with no /proc exits with 2" {
   io.make_folders("/proc")
   expect rollcall("check /etc/roster") == (2, "")
   expect Log.lines == ["rollcall: can't list the processes: /proc isn't mounted"]
+}
+
+test "a check waits no longer than it has to" {
+  sim.set_max_delay(0ms)
+  (options, is_met, expected) = each(
+    ("", true, 0s),
+    ("", false, 10s),
+    ("--grace 0s", false, 0s),
+    ("--grace 1m --interval 25s", false, 75s),
+  )
+  open_causeway()
+  if not is_met { end(12) }
+  began = Clock.monotonic()
+  expect rollcall("check /etc/roster {options}").0 == if is_met { 0 } else { 1 }
+  expect Clock.monotonic() - began == expected
+}
+
+test "a member that comes back within the grace period passes the check" {
+  open_causeway()
+  end(12)
+  (result, _) = tasks.all(
+    () => rollcall("check /etc/roster"),
+    () => {
+      _ = tasks.sleep(9.5s)
+      start(12, "sign", parent: 10)
+    },
+  )
+  expect result == (0, all_present)
+}
+
+test "a grace period or an interval that makes no sense exits with 2" {
+  open_causeway()
+  option = each("--grace=-1s", "--grace soon", "--interval 0s")
+  expect rollcall("check /etc/roster {option}") == (2, "")
 }
