@@ -1,7 +1,8 @@
-// rollcall check ROSTER [--grace DURATION] [--interval DURATION]
+// rollcall check|watch ROSTER [--grace DURATION] [--interval DURATION]
 import cli
 import io
 import system
+import time
 import ./monitor { Monitor }
 import ./report { Report }
 import ./roster { Role }
@@ -25,6 +26,7 @@ type Interval = Duration where it > 0s, "has to be more than 0s"
 
 type Command =
   | check(roster: cli.File)  // say whether the roster is met, and exit
+  | watch(roster: cli.File)  // keep looking, and print each change
 
 type Failure { message: Text }
 
@@ -50,9 +52,22 @@ fn check(take lookout: Monitor) -> u8 {
   found.outcome.exit_code
 }
 
+fn watch(take lookout: Monitor) -> u8 {
+  var last: Report? = none
+  while next_report(edit lookout) is some(found) {
+    if last is some(earlier) and not found.is_news_after(earlier) { continue }
+    print("{time.format_ms(Clock.now())} {found.text()}")
+    last = found
+  }
+
+  0
+}
+
 fn run(options: Options) -> u8 {
-  :check(file) = options.command
-  check(Monitor.new(load_roster(file), options.grace, options.interval))
+  match options.command {
+    :check(file) => check(Monitor.new(load_roster(file), options.grace, options.interval))
+    :watch(file) => watch(Monitor.new(load_roster(file), options.grace, options.interval))
+  }
 }
 
 fn main() -> u8 {

@@ -124,3 +124,58 @@ test "a grace period or an interval that makes no sense exits with 2" {
   option = each("--grace=-1s", "--grace soon", "--interval 0s")
   expect rollcall("check /etc/roster {option}") == (2, "")
 }
+
+// Watches the causeway while `events` runs, and returns the output without its dates.
+fn watch_during(events: concurrent fn() fails io.Error) -> Text {
+  sim.set_max_delay(0ms)
+  open_causeway()
+  today = time.format_ms(Clock.now()).cut('T').0
+  ((_, output), _) = tasks.race(
+    () => rollcall("watch /etc/roster"),
+    () => {
+      events() catch e { panic("the fake /proc wasn't changed: {e}") }
+    },
+  )
+  output.replace("{today}T", "")
+}
+
+fn wait(pause: Duration) { expect tasks.sleep(pause) == :woke }
+
+test "a watch prints each lasting change once, and no hiccup" {
+  output = watch_during(() => {
+    wait(4.5s)
+    end(12)
+    wait(5s)
+    start(13, "sign", parent: 10)
+    wait(20s)
+    start(14, "tide", holds: ["/srv/tide"])
+    wait(60s)
+    end(14)
+    wait(60s)
+  })
+
+  expect output == """
+    09:00:00.000Z ok: the roster is met
+      present: reader: pid 10
+      present: writer: pids 11, 12
+    09:00:40.000Z mismatch: the roster isn't met
+      extra: reader: pid 14 has no place
+    09:01:30.000Z ok: the roster is met
+      present: reader: pid 10
+      present: writer: pids 11, 13
+
+    """
+}
+
+test "a watch notices that a held file has been replaced" {
+  output = watch_during(() => {
+    wait(500ms)
+    io.rename("/srv/tide", "/srv/tide.old")
+    io.remove("/proc/10/fd/0")
+    fake_proc.link("/proc/10/fd/0", "/srv/tide.old")
+    write("/srv/tide", "")
+    wait(20s)
+  })
+
+  expect output.ends_with("misplaced: reader: pid 10 doesn't hold /srv/tide open\n")
+}

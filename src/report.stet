@@ -18,6 +18,11 @@ pub fn Report.text(self) -> Text {
   "{@outcome.headline}\n" + @lines.map(line => "  {line}\n").join("")
 }
 
+// A member that restarts within the grace period changes the attendance, but that's no news.
+pub fn Report.is_news_after(self, earlier: Report) -> Bool {
+  if @outcome is :met { earlier.outcome is not :met } else { self != earlier }
+}
+
 pub fn met(roles: [Role], seen: Snapshot, seats: [Size?]) -> Report {
   Report { outcome: :met, lines: attendance(roles, seen, seats) }
 }
