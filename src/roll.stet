@@ -33,13 +33,7 @@ fn propose_seats(roles: [Role], seen: Snapshot) -> List<Size?> {
     Member { parent: process.parent, choices: choices_of(process, roles, seen) }
   })
 
-  // Most processes answer to no role, and the search needn't see those.
-  answering =
-    List.filled_by(members.size, at => Size(at)).filter(at => not members[at].choices.is_empty())
-  chosen = seating.search(Puzzle { posts, members }.only(answering))
-  var seats = List<Size?>.filled(seen.processes.size, none)
-  for member, at in answering { seats[at] = chosen[member] }
-  seats
+  seating.search(Puzzle { posts, members })
 }
 
 fn choices_of(process: Process, roles: [Role], seen: Snapshot) -> List<Choice> {

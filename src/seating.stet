@@ -7,12 +7,21 @@
 import ./matching
 import ./puzzle { Choice, Puzzle }
 
-// Returns each member's role, or none for an extra. No other seating has fewer mismatches, or as
-// many with fewer flaws.
+// Returns each member's role, or none if it has no place. No other seating has fewer mismatches, or
+// as many with fewer flaws.
 pub fn search(puzzle: Puzzle) -> List<Size?> {
-  var state = Search.new(puzzle)
-  state.explore(Limits {})
-  state.best
+  var seats = List<Size?>.filled(puzzle.members.size, none)
+
+  // Searched together, each part's guesses would multiply the work of the others.
+  for part in puzzle.parts() {
+    var state = Search.new(part.puzzle)
+    state.explore(Limits {})
+    for member, seat in state.best {
+      seats[part.members[member]] = seat.map(role => part.roles[role])
+    }
+  }
+
+  seats
 }
 
 // What one branch of the search has decided.

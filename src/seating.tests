@@ -85,3 +85,28 @@ test "trying every seating finds none better" (seed: u32) {
     expect score(given, search(given)) == least_score(given, [])
   }
 }
+
+// Adds pools of parents and their children. Nothing tells one pool's processes from another's.
+// `pools` has each pool's counts of parents and of children, and `broods` each parent's children.
+fn add_pools(edit given: Puzzle, pools: [(Int, Int)], broods: [Int]) {
+  var parent_roles = List<Size>(), child_roles = List<Size>()
+  for (parents, children) in pools {
+    role = given.posts.size
+    given.posts.push(Post { count: parents })
+    given.posts.push(Post { count: children, parent: role })
+    parent_roles.push(role)
+    child_roles.push(role + 1)
+  }
+
+  for brood in broods {
+    parent = given.members.size
+    given.members.push(member(parent_roles))
+    given.members.grow_by(brood, member(child_roles, parent))
+  }
+}
+
+test "parts of a roster that have nothing in common don't slow each other" {
+  var given = Puzzle { posts: [], members: [] }
+  for _ in 0..200 { add_pools(edit given, [(1, 1), (1, 3)], [2, 2]) }
+  expect score(given, search(given)) == (200, 200)
+}
