@@ -6,6 +6,7 @@
 // tries again with that parent held in the role, and then with it kept out.
 import ./matching
 import ./puzzle { Choice, Puzzle }
+import ./twins
 
 // Returns each member's role, or none if it has no place. No other seating has fewer mismatches, or
 // as many with fewer flaws.
@@ -66,8 +67,18 @@ fn Search.explore(edit self, take limits: Limits) {
     @explore(holding)
 
     if estimate.cost >= @best_cost { return }
-    limits.barred.add((member, role))
+    for twin in @twins_of(member, limits) { limits.barred.add((twin, role)) }
   }
+}
+
+fn Search.twins_of(self, member: Size, limits: Limits) -> List<Size> {
+  open = @open_choices(limits)
+  traits = List.filled_by(open.size, at => twins.Traits {
+    choices: open[at],
+    is_held: limits.held.has(at),
+  })
+
+  twins.twins_of(member, @puzzle.members, traits)
 }
 
 // Returns none if no seating keeps to the limits.

@@ -110,3 +110,17 @@ test "parts of a roster that have nothing in common don't slow each other" {
   for _ in 0..200 { add_pools(edit given, [(1, 1), (1, 3)], [2, 2]) }
   expect score(given, search(given)) == (200, 200)
 }
+
+test "many parents that are alike aren't tried in every combination" {
+  var given = Puzzle { posts: [], members: [] }
+  add_pools(edit given, [(20, 51), (20, 29)], List.filled(20, 1) + List.filled(20, 3))
+  expect score(given, search(given)) == (1, 1)
+}
+
+// The puzzles above seldom have twins, so these have little else.
+test "trying every seating of pools finds none better" (seed: u32) {
+  var rng = random.new(seed), given = Puzzle { posts: [], members: [] }
+  pools = List.filled_by(2, _ => (1 + rng.below(2), rng.below(4)))
+  add_pools(edit given, pools, List.filled_by(3, _ => rng.below(2)) + [rng.below(3)])
+  expect score(given, search(given)) == least_score(given, [])
+}
