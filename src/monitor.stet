@@ -24,7 +24,7 @@ pub fn Monitor.next_report(edit self) -> Report? {
     taken = roll.call(@roles, seen)
     match @timers.observe(@roles, seen, taken.findings, Clock.monotonic()) {
       :met => return report.met(@roles, seen, taken.seats)
-      :due(findings) => return report.unmet(@roles, seen, findings)
+      :due(findings) => return report.unmet(@roles, seen, findings, taken.is_smallest)
       :waiting => {}
     }
   }

@@ -27,9 +27,14 @@ pub fn met(roles: [Role], seen: Snapshot, seats: [Size?]) -> Report {
   Report { outcome: :met, lines: attendance(roles, seen, seats) }
 }
 
-pub fn unmet(roles: [Role], seen: Snapshot, findings: [Finding]) -> Report {
+pub fn unmet(roles: [Role], seen: Snapshot, findings: [Finding], is_smallest: Bool) -> Report {
   outcome: Outcome = if findings.all(finding => finding.is_doubt()) { :unverified } else { :unmet }
-  Report { outcome, lines: troubles(roles, seen, findings) }
+  var lines = troubles(roles, seen, findings)
+  if not is_smallest {
+    lines.push("note: the search was cut short, so less than this may be wrong")
+  }
+
+  Report { outcome, lines }
 }
 
 // Says who fills each role, for a roll call with no findings.

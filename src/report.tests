@@ -86,3 +86,8 @@ test "what can't be seen at all is unverified" {
     "unverified: pids 4, 7 can't be read at all",
   ]
 }
+
+test "a report says if a smaller mismatch may have been missed" {
+  expect unmet([], snapshot_of([]), [:unreadable(4)], is_smallest: false).lines.last()
+    == "note: the search was cut short, so less than this may be wrong"
+}

@@ -3,11 +3,12 @@ import ./audit { Finding }
 import ./fit
 import ./puzzle { Choice, Member, Post, Puzzle }
 import ./roster { Role }
-import ./seating
+import ./seating { Seating }
 import ./snapshot { Process, Snapshot }
 
 // `seats` has each process's role. A process only fills that place if no finding names it.
-pub data Roll { seats: List<Size?>, findings: List<Finding> }
+// Unless `is_smallest`, another seating might have fewer findings, though some in any case.
+pub data Roll { seats: List<Size?>, findings: List<Finding>, is_smallest: Bool }
 
 pub fn call(roles: [Role], seen: Snapshot) -> Roll {
   claim result.findings.is_empty() == audit.satisfies(roles, seen, result.seats)
@@ -23,11 +24,11 @@ pub fn call(roles: [Role], seen: Snapshot) -> Roll {
     }
   }
 
-  seats = propose_seats(roles, seen)
-  Roll { findings: audit.findings(roles, seen, seats), seats }
+  Seating { seats, is_best } = propose_seats(roles, seen)
+  Roll { findings: audit.findings(roles, seen, seats), seats, is_smallest: is_best }
 }
 
-fn propose_seats(roles: [Role], seen: Snapshot) -> List<Size?> {
+fn propose_seats(roles: [Role], seen: Snapshot) -> Seating {
   posts = roles.map(role => Post { count: role.count, parent: role.parent })
   members = seen.processes.map(process => {
     Member { parent: process.parent, choices: choices_of(process, roles, seen) }

@@ -8,21 +8,29 @@ import ./matching
 import ./puzzle { Choice, Puzzle }
 import ./twins
 
-// Returns each member's role, or none if it has no place. No other seating has fewer mismatches, or
-// as many with fewer flaws.
-pub fn search(puzzle: Puzzle) -> List<Size?> {
-  var seats = List<Size?>.filled(puzzle.members.size, none)
+// How many choices the search of one part may weigh while it improves on a seating that's bound to
+// have a finding. That takes a fraction of a second.
+const usual_effort = 500_000
+
+// `seats` has each member's role, or none if it has no place. If `is_best`, no other seating has
+// fewer mismatches, or as many with fewer flaws.
+pub data Seating { seats: List<Size?>, is_best: Bool }
+
+// If there's a flawless seating, this finds one, whatever the effort.
+pub fn search(puzzle: Puzzle, effort: Int = usual_effort) -> Seating {
+  var seats = List<Size?>.filled(puzzle.members.size, none), is_best = true
 
   // Searched together, each part's guesses would multiply the work of the others.
   for part in puzzle.parts() {
-    var state = Search.new(part.puzzle)
+    var state = Search.new(part.puzzle, effort)
     state.explore(Limits {})
+    if state.least_skipped < state.best_cost { is_best = false }
     for member, seat in state.best {
       seats[part.members[member]] = seat.map(role => part.roles[role])
     }
   }
 
-  seats
+  Seating { seats, is_best }
 }
 
 // What one branch of the search has decided.
@@ -39,20 +47,24 @@ type Search {
   puzzle: read Puzzle,
   // A flaw costs 1, and a mismatch costs more than all the flaws that there could be.
   mismatch_cost: Int,
-  best: List<Size?>,
-  best_cost: Int,
+  effort_left: Int,
+  best: List<Size?> = [],
+  best_cost: Int = Int.max_value(),
+  // The lowest estimate of a branch that there was no effort left for.
+  least_skipped: Int = Int.max_value(),
 }
 
-fn Search.new(puzzle: Puzzle) -> Search {
+fn Search.new(puzzle: Puzzle, effort: Int) -> Search {
   most_flaws = puzzle.members.sum(member => {
     1 + (member.choices.map(choice => choice.flaw_count).max() else 0)
   })
 
-  Search { puzzle, mismatch_cost: most_flaws + 1, best: [], best_cost: Int.max_value() }
+  Search { puzzle, mismatch_cost: most_flaws + 1, effort_left: effort }
 }
 
 fn Search.explore(edit self, take limits: Limits) {
   loop {
+    @effort_left -= @puzzle.members.sum(member => member.choices.size)
     estimate = @estimate(limits) else return
     cost = @cost(estimate.seats)
     if cost < @best_cost {
@@ -60,15 +72,25 @@ fn Search.explore(edit self, take limits: Limits) {
       @best_cost = cost
     }
 
-    if estimate.cost >= @best_cost { return }
+    if not @goes_on_with(estimate) { return }
     (member, role) = estimate.lean else panic("the seats cost more than was assumed")
     var holding = limits
     holding.held[member] = role
     @explore(holding)
 
-    if estimate.cost >= @best_cost { return }
+    if not @goes_on_with(estimate) { return }
     for twin in @twins_of(member, limits) { limits.barred.add((twin, role)) }
   }
+}
+
+fn Search.goes_on_with(edit self, estimate: Estimate) -> Bool {
+  // A branch that may have a flawless seating is never given up until one has been found.
+  claim if estimate.cost == 0 and @best_cost > 0 { result }
+
+  if estimate.cost >= @best_cost { return false }
+  if estimate.cost == 0 or @effort_left > 0 { return true }
+  @least_skipped = min(@least_skipped, estimate.cost)
+  false
 }
 
 fn Search.twins_of(self, member: Size, limits: Limits) -> List<Size> {

@@ -13,17 +13,17 @@ test "parents that look alike are told apart by their children" {
     Post { count: 1, parent: 1 },
   ]
   members: List<Member> = [member([0, 1]), member([0, 1]), member([3], 0), member([2], 1)]
-  expect search(Puzzle { posts, members }) == [1, 0, 3, 2]
+  expect search(Puzzle { posts, members }).seats == [1, 0, 3, 2]
 }
 
 test "of two parents for one place, the one with the children keeps it" {
   posts: List<Post> = [Post { count: 1 }, Post { count: 2, parent: 0 }]
   members: List<Member> = [member([0]), member([0]), member([1], 1), member([1], 1)]
-  expect search(Puzzle { posts, members }) == [none, 0, 1, 1]
+  expect search(Puzzle { posts, members }).seats == [none, 0, 1, 1]
 }
 
 test "with no members, there's nothing to seat" {
-  expect search(Puzzle { posts: [Post { count: 3 }], members: [] }) == []
+  expect search(Puzzle { posts: [Post { count: 3 }], members: [] }).seats == []
 }
 
 // The mismatches and the flaws of a seating, or none if it overfills a role.
@@ -82,7 +82,7 @@ test "trying every seating finds none better" (seed: u32) {
   var rng = random.new(seed)
   for _ in 0..20 {
     given = random_puzzle(edit rng)
-    expect score(given, search(given)) == least_score(given, [])
+    expect score(given, search(given).seats) == least_score(given, [])
   }
 }
 
@@ -108,13 +108,13 @@ fn add_pools(edit given: Puzzle, pools: [(Int, Int)], broods: [Int]) {
 test "parts of a roster that have nothing in common don't slow each other" {
   var given = Puzzle { posts: [], members: [] }
   for _ in 0..200 { add_pools(edit given, [(1, 1), (1, 3)], [2, 2]) }
-  expect score(given, search(given)) == (200, 200)
+  expect score(given, search(given).seats) == (200, 200)
 }
 
 test "many parents that are alike aren't tried in every combination" {
   var given = Puzzle { posts: [], members: [] }
   add_pools(edit given, [(20, 51), (20, 29)], List.filled(20, 1) + List.filled(20, 3))
-  expect score(given, search(given)) == (1, 1)
+  expect score(given, search(given).seats) == (1, 1)
 }
 
 // The puzzles above seldom have twins, so these have little else.
@@ -122,5 +122,31 @@ test "trying every seating of pools finds none better" (seed: u32) {
   var rng = random.new(seed), given = Puzzle { posts: [], members: [] }
   pools = List.filled_by(2, _ => (1 + rng.below(2), rng.below(4)))
   add_pools(edit given, pools, List.filled_by(3, _ => rng.below(2)) + [rng.below(3)])
-  expect score(given, search(given)) == least_score(given, [])
+  expect score(given, search(given).seats) == least_score(given, [])
+}
+
+test "with no effort to spare, a flawless seating is still found" (seed: u32) {
+  var rng = random.new(seed)
+  for _ in 0..20 {
+    given = random_puzzle(edit rng)
+    found = search(given, effort: 0)
+    least = least_score(given, [])
+    expect score(given, found.seats) is not none
+    if found.is_best or least == (0, 0) { expect score(given, found.seats) == least }
+  }
+}
+
+test "the search says when it has given up on a smaller mismatch" {
+  var given = Puzzle { posts: [], members: [] }
+  add_pools(edit given, [(10, 1000)], List.filled_by(40, at => at))
+  expect not search(given).is_best
+}
+
+test "pools that can be filled are filled, however they were dealt" (seed: u32) {
+  var rng = random.new(seed), given = Puzzle { posts: [], members: [] }
+  var broods = List.filled_by(9, _ => 1 + rng.below(5))
+  pools = broods.chunks(3).map(dealt => (dealt.size, dealt.sum()))
+  rng.shuffle(edit broods)
+  add_pools(edit given, pools, broods)
+  expect score(given, search(given, effort: 0).seats) == (0, 0)
 }
