@@ -48,6 +48,8 @@ type Search {
   // A flaw costs 1, and a mismatch costs more than all the flaws that there could be.
   mismatch_cost: Int,
   effort_left: Int,
+  // The first descent is free. Cut short, it would blame children that are in order.
+  has_backed_up: Bool = false,
   best: List<Size?> = [],
   best_cost: Int = Int.max_value(),
   // The lowest estimate of a branch that there was no effort left for.
@@ -64,7 +66,10 @@ fn Search.new(puzzle: Puzzle, effort: Int) -> Search {
 
 fn Search.explore(edit self, take limits: Limits) {
   loop {
-    @effort_left -= @puzzle.members.sum(member => member.choices.size)
+    if @has_backed_up {
+      @effort_left -= @puzzle.members.sum(member => member.choices.size)
+    }
+
     estimate = @estimate(limits) else return
     cost = @cost(estimate.seats)
     if cost < @best_cost {
@@ -77,6 +82,7 @@ fn Search.explore(edit self, take limits: Limits) {
     var holding = limits
     holding.held[member] = role
     @explore(holding)
+    @has_backed_up = true
 
     if not @goes_on_with(estimate) { return }
     for twin in @twins_of(member, limits) { limits.barred.add((twin, role)) }
@@ -129,14 +135,19 @@ fn Search.estimate(self, limits: Limits) -> Estimate? {
   won = try matching.cheapest(capacities, bidders)
   seats: List<Size?> = won.map(bid => if bid.slot == outside { none } else { bid.slot })
   cost = won.sum(bid => Int(bid.cost)) + (@puzzle.place_count() - open.size) * @mismatch_cost
-  Estimate { cost, lean: @find_lean(seats, open), seats }
+  Estimate { cost, lean: @find_lean(seats, open, limits), seats }
+}
+
+// How many of each role's places aren't held.
+fn Search.room(self, limits: Limits) -> List<Int> {
+  var room = @puzzle.posts.map(post => Int(post.count))
+  for _, role in limits.held { room[role] -= 1 }
+  room
 }
 
 // The choices that the limits leave to each member.
 fn Search.open_choices(self, limits: Limits) -> List<List<Choice>> {
-  var room = @puzzle.posts.map(post => Int(post.count))
-  for _, role in limits.held { room[role] -= 1 }
-
+  room = @room(limits)
   List.filled_by(@puzzle.members.size, member => {
     @puzzle.members[member].choices.filter(choice => match limits.held.get(member) {
       some(role) => choice.role == role
@@ -145,17 +156,22 @@ fn Search.open_choices(self, limits: Limits) -> List<List<Choice>> {
   })
 }
 
-fn Search.find_lean(self, seats: [Size?], open: [List<Choice>]) -> (Size, Size)? {
+// Picks the role with the least room, and for it the parent with the most children. Settling one
+// role before the next, hardest member first, shows up a wrong guess while it's still recent.
+fn Search.find_lean(self, seats: [Size?], open: [List<Choice>], limits: Limits) -> (Size, Size)? {
+  var leans = List<(Size, Size)>(), child_counts = List.filled(seats.size, 0)
   for member, seat in seats {
     role = seat else continue
     parent_role = @puzzle.posts[role].parent else continue
     parent = @puzzle.members[member].parent else continue
+    child_counts[parent] += 1
     if seats[parent] != parent_role and open[parent].any(choice => choice.role == parent_role) {
-      return (parent, parent_role)
+      leans.push((parent, parent_role))
     }
   }
 
-  none
+  room = @room(limits)
+  leans.min_by(((parent, role)) => (room[role], role, -child_counts[parent]))
 }
 
 fn Search.price(self, choice: Choice, has_parent: Bool) -> Int {

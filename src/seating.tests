@@ -144,9 +144,25 @@ test "the search says when it has given up on a smaller mismatch" {
 
 test "pools that can be filled are filled, however they were dealt" (seed: u32) {
   var rng = random.new(seed), given = Puzzle { posts: [], members: [] }
-  var broods = List.filled_by(9, _ => 1 + rng.below(5))
+  var broods = List.filled_by(12, _ => 1 + rng.below(5))
   pools = broods.chunks(3).map(dealt => (dealt.size, dealt.sum()))
   rng.shuffle(edit broods)
   add_pools(edit given, pools, broods)
   expect score(given, search(given, effort: 0).seats) == (0, 0)
+}
+
+test "one child too many is one extra, however many parents look alike" {
+  var given = Puzzle { posts: [], members: [] }
+  parent_roles = List.filled_by(100, pool => Size(2 * pool))
+  for role in parent_roles {
+    given.posts += [Post { count: 1 }, Post { count: 2, parent: role }]
+  }
+
+  for _, role in reverse parent_roles {
+    parent = given.members.size
+    given.members.push(member(parent_roles))
+    given.members.grow_by(if role == 0 { 3 } else { 2 }, member([role + 1], parent))
+  }
+
+  expect score(given, search(given, effort: 1).seats) == (1, 0)
 }
