@@ -23,8 +23,7 @@ pub fn search(puzzle: Puzzle, effort: Int = usual_effort) -> Seating {
   // Searched together, each part's guesses would multiply the work of the others.
   for part in puzzle.parts() {
     var state = Search.new(part.puzzle, effort)
-    state.explore(Limits {})
-    if state.least_skipped < state.best_cost { is_best = false }
+    if not state.run() { is_best = false }
     for member, seat in state.best {
       seats[part.members[member]] = seat.map(role => part.roles[role])
     }
@@ -48,11 +47,12 @@ type Search {
   // A flaw costs 1, and a mismatch costs more than all the flaws that there could be.
   mismatch_cost: Int,
   effort_left: Int,
-  // The first descent is free. Cut short, it would blame children that are in order.
+  // The first descent always goes to the end, so that there's a fair seating to fall back on.
   has_backed_up: Bool = false,
   best: List<Size?> = [],
   best_cost: Int = Int.max_value(),
-  // The lowest estimate of a branch that there was no effort left for.
+  ceiling: Int = 0,  // the highest estimate that this round follows
+  // The lowest estimate of a branch that this round didn't follow.
   least_skipped: Int = Int.max_value(),
 }
 
@@ -64,9 +64,21 @@ fn Search.new(puzzle: Puzzle, effort: Int) -> Search {
   Search { puzzle, mismatch_cost: most_flaws + 1, effort_left: effort }
 }
 
+// Looks for a flawless seating, and then in each round for the next cheapest that's possible, so
+// that the effort isn't all spent below one bad guess. Returns whether the best was found for
+// certain.
+fn Search.run(edit self) -> Bool {
+  loop {
+    @explore(Limits {})
+    if @least_skipped >= @best_cost { return true }
+    if @effort_left <= 0 { return false }
+    @ceiling = replace(edit @least_skipped, Int.max_value())
+  }
+}
+
 fn Search.explore(edit self, take limits: Limits) {
   loop {
-    if @has_backed_up {
+    if @ceiling > 0 {
       @effort_left -= @puzzle.members.sum(member => member.choices.size)
     }
 
@@ -94,7 +106,8 @@ fn Search.goes_on_with(edit self, estimate: Estimate) -> Bool {
   claim if estimate.cost == 0 and @best_cost > 0 { result }
 
   if estimate.cost >= @best_cost { return false }
-  if estimate.cost == 0 or @effort_left > 0 { return true }
+  if estimate.cost == 0 or not @has_backed_up { return true }
+  if estimate.cost <= @ceiling and @effort_left > 0 { return true }
   @least_skipped = min(@least_skipped, estimate.cost)
   false
 }

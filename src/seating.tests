@@ -166,3 +166,13 @@ test "one child too many is one extra, however many parents look alike" {
 
   expect score(given, search(given, effort: 1).seats) == (1, 0)
 }
+
+test "a bad first guess doesn't use up the effort" {
+  var rng = random.new(7), given = Puzzle { posts: [], members: [] }
+  var broods = List.filled_by(20, _ => 1 + rng.below(8))
+  pools = broods.map(brood => (1, brood))
+  broods[0] += 1
+  rng.shuffle(edit broods)
+  add_pools(edit given, pools, broods)
+  expect score(given, search(given).seats) == (1, 0)
+}
