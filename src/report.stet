@@ -76,8 +76,7 @@ fn troubles(roles: [Role], seen: Snapshot, findings: [Finding]) -> List<Text> {
 }
 
 fn vacancy_line(role: Role, seen: Snapshot, empty: Int) -> Text {
-  var line =
-    "vacant: {role.name}: nobody fills {empty} of {role.count.with_noun("place", "places")}"
+  var line = "vacant: {role.name}: nobody fills {empty.with_commas()} of {role.count.with_noun("place", "places")}"
   zombie = seen.processes.last_where(process => {
     process.state is :zombie and fit.runs_program(process, role.program)
   })
