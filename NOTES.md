@@ -5,6 +5,8 @@
 - **Is a count for the whole machine, or for each parent?** Taken as the whole machine, and exact.
 - **Is a role's "folder" its working folder, or one that it holds open?** Taken as the working folder. `holds` takes a folder too.
 - **Does a mismatch persist if its process keeps being replaced?** Taken as yes, as long as the role is short, or the program has an extra, at every look.
+- **What of trouble that keeps moving between roles, so that no one mismatch persists?** Once there has been a mismatch at every look for twice the grace period, the current findings are reported, however young.
+- **Can a parent be outside the roster?** Taken as no. To require one, give it a role.
 
 ## Rules that must always hold
 1. No process fills two places.
@@ -12,5 +14,20 @@
 3. A stopped process or a zombie never fills a place.
 4. A process that can't be read is never taken on trust: it's reported as unverified.
 5. I'm never told that all is well while a place is empty, or there's a duplicate or a misplaced process.
-6. A mismatch that outlasts the grace period is reported, and a hiccup that doesn't is not.
+6. A mismatch that outlasts the grace period is reported, and a hiccup on a site that's otherwise well is not.
 7. The checker only looks. It never changes a file or signals a process.
+
+## Other rules
+- The children of a stopped or misplaced member aren't blamed for it. Orphans are misplaced.
+- Of duplicates that fit alike, the newest is the extra.
+- A process that a debugger has stopped counts as stopped. One whose first thread has ended counts as running while another thread is.
+- A forked copy, such as a script's subshell, is a process like any other, and is an extra if it lasts.
+- Files and folders are compared by device and inode, afresh at each look. A file that was deleted or replaced while it was open is no longer held.
+- Linux cuts a name to 15 bytes. The rest is taken from the command line, and if it isn't there, 15 bytes are enough.
+- A process is only unverified over what a role that it answers to asks about. One whose name can't be read is always unverified, and so is a /proc that hides pid 1.
+- Being unverified has a grace period too.
+- Nothing is known of the time between two looks, so a mismatch that's there at both is taken to have lasted.
+- `check` ends at the first look that finds the roster met or a finding due, and leaves out younger findings.
+- `watch` reads the roster once. It says ok again only when a look finds nothing at all.
+- Roles are reported in order of name.
+- A roster is refused if a role is its own ancestor, or a count is above 4,194,304, the most processes that Linux can run.

@@ -1,3 +1,58 @@
 # Process Roll Call
 
-Checks the processes that are running on a Linux machine against a written roster.
+Checks the processes on a Linux machine against a roster of roles, and explains the smallest mismatch that it can find. It only looks: it can't change a file, signal a process or use the network.
+
+    stet release -o out/rollcall          # builds it
+    out/rollcall check causeway.roster    # waits out the grace period if it has to, reports and exits
+    out/rollcall watch causeway.roster    # keeps looking, and prints each change with its time
+
+`--grace` is how long a mismatch may last before it's reported (10s), and `--interval` is the pause between looks (1s). `check` exits with 0 if the roster is met, 1 if it isn't, 2 if the check can't be made, and 3 if the only trouble is that something can't be read. Run it as root, or as the user who owns the processes.
+
+To try it:
+
+    ln -s "$(command -v sleep)" /tmp/tide-reader
+    printf 'role reader\n program tide-reader\n holds /etc/passwd\n' > /tmp/roster
+    /tmp/tide-reader 20 < /etc/passwd &
+    out/rollcall check /tmp/roster --grace 1s    # ok
+    /tmp/tide-reader 20 < /etc/passwd &
+    sleep 1
+    out/rollcall check /tmp/roster --grace 1s    # the second one is an extra
+
+## The roster
+[causeway.roster](causeway.roster) is a full example. Each `role NAME` line is followed by that role's settings, of which only `program` is required. Quotes and `#` comments work as in a shell, and paths are absolute.
+
+| Setting | Meaning |
+|-|-|
+| `program NAME` | The process's name, as `ps -e` shows it, but in full |
+| `arguments WORD...` | Words that are side by side in its command line. May be repeated |
+| `count NUMBER` | Exactly how many there should be (1). With 0, the program is forbidden |
+| `parent ROLE` | The role of each one's direct parent |
+| `folder PATH` | Its working folder |
+| `holds PATH` | A file, device or folder that it has open. May be repeated |
+
+`program` and `arguments` say which processes answer to a role, and a process that answers to none is ignored. Any process can take any name, so this catches mistakes and not impostors.
+
+## The report
+    mismatch: the roster isn't met
+      vacant: north-writer: nobody fills 1 of 1 place (pid 412 is a zombie)
+      misplaced: reader: pid 410 isn't working in /srv/causeway
+      extra: logger: pid 977 has no place
+
+| Line | Meaning |
+|-|-|
+| `vacant` | Nobody answers for a place, or only a stopped process does |
+| `misplaced` | A process answers for a place, but has the wrong parent, folder or files |
+| `extra` | A process answers to a role, and there's no place left for it |
+| `unverified` | A process can't be read, so it isn't counted as filling a place |
+
+The smallest mismatch has the fewest vacant places, extras and misplaced processes, and then the fewest unmet conditions. If the search gives up on making it smaller, the report says so. It never gives up while the roster might be met. A look at a thousand members takes well under a second, but that search is exponential at worst: it can be slow if many roles have parents and nothing tells either the parents or their children apart.
+
+## What's proved
+- A roll call has no findings exactly when the assignment that it found satisfies the roster. That is: each role has its count, and no process has two places. Each member is running (not stopped or a zombie), was seen in its folder with its files open, and has its parent in the right role. No other process answers to a role, and none is hidden or wholly unreadable.
+- A look counts as met exactly when it has no findings.
+- Given how long things have lasted, every finding as old as the grace period is due. No younger one is, until the roster has been unmet for twice that long. Once there has been a mismatch at every look for twice that long, one is due.
+
+## What's only tested
+- That an assignment is found whenever there is one, in any listing order, and that the mismatch is the smallest. These are compared with trying every assignment, on small random cases.
+- Reading /proc, linking each process to its parent, and matching names and arguments. The tests use a fake /proc, and the scripts in test/ use real processes.
+- Reading the roster, timing the findings, which kind each finding is, the report's words and the exit codes.

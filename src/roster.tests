@@ -1,3 +1,5 @@
+const example: [u8] = embed "../causeway.roster"
+
 const sample = """
   # The causeway's signs
   role writer
@@ -75,4 +77,9 @@ test "a damaged roster is read or refused, and never crashes" (position: u16, ne
   if new_byte is some(byte) { bytes[index] = byte } else { bytes.truncate(index) }
   roles = parse(bytes.utf8_lossy()) catch _ { return }
   expect roles.all(role => not role.program.is_empty() and (role.parent else 0) < roles.size)
+}
+
+test "the example roster is accepted" {
+  expect parse(example.utf8_lossy()).map(role => role.name)
+    == ["logger", "north-writer", "reader", "south-writer"]
 }
