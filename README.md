@@ -56,3 +56,5 @@ The smallest mismatch has the fewest vacant places, extras and misplaced process
 - That an assignment is found whenever there is one, in any listing order, and that the mismatch is the smallest. These are compared with trying every assignment, on small random cases.
 - Reading /proc, linking each process to its parent, and matching names and arguments. The tests use a fake /proc, and the scripts in test/ use real processes.
 - Reading the roster, timing the findings, which kind each finding is, the report's words and the exit codes.
+
+The search only proposes an assignment. That it overfills no role, and only puts a process in a role that it answers to, is checked at every look, and the program would stop if it didn't.
