@@ -34,9 +34,9 @@ pub spec fn satisfies(roles: [Role], seen: Snapshot, seats: [Size?]) -> Bool {
 pub spec fn is_in_order(roles: [Role], seen: Snapshot, seats: [Size?], at: Int) -> Bool {
   process = seen.processes.get(at) else return false
   seat = seats.get(at) else return false
-  position = seat else return every role in roles { not fit.answers_to(process, role) }
+  position = seat else return every role in roles { not fit.is_candidate(process, role) }
   wanted = roles.get(position) else return false
-  fit.answers_to(process, wanted)
+  fit.is_candidate(process, wanted)
     and fit.is_seen_at_work(process, wanted, seen)
     and is_under(process, wanted.parent, seats)
 }

@@ -21,10 +21,45 @@ pub fn Flaw.is_doubt(self) -> Bool {
   }
 }
 
+// Which processes are the roster's business, in the README's words. The claims use this and not
+// `answers_to`, so that a slip there can't hide a duplicate from them too.
+pub spec fn is_candidate(process: Process, role: Role) -> Bool {
+  process.state is :running | :stopped
+    and is_called(process, role.program)
+    and every words in role.arguments { are_side_by_side(words, process.command_line) }
+}
+
+// Linux keeps 15 bytes of a name. The first word that may have the rest decides, if there is one.
+spec fn is_called(process: Process, program: Str) -> Bool {
+  if program.size < 15 { return process.name == program.bytes }
+  words = process.command_line
+  process.name == program.bytes[..15] and every at in 0..words.size {
+    if may_have_rest(words[at], process)
+        and every earlier in 0..at { not may_have_rest(words[earlier], process) } {
+      last_part(words[at]) == program.bytes
+    }
+  }
+}
+
+spec fn may_have_rest(word: Str, process: Process) -> Bool {
+  process.name.is_prefix_of(last_part(word))
+}
+
+spec fn last_part(path: Str) -> [u8] { path.bytes[(path.bytes.find_last('/') else -1) + 1..] }
+
+// The first word of a command line is the program, and not an argument.
+spec fn are_side_by_side(words: [Text], command_line: [Text]) -> Bool {
+  any start in 1..command_line.size {
+    start + words.size <= command_line.size and command_line[start..start + words.size] == words
+  }
+}
+
 // The name that Linux gives a process that runs this program.
 pub fn short_name(program: Str) -> [u8] { program.bytes.first_items(max_name_bytes) }
 
 pub fn runs_program(process: Process, program: Str) -> Bool {
+  claim result == is_called(process, program)
+
   if process.name != short_name(program) { return false }
   if process.name.size < max_name_bytes { return true }
 
@@ -41,7 +76,17 @@ pub fn runs_program(process: Process, program: Str) -> Bool {
 // Whether the process claims to be in this role, by its program and its arguments. If it does, it's
 // the roster's business: it either takes some place or is an extra.
 pub fn answers_to(process: Process, role: Role) -> Bool {
+  claim result == is_candidate(process, role)
   claim if process.state is :zombie { not result }
+
+  // One that was started just as the roster says is never overlooked, however long its name is.
+  claim if process.state is not :zombie
+      and process.name == role.program.bytes.first_items(15)
+      and process.command_line.first() == role.program
+      and not role.program.has('/')
+      and role.arguments.all(words => not words.is_empty() and process.command_line[1..] == words) {
+    result
+  }
 
   process.state is not :zombie
     and runs_program(process, role.program)
@@ -49,6 +94,8 @@ pub fn answers_to(process: Process, role: Role) -> Bool {
 }
 
 fn has_arguments(command_line: [Text], words: [Text]) -> Bool {
+  claim result == are_side_by_side(words, command_line)
+
   for start in 1..command_line.size {
     if command_line[start..].starts_with(words) { return true }
   }

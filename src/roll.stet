@@ -24,6 +24,20 @@ pub fn call(roles: [Role], seen: Snapshot) -> Roll {
     }
   }
 
+  // Nor does a second copy of a member pass unnoticed: it has to have a place of its own.
+  claim if result.findings.is_empty() {
+    every first, member in seen.processes {
+      every second, other in seen.processes {
+        if result.seats[first] is not none
+            and other.state is not :zombie
+            and other.name == member.name
+            and other.command_line == member.command_line {
+          result.seats[second] is not none
+        }
+      }
+    }
+  }
+
   Seating { seats, is_best } = propose_seats(roles, seen)
   Roll { findings: audit.findings(roles, seen, seats), seats, is_smallest: is_best }
 }
