@@ -23,7 +23,7 @@
 - A process that a debugger has stopped counts as stopped. One whose first thread has ended counts as running while another thread is.
 - A forked copy, such as a script's subshell, is a process like any other, and is an extra if it lasts.
 - Files and folders are compared by device and inode, afresh at each look. A file that was deleted or replaced while it was open is no longer held.
-- Linux cuts a name to 15 bytes. The rest is taken from the command line, and if it isn't there, 15 bytes are enough.
+- Linux cuts a name to 15 bytes. The rest is taken from the command line, and if it isn't there, 15 bytes are enough. A title that begins with the whole name, as in `NAME: idle`, counts as that name.
 - A process is only unverified over what a role that it answers to asks about. One whose name can't be read is always unverified, and so is a /proc that hides pid 1.
 - Being unverified has a grace period too.
 - Nothing is known of the time between two looks, so a mismatch that's there at both is taken to have lasted.

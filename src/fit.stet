@@ -29,23 +29,28 @@ pub spec fn is_candidate(process: Process, role: Role) -> Bool {
     and every words in role.arguments { are_side_by_side(words, process.command_line) }
 }
 
-// Linux keeps 15 bytes of a name. The first word that may have the rest decides, if there is one.
+// Linux keeps 15 bytes of a name. Unless the process's title begins with the whole name, the first
+// word that may have the rest decides, if there is one.
 spec fn is_called(process: Process, program: Str) -> Bool {
   if program.size < 15 { return process.name == program.bytes }
+  if process.name != program.bytes[..15] { return false }
   words = process.command_line
-  process.name == program.bytes[..15] and every at in 0..words.size {
-    if may_have_rest(words[at], process)
-        and every earlier in 0..at { not may_have_rest(words[earlier], process) } {
-      last_part(words[at]) == program.bytes
-    }
-  }
+  if words.first() is some(title) and is_title_of(title, program) { return true }
+  deciding = words.first_where(word => may_have_rest(word, process)) else return true
+  last_part(deciding) == program.bytes
+}
+
+// A title is the program's name or path, then perhaps a colon, and then perhaps a space and more.
+spec fn is_title_of(title: [u8], program: Str) -> Bool {
+  start = title[..title.find_or_end(' ')]
+  last_part(if start.last() == ':' { start[..start.size - 1] } else { start }) == program.bytes
 }
 
 spec fn may_have_rest(word: Str, process: Process) -> Bool {
   process.name.is_prefix_of(last_part(word))
 }
 
-spec fn last_part(path: Str) -> [u8] { path.bytes[(path.bytes.find_last('/') else -1) + 1..] }
+spec fn last_part(path: [u8]) -> [u8] { path[(path.find_last('/') else -1) + 1..] }
 
 // The first word of a command line is the program, and not an argument.
 spec fn are_side_by_side(words: [Text], command_line: [Text]) -> Bool {
@@ -63,15 +68,22 @@ pub fn runs_program(process: Process, program: Str) -> Bool {
   if process.name != short_name(program) { return false }
   if process.name.size < max_name_bytes { return true }
 
-  // The name may have been cut. The command line usually has the rest: in its first word, or for a
-  // script, after the interpreter.
+  // The name may have been cut. A daemon that has given itself a title, such as `NAME: idle`, has
+  // the rest at the start of that.
+  if process.command_line.first() is some(title)
+      and file_name(title.cut(' ').0.trim_suffix(":")) == program {
+    return true
+  }
+
+  // Otherwise it's usually in the first word, or for a script, after the interpreter.
   for word in process.command_line {
-    file_name = word.cut_last('/').1 else word
-    if file_name.bytes.starts_with(process.name) { return file_name == program }
+    if file_name(word).bytes.starts_with(process.name) { return file_name(word) == program }
   }
 
   true
 }
+
+fn file_name(path: Str) -> Str { path.cut_last('/').1 else path }
 
 // Whether the process claims to be in this role, by its program and its arguments. If it does, it's
 // the roster's business: it either takes some place or is an extra.

@@ -33,6 +33,12 @@ test "long names that Linux cuts alike are told apart by the command line" {
   expect not runs_program(process(2, "causeway-sign-writer"), "causeway-sign-w")
 }
 
+test "a title that begins with the whole name doesn't hide a process" {
+  expect is_sign_writer(["causeway-sign-writer: north"])
+  expect is_sign_writer(["/opt/causeway-sign-writer --config /etc/causeway-sign-writer.conf"])
+  expect not is_sign_writer([each("causeway-sign-watcher: north", "causeway-sign-writer2 -q")])
+}
+
 test "each condition that isn't met is a flaw" {
   expect flaws_as(writer, process(2, "sign", folder: "/srv", holds: ["/log", "/tide", "/north"]))
     == []

@@ -106,6 +106,11 @@ for name in long_names:
 pids = [start(HERE / name, "300").pid for name in long_names]
 expect(check(f"role a\nprogram {long_names[0]}"), (0, [f"present: a: pid {pids[0]}"]))
 
+# A duplicate that has given itself a title.
+time.sleep(0.02)
+titled = start(f"{long_names[0]}: idle", "300", executable=HERE / long_names[0])
+expect(check(f"role a\nprogram {long_names[0]}"), (1, [f"extra: a: pid {titled.pid} has no place"]))
+
 
 def start_python(name, code):
     """Runs `code` in a process of this name, which prints a line when it's ready."""
