@@ -3,6 +3,7 @@ import file_details
 import io
 import system
 import ./fit
+import ./sites { Site }
 
 pub fn status_line(
   pid: Int,
@@ -15,8 +16,8 @@ pub fn status_line(
   "{pid} ({name}) {state} {parent} 7 7 0 -1 4194304 3 1 0 0 0 0 0 0 20 0 {threads} 0 {started} 29 4\n"
 }
 
-pub fn write(path: Str, contents: Str) {
-  io.make_folders(system.any_path(path.cut_last('/').0))
+pub fn write(path: Str, contents: [u8]) {
+  io.make_folders(system.any_path("{path.cut_last('/').0}/"))
   io.save(system.any_path(path), contents)
 }
 
@@ -48,3 +49,28 @@ pub fn start(
 }
 
 pub fn end(pid: Int) { io.remove_tree("/proc/{pid}") }
+
+// Starts each of a drawn site's workers, on a machine that has been booted.
+pub fn staff(site: Site) {
+  for path in ["/north", "/south"] { write(path, "") }
+  for worker in site.workers {
+    pid = worker.pid
+    process = sites.process_of(worker)
+    state = match worker.state {
+      :running => "S"
+      :stopped => "T"
+      :zombie => "Z"
+    }
+
+    start(pid, "placeholder", folder: worker.folder, holds: worker.holds.map(path => path[..]))
+
+    // A name that's cut in the middle of a character isn't text, so it goes in as bytes.
+    line = status_line(pid, "NAME", state, worker.parent_pid)
+    write("/proc/{pid}/stat", line.bytes.replace("NAME", process.name))
+    write("/proc/{pid}/cmdline", process.command_line.map(word => "{word}\0").join(""))
+    if not worker.is_readable {
+      io.remove("/proc/{pid}/cwd")
+      file_details.chmod("/proc/{pid}/fd", 0)
+    }
+  }
+}

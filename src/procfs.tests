@@ -1,5 +1,9 @@
+import random
 import system { FakeDisk }
 import ./fake_proc { boot, link, start, status_line, write }
+import ./roll
+import ./samples
+import ./sites
 
 with Fs, Disk, FileInfo, FileControl = FakeDisk.new()
 
@@ -112,4 +116,24 @@ test "a /proc that hides processes, or isn't mounted, is noticed" {
   expect take_snapshot([reader]) fails NotMounted {}
   start(20, "tide")
   expect take_snapshot([reader]).is_partial
+}
+
+// A snapshot leaves out what the roster doesn't ask about, which mustn't change the answer.
+test "a site that's read from /proc has the findings that it would if all were known" (seed: u32) {
+  var rng = random.new(seed)
+  site = sites.random_site(edit rng)
+  roles = roster.parse(sites.shuffled_roster(edit rng, site))
+  boot()
+  fake_proc.staff(site)
+  known = [samples.process(1, "init", parent: 0)] + site.workers.map(one => sites.process_of(one))
+  expect roll.call(roles, take_snapshot(roles)) == roll.call(roles, samples.snapshot_of(known))
+}
+
+test "a process whose threads have all ended is a zombie, even if one ends after the listing" {
+  boot()
+  start(20, "tide", state: "Z")
+  write("/proc/20/stat", status_line(20, "tide", "Z", threads: 2))
+  write("/proc/20/task/20/stat", status_line(20, "tide", "Z", threads: 2))
+  io.make_folders("/proc/20/task/21")
+  expect take_snapshot([reader]).processes[1].state == :zombie
 }
