@@ -42,11 +42,52 @@ pub fn Snapshot.target(self, path: Str) -> Target {
 
 // Puts the oldest process first, whatever order they were listed in, and links each to its parent.
 pub fn family_tree(take processes: List<Process>) -> List<Process> {
+  // Nobody is dropped, added or changed, apart from the link.
+  claim is_permutation(result.map(one => unlinked(one)), (old processes).map(one => unlinked(one)))
+
+  // A link leads to the parent, and never to a younger process that has inherited its pid.
+  claim if (old processes).all(one => one.parent is none) {
+    every child in result {
+      if child.parent is some(at) { at < result.size and is_parent_of(result[at], child) }
+    }
+  }
+
+  // And a parent that's in the list is found, if no pid is listed twice.
+  claim every at, parent in result {
+    if every other in 0..result.size { other == at or result[other].id.pid != parent.id.pid } {
+      every child in result {
+        if is_parent_of(parent, child) { child.parent == at }
+      }
+    }
+  }
+
   processes.sort_by(process => (process.id.started, process.id.pid))
   var positions = Map<Int, Size>()
-  for at, process in processes { positions[process.id.pid] = at }
+  for at, process in processes {
+    invariant every pid, found in positions { found < at and processes[found].id.pid == pid }
+    invariant every done in 0..at { positions.has(processes[done].id.pid) }
 
+    positions[process.id.pid] = at
+  }
+
+  spec sorted = processes
   for at in 0..processes.size {
+    invariant processes.size == sorted.size
+    invariant every other in 0..sorted.size {
+      identical(unlinked(processes[other]), unlinked(sorted[other]))
+    }
+
+    invariant every other in 0..sorted.size {
+      processes[other].parent
+        == if other < at
+            and positions.get(sorted[other].parent_pid) is some(found)
+            and is_parent_of(sorted[found], sorted[other]) {
+              found
+            } else {
+              sorted[other].parent
+            }
+    }
+
     parent = positions.get(processes[at].parent_pid) else continue
 
     // One that's younger than the child has only inherited the parent's pid.
@@ -55,3 +96,9 @@ pub fn family_tree(take processes: List<Process>) -> List<Process> {
 
   processes
 }
+
+spec fn is_parent_of(parent: Process, child: Process) -> Bool {
+  parent.id.pid == child.parent_pid and parent.id.started <= child.id.started
+}
+
+spec fn unlinked(process: Process) -> Process { Process { ..process, parent: none } }
