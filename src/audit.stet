@@ -50,9 +50,27 @@ pub fn findings(roles: [Role], seen: Snapshot, seats: [Size?]) -> List<Finding> 
   require seats.size == seen.processes.size
 
   claim result.is_empty() == satisfies(roles, seen, seats)
+  claim every finding in result { is_true(finding, roles, seen, seats) }
+  claim is_complete(result, roles, seen, seats)
+
+  // A real mismatch is never played down as a doubt, and nobody is blamed for being unreadable.
+  claim result.any(finding => not finding.is_doubt()) == is_known_wrong(roles, seen, seats)
 
   var found = vacancies(roles, seats) + judge_all(roles, seen, seats)
-  for pid in seen.unreadable_pids { found.push(:unreadable(pid)) }
+
+  // Only `vacancies` makes a vacancy, so nothing else changes their count.
+  prove every role in 0..roles.size {
+    vacancy_count(found, role) == empty_places(roles, seats, role)
+  }
+
+  for pid in seen.unreadable_pids {
+    invariant every role in 0..roles.size {
+      vacancy_count(found, role) == empty_places(roles, seats, role)
+    }
+
+    found.push(:unreadable(pid))
+  }
+
   if seen.is_partial { found.push(:hidden_processes) }
   found
 }
@@ -60,9 +78,18 @@ pub fn findings(roles: [Role], seen: Snapshot, seats: [Size?]) -> List<Finding> 
 fn vacancies(roles: [Role], seats: [Size?]) -> List<Finding> {
   claim result.is_empty()
     == every role in 0..roles.size { seats.count(seat => seat == role) == roles[role].count }
+  claim every finding in result { finding is :vacancy(role) and role < roles.size }
+  claim every role in 0..roles.size {
+    vacancy_count(result, role) == empty_places(roles, seats, role)
+  }
 
   var found = List<Finding>()
   for role in 0..roles.size {
+    invariant every other in 0..roles.size {
+      vacancy_count(found, other)
+        == if other < role { empty_places(roles, seats, other) } else { 0 }
+    }
+
     empty = Size.of(roles[role].count - seats.count(seat => seat == role))
       else panic("no role is given more members than it has places")
     found.grow_by(empty, :vacancy(role))
@@ -75,6 +102,14 @@ fn judge_all(roles: [Role], seen: Snapshot, seats: [Size?]) -> List<Finding> {
   require seats.size == seen.processes.size
 
   claim result.is_empty() == every at in 0..seats.size { is_in_order(roles, seen, seats, at) }
+  claim every finding in result {
+    finding is :unfilled(_, at, _) | :extra(at, _) and describes(finding, roles, seen, seats, at)
+  }
+
+  claim every at in 0..seats.size {
+    is_in_order(roles, seen, seats, at)
+      or any finding in result { describes(finding, roles, seen, seats, at) }
+  }
 
   var found = List<Finding>()
   for at in 0..seats.size {
@@ -88,6 +123,7 @@ fn judge(roles: [Role], seen: Snapshot, seats: [Size?], at: Size) -> Finding? {
   require at < seats.size, seats.size == seen.processes.size
 
   claim (result is none) == is_in_order(roles, seen, seats, at)
+  claim if result is some(finding) { describes(finding, roles, seen, seats, at) }
 
   process = seen.processes[at]
   position = seats[at] else {
@@ -108,13 +144,108 @@ fn judge(roles: [Role], seen: Snapshot, seats: [Size?], at: Size) -> Finding? {
 
 // What couldn't be checked, for any of the roles that the process answers to.
 fn doubts_about(process: Process, roles: [Role], seen: Snapshot) -> List<Flaw> {
+  claim result.all(flaw => flaw.is_doubt())
+  claim result.is_empty() == not is_in_doubt(process, roles, seen)
+
   var doubts = List<Flaw>()
-  for role in roles {
+  for at, role in roles {
+    invariant doubts.is_empty() == not is_in_doubt(process, roles[..at], seen)
+
     if not fit.answers_to(process, role) { continue }
-    for flaw in fit.flaws(process, role, seen) {
+    flaws = fit.flaws(process, role, seen)
+    spec had_none = doubts.is_empty()
+    for done, flaw in flaws {
+      invariant doubts.is_empty() == (had_none and not flaws[..done].any(one => one.is_doubt()))
+
       if flaw.is_doubt() { doubts.push_unique(flaw) }
     }
   }
 
   doubts
+}
+
+// The rest says, for the claims above, which findings a seating should have.
+
+// Something is wrong with this seating, whatever the parts that couldn't be read would show.
+pub spec fn is_known_wrong(roles: [Role], seen: Snapshot, seats: [Size?]) -> Bool {
+  (any role in 0..roles.size { empty_places(roles, seats, role) > 0 }) or any at in 0..seats.size {
+    is_extra(roles, seen, seats, at) or is_unfit(roles, seen, seats, at)
+  }
+}
+
+spec fn is_extra(roles: [Role], seen: Snapshot, seats: [Size?], at: Int) -> Bool {
+  process = seen.processes.get(at) else return false
+  seats.get(at) is some(none) and any role in roles { fit.is_candidate(process, role) }
+}
+
+// The process has a place, but is stopped or misplaced.
+spec fn is_unfit(roles: [Role], seen: Snapshot, seats: [Size?], at: Int) -> Bool {
+  process = seen.processes.get(at) else return false
+  some(some(position)) = seats.get(at) else return false
+  wanted = roles.get(position) else return false
+  fit.is_seen_failing(process, wanted, seen) or not is_under(process, wanted.parent, seats)
+}
+
+// An extra might take any role that it answers to, so it's in doubt over all of them.
+spec fn is_in_doubt(process: Process, roles: [Role], seen: Snapshot) -> Bool {
+  any role in roles {
+    fit.is_candidate(process, role) and fit.is_unread(process, role, seen)
+  }
+}
+
+spec fn empty_places(roles: [Role], seats: [Size?], role: Int) -> Int {
+  wanted = roles.get(role) else return 0
+  wanted.count - seats.count(seat => seat == role)
+}
+
+// Whether this is the right finding for the process at `at`.
+spec fn describes(
+  finding: Finding,
+  roles: [Role],
+  seen: Snapshot,
+  seats: [Size?],
+  at: Int,
+) -> Bool {
+  process = seen.processes.get(at) else return false
+  match finding {
+    :extra(named, doubts) => named == at
+      and is_extra(roles, seen, seats, at)
+      and doubts.all(flaw => flaw.is_doubt())
+      and doubts.is_empty() == not is_in_doubt(process, roles, seen)
+    :unfilled(role, named, flaws) => named == at
+      and seats.get(at) is some(some(seat))
+      and seat == role
+      and role < roles.size
+      and not flaws.is_empty()
+      and flaws.has(:not_running) == (process.state is not :running)
+      and flaws.any(flaw => not flaw.is_doubt()) == is_unfit(roles, seen, seats, at)
+      and flaws.any(flaw => flaw.is_doubt()) == fit.is_unread(process, roles[role], seen)
+    :vacancy(_) | :unreadable(_) | :hidden_processes => false
+  }
+}
+
+pub spec fn is_true(finding: Finding, roles: [Role], seen: Snapshot, seats: [Size?]) -> Bool {
+  match finding {
+    :vacancy(role) => role < roles.size and empty_places(roles, seats, role) > 0
+    :unfilled(_, at, _) | :extra(at, _) => describes(finding, roles, seen, seats, at)
+    :unreadable(pid) => seen.unreadable_pids.has(pid)
+    :hidden_processes => seen.is_partial
+  }
+}
+
+// Each empty place has a finding, as does each process that's out of order or couldn't be read.
+pub spec fn is_complete(found: [Finding], roles: [Role], seen: Snapshot, seats: [Size?]) -> Bool {
+  (every role in 0..roles.size {
+    vacancy_count(found, role) == empty_places(roles, seats, role)
+  })
+    and (every at in 0..seats.size {
+      is_in_order(roles, seen, seats, at)
+        or any finding in found { describes(finding, roles, seen, seats, at) }
+    })
+    and (every pid in seen.unreadable_pids { found.has(:unreadable(pid)) })
+    and (not seen.is_partial or found.has(:hidden_processes))
+}
+
+pub spec fn vacancy_count(found: [Finding], role: Int) -> Int {
+  found.count(finding => finding is :vacancy(empty) and empty == role)
 }

@@ -130,9 +130,42 @@ spec fn is_seen_holding(process: Process, path: Str, seen: Snapshot) -> Bool {
   seen.targets.get(path) is some(:found(file)) and process.open_files.has(file)
 }
 
+// The role asks about a folder or a file, and whether the process has it couldn't be read.
+pub spec fn is_unread(process: Process, role: Role, seen: Snapshot) -> Bool {
+  (role.folder is some(path) and is_folder_unread(process, path, seen))
+    or any path in role.holds { is_file_unread(process, path, seen) }
+}
+
+// What could be read is enough to show that the process isn't at work in the role.
+pub spec fn is_seen_failing(process: Process, role: Role, seen: Snapshot) -> Bool {
+  process.state is not :running
+    or (role.folder is some(path)
+      and not is_seen_in(process, path, seen)
+      and not is_folder_unread(process, path, seen))
+    or any path in role.holds {
+      not is_seen_holding(process, path, seen) and not is_file_unread(process, path, seen)
+    }
+}
+
+spec fn is_folder_unread(process: Process, path: Str, seen: Snapshot) -> Bool {
+  target = seen.targets.get(path)
+  target is some(:unreadable) or (target is some(:found(_)) and process.folder is none)
+}
+
+spec fn is_file_unread(process: Process, path: Str, seen: Snapshot) -> Bool {
+  target = seen.targets.get(path)
+  target is some(:unreadable)
+    or (target is some(:found(file))
+      and process.has_unread_files
+      and not process.open_files.has(file))
+}
+
 // Leaves out the parent, since that depends on where the other processes are placed.
 pub fn flaws(process: Process, role: Role, seen: Snapshot) -> List<Flaw> {
   claim result.is_empty() == is_seen_at_work(process, role, seen)
+  claim result.any(flaw => flaw.is_doubt()) == is_unread(process, role, seen)
+  claim result.any(flaw => not flaw.is_doubt()) == is_seen_failing(process, role, seen)
+  claim result.has(:not_running) == (process.state is not :running)
 
   var found = List<Flaw>()
   if process.state is not :running { found.push(:not_running) }

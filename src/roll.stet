@@ -12,6 +12,10 @@ pub data Roll { seats: List<Size?>, findings: List<Finding>, is_smallest: Bool }
 
 pub fn call(roles: [Role], seen: Snapshot) -> Roll {
   claim result.findings.is_empty() == audit.satisfies(roles, seen, result.seats)
+  claim every finding in result.findings { audit.is_true(finding, roles, seen, result.seats) }
+  claim audit.is_complete(result.findings, roles, seen, result.seats)
+  claim result.findings.any(finding => not finding.is_doubt())
+    == audit.is_known_wrong(roles, seen, result.seats)
 
   // Whatever the rules above come to say, a sign that's dark or unseen never passes as working.
   claim if result.findings.is_empty() {
