@@ -25,6 +25,7 @@
 - Files and folders are compared by device and inode, afresh at each look. A file that was deleted or replaced while it was open is no longer held.
 - Linux cuts a name to 15 bytes. The rest is taken from the command line, and if it isn't there, 15 bytes are enough. A title that begins with the whole name, as in `NAME: idle`, counts as that name.
 - A process is only unverified over what a role that it answers to asks about. One whose name can't be read is always unverified, and so is a /proc that hides pid 1.
+- As many of a role's places, or a program's extras, are reported as were at fault at every look of the grace period. Those that have been at fault longest are named, and a replacement counts from when the one it replaced did.
 - Being unverified has a grace period too.
 - Nothing is known of the time between two looks, so a mismatch that's there at both is taken to have lasted.
 - `check` ends at the first look that finds the roster met or a finding due, and leaves out younger findings.

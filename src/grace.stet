@@ -7,8 +7,9 @@ import ./snapshot { Identity, Snapshot }
 
 pub type Verdict = met | waiting | due(List<Finding>)
 
-// What a finding is about. A process that keeps crashing has a new pid at every look, so a new
-// finding takes over the clock of one that has just ended on the same topic.
+// What a finding is about. A process that keeps crashing has a new pid at every look, so the clocks
+// belong to the topic, and pass from one of its findings to the next. A surplus is of a program,
+// which goes by the first role that has it.
 type Topic = places(role: Size) | surplus(role: Size) | visibility
 
 // A doubt never hands its clock to a mismatch, or an unreadable member's quick restart would count
@@ -17,10 +18,17 @@ data Concern { topic: Topic, is_doubt: Bool }
 
 data Label { concern: Concern, process: Identity? }
 
+type Clocks {
+  // For each concern, since when every look has had one finding of it, since when two, and so on.
+  running: Map<Concern, List<MonotonicTime>> = Map(),
+  // Which of those each of the last look's findings had, earliest first. A role's vacancies share a
+  // label.
+  held: Map<Label, Deque<MonotonicTime>> = Map(),
+}
+
 pub type Timers {
   grace: Duration,
-  // When each of the last look's findings began, earliest first. A role's vacancies share a label.
-  began: Map<Label, Deque<MonotonicTime>> = Map(),
+  clocks: Clocks = Clocks {},
   unmet_since: MonotonicTime? = none,  // every look since then has had a finding
   wrong_since: MonotonicTime? = none,  // and every look since then, one that's more than a doubt
 }
@@ -31,12 +39,13 @@ pub fn Timers.observe(
   edit self,
   roles: [Role],
   seen: Snapshot,
-  findings: [Finding],
+  take findings: List<Finding>,
   now: MonotonicTime,
 ) -> Verdict {
   claim (result is :met) == findings.is_empty()
 
-  ages = @carry_over(findings.map(finding => label_of(finding, roles, seen)), now)
+  concerns = findings.map(finding => concern_of(finding, roles, seen))
+  ages = @clocks.carry_over(findings, concerns, seen, now)
   is_wrong = findings.any(finding => not finding.is_doubt())
   @unmet_since = if findings.is_empty() { none } else { @unmet_since else now }
   @wrong_since = if is_wrong { @wrong_since else now } else { none }
@@ -51,7 +60,7 @@ pub fn Timers.observe(
 // Trouble that moves from role to role could stay young forever, so after twice the grace period
 // it's reported as it stands.
 fn choose_due(
-  findings: [Finding],
+  take findings: List<Finding>,
   ages: [Duration],
   unmet_for: Duration,
   wrong_for: Duration,
@@ -74,6 +83,9 @@ fn choose_due(
     result.any(finding => not finding.is_doubt())
   }
 
+  // There may be millions, so they aren't copied if they needn't be.
+  if ages.all(age => age >= grace) { return findings }
+
   var overdue = List<Finding>()
   for at, finding in findings {
     if ages[at] >= grace { overdue.push(finding) }
@@ -87,24 +99,73 @@ fn choose_due(
   overdue
 }
 
-// Returns how long each of this look's findings has lasted, and forgets those that have ended.
-fn Timers.carry_over(edit self, labels: [Label], now: MonotonicTime) -> List<Duration> {
-  var earlier = replace(edit @began, Map())
-  continued = labels.map(label => take_earliest(edit earlier, label))
+// Returns how long each of this look's findings has lasted.
+fn Clocks.carry_over(
+  edit self,
+  findings: [Finding],
+  concerns: [Concern],
+  seen: Snapshot,
+  now: MonotonicTime,
+) -> List<Duration> {
+  order = by_seniority(replace(edit @held, Map()), findings, concerns, seen, now)
+  times = deal_clocks(edit @running, concerns, order, now)
+  for at in order {
+    label = label_of(findings[at], concerns[at], seen)
+    @held.get_or_insert(label, Deque()).push_back(times[at])
+  }
+
+  times.map(time => now - time)
+}
+
+// Gives each concern's earliest clocks to its findings, in this order, and starts new ones if there
+// are too few. Returns each finding's clock. Those that are left over are forgotten.
+fn deal_clocks(
+  edit clocks: Map<Concern, List<MonotonicTime>>,
+  concerns: [Concern],
+  order: [Size],
+  now: MonotonicTime,
+) -> List<MonotonicTime> {
+  earlier = replace(edit clocks, Map())
+  var times = List.filled(concerns.size, now)
+  for at in order {
+    concern = concerns[at]
+    edit dealt = clocks.get_or_insert(concern, [])
+    if earlier.get(concern) is some(running) and dealt.size < running.size {
+      times[at] = running[dealt.size]
+    }
+
+    dealt.push(times[at])
+  }
+
+  times
+}
+
+// Returns the findings' positions, the longest-standing first. A new finding stands where one that
+// has just ended did. This only decides which of a concern's findings are due, and not how many.
+fn by_seniority(
+  take earlier: Map<Label, Deque<MonotonicTime>>,
+  findings: [Finding],
+  concerns: [Concern],
+  seen: Snapshot,
+  now: MonotonicTime,
+) -> List<Size> {
+  var since = List.filled_by(
+    findings.size,
+    at => take_earliest(edit earlier, label_of(findings[at], concerns[at], seen)),
+  )
 
   var ended = Map<Concern, Deque<MonotonicTime>>()
   for (time, label) in in_order_of_time(earlier) {
     ended.get_or_insert(label.concern, Deque()).push_back(time)
   }
 
-  var ages = List<Duration>()
-  for at, label in labels {
-    time = continued[at] else take_earliest(edit ended, label.concern) else now
-    @began.get_or_insert(label, Deque()).push_back(time)
-    ages.push(now - time)
+  for at, concern in concerns {
+    if since[at] is none { since[at] = take_earliest(edit ended, concern) }
   }
 
-  ages
+  var order = List.filled_by(findings.size, at => Size(at))
+  order.sort_by(at => since[at] else now)
+  order
 }
 
 fn take_earliest<K: Key + Copy>(
@@ -124,18 +185,26 @@ fn in_order_of_time(began: Map<Label, Deque<MonotonicTime>>) -> List<(MonotonicT
   entries.sorted_by(entry => entry.0)
 }
 
-fn label_of(finding: Finding, roles: [Role], seen: Snapshot) -> Label {
-  (topic, process): (Topic, Identity?) = match finding {
-    :vacancy(role) => (:places(role), none)
-    :unfilled(role, at, _) => (:places(role), seen.processes[at].id)
+fn concern_of(finding: Finding, roles: [Role], seen: Snapshot) -> Concern {
+  topic: Topic = match finding {
+    :vacancy(role) | :unfilled(role, _, _) => :places(role)
     :extra(at, _) => {
-      role = roles.find_where(each_one => fit.answers_to(seen.processes[at], each_one))
+      role = roles.find_where(each_one => fit.runs_program(seen.processes[at], each_one.program))
         else panic("an extra answers to some role")
-      (:surplus(role), seen.processes[at].id)
+      :surplus(role)
     }
-    :unreadable(pid) => (:visibility, Identity { started: 0, pid })
-    :hidden_processes => (:visibility, none)
+    :unreadable(_) | :hidden_processes => :visibility
   }
 
-  Label { concern: Concern { topic, is_doubt: finding.is_doubt() }, process }
+  Concern { topic, is_doubt: finding.is_doubt() }
+}
+
+fn label_of(finding: Finding, concern: Concern, seen: Snapshot) -> Label {
+  process: Identity? = match finding {
+    :unfilled(_, at, _) | :extra(at, _) => seen.processes[at].id
+    :unreadable(pid) => Identity { started: 0, pid }
+    :vacancy(_) | :hidden_processes => none
+  }
+
+  Label { concern, process }
 }

@@ -1,3 +1,4 @@
+import random
 import ./report
 import ./roll
 import ./samples { locked, process, snapshot_of }
@@ -72,6 +73,39 @@ test "a newer extra doesn't take over the clock of one that's still there" {
   }) == ["10 extra: reader: pid 50 has no place"]
 }
 
+test "duplicates that overlap are reported on time" {
+  // Each lasts seven seconds, and the next starts after five.
+  expect changes(11, now => {
+    writers()
+      + [reader(), reader(100 + now / 5)]
+      + if now >= 5 and now % 5 < 2 { [reader(99 + now / 5)] } else { [] }
+  }) == ["10 extra: reader: pid 101 has no place"]
+}
+
+test "a role that's short all along is reported on time, however its places come and go" {
+  text = "role reader\nprogram tide\nfolder /srv\ncount 2"
+  expect changes(
+    11,
+    now => match now {
+      0..=4 => [reader(), process(11, "tide")]
+      5..=6 => [process(11, "tide")]
+      7 => []
+      else => [reader()]
+    },
+    text,
+  ) == ["10 vacant: reader: nobody fills 1 of 2 places"]
+}
+
+test "a program that always has an extra is reported on time, whichever role that answers to" {
+  text = "role north\nprogram sign\narguments -n\nrole south\nprogram sign\narguments -s"
+  members = [process(2, "sign -n"), process(3, "sign -s")]
+  expect changes(
+    11,
+    now => members + [process(100 + now, if now % 2 == 0 { "sign -n" } else { "sign -s" })],
+    text,
+  ) == ["10 extra: north: pid 110 has no place"]
+}
+
 test "trouble that keeps moving is reported after twice the grace period" {
   expect changes(21, now => if now % 2 == 0 { writers() } else { writers(1) + [reader()] })
     == ["20 vacant: reader: nobody fills 1 of 1 place"]
@@ -106,5 +140,131 @@ test "as many vacancies are due as were there at every look of the grace period"
       lasting = if empty.size > 10 { empty.last_items(11).min() else 0 } else { 0 }
       expect (if verdict is :due(due) { due.size } else { 0 }) == lasting
     }
+  }
+}
+
+// The rest compares drawn histories of every kind of finding with a model. The model has no clocks:
+// it keeps every look, and reads back through them.
+
+const mixed_roles = """
+  role north
+    program sign
+    arguments -n
+  role reader
+    program tide
+    folder /srv
+    count 2
+  role south
+    program sign
+    arguments -s
+  """
+
+// A finding, as the technician would name it: what's the matter, and with which pid, if any.
+data Entry { matter: Text, pid: Int? = none }
+
+data Page { second: Int, entries: List<Entry> }
+
+fn entry_for(finding: Finding, seen: Snapshot) -> Entry {
+  match finding {
+    :vacancy(role) => Entry { matter: "role {role} is short" }
+    :unfilled(role, at, flaws) => Entry {
+      matter: if flaws == [:unread_folder] {
+        "unsure of role {role}"
+      } else {
+        "role {role} is short"
+      },
+      pid: seen.processes[at].id.pid,
+    }
+    :extra(at, _) => Entry {
+      matter: "an extra {seen.processes[at].name.utf8_lossy()}",
+      pid: seen.processes[at].id.pid,
+    }
+    :unreadable(pid) => Entry { matter: "unsure of /proc", pid }
+    :hidden_processes => Entry { matter: "unsure of /proc" }
+  }
+}
+
+fn Entry.is_unsure(self) -> Bool { @matter.starts_with("unsure") }
+
+// The fewest such entries at any look, back to one that's `seconds` before the latest.
+fn lasting(diary: [Page], seconds: Int, is_counted: fn(Entry) -> Bool) -> Int {
+  now = diary[diary.size - 1].second
+  first = diary.find_last_where(page => now - page.second >= seconds) else return 0
+  diary[first..].map(page => page.entries.count(is_counted)).min() else panic("there's a page")
+}
+
+fn expect_due(due: [Entry], diary: [Page], grace: Int) {
+  current = diary[diary.size - 1].entries
+  persistent = current.filter(entry => lasting(diary, grace, one => one.matter == entry.matter) > 0)
+  if persistent.all(entry => entry.is_unsure())
+      and lasting(diary, 2 * grace, one => not one.is_unsure()) > 0 {
+    expect due == current
+  } else if persistent.is_empty() and lasting(diary, 2 * grace, _ => true) > 0 {
+    expect due == current.filter(entry => entry.is_unsure())
+  } else {
+    expect due.all(entry => current.has(entry))
+    for entry in current {
+      expect due.count(one => one.matter == entry.matter)
+        == lasting(diary, grace, one => one.matter == entry.matter)
+
+      // A process that has been at fault all along is named, and not a newcomer in its place.
+      expect due.count(one => one == entry) >= lasting(diary, grace, one => one == entry)
+    }
+  }
+}
+
+fn newcomer(edit rng: random.Rng, pid: Int) -> Process {
+  match rng.below(7) {
+    0 => process(pid, "sign -n")
+    1 => process(pid, "sign -s")
+    2 => process(pid, "tide")
+    3 => locked(reader(pid))
+    4 => Process { ..reader(pid), state: :stopped }
+    else => reader(pid)
+  }
+}
+
+// Makes one random change to the machine. `pid` is one that hasn't been used.
+fn disturb(edit rng: random.Rng, edit seen: Snapshot, pid: Int) {
+  match rng.below(12) {
+    0..=2 => seen.processes.push(newcomer(edit rng, pid))
+    3 => seen.unreadable_pids = if rng.below(2) == 0 {
+      []
+    } else {
+      seen.unreadable_pids.last_items(1) + [pid]
+    }
+    4 => seen.is_partial = rng.below(3) == 0
+    5 => seen = healthy()
+    _ if seen.processes.is_empty() => {}
+    6..=8 => _ = seen.processes.remove(rng.below(seen.processes.size))
+    9 => {
+      edit member = seen.processes[rng.below(seen.processes.size)]
+      member.state = if member.state is :running { :stopped } else { :running }
+    }
+    else => {
+      ended = seen.processes.remove(rng.below(seen.processes.size))
+      seen.processes.push(Process { ..ended, id: Identity { started: pid, pid } })
+    }
+  }
+}
+
+fn healthy() -> Snapshot {
+  snapshot_of([process(2, "sign -n"), process(3, "sign -s"), reader(4), reader(5)])
+}
+
+test "what's due is what was there at every look of the grace period" (seed: u32) {
+  var rng = random.new(seed)
+  roles = roster.parse(mixed_roles)
+  grace = [0, 1, 4, 7][rng.below(4)]
+  start = Clock.monotonic()
+  var timers = Timers.new(1s * grace), seen = healthy(), diary = List<Page>(), second = 0
+  for look in 0..60 {
+    for change in 0..rng.below(3) { disturb(edit rng, edit seen, 100 + 2 * look + change) }
+    second += [0, 1, 1, 1, 2, 5][rng.below(6)]
+    findings = roll.call(roles, seen).findings
+    diary.push(Page { second, entries: findings.map(finding => entry_for(finding, seen)) })
+    verdict = timers.observe(roles, seen, findings, start + 1s * second)
+    due: List<Finding> = if verdict is :due(some_due) { some_due } else { [] }
+    expect_due(due.map(finding => entry_for(finding, seen)), diary, grace)
   }
 }
