@@ -31,7 +31,7 @@ pub spec fn is_candidate(process: Process, role: Role) -> Bool {
 
 // Linux keeps 15 bytes of a name. Unless the process's title begins with the whole name, the first
 // word that may have the rest decides, if there is one.
-spec fn is_called(process: Process, program: Str) -> Bool {
+pub spec fn is_called(process: Process, program: Str) -> Bool {
   if program.size < 15 { return process.name == program.bytes }
   if process.name != program.bytes[..15] { return false }
   words = process.command_line

@@ -1,5 +1,7 @@
 // Times each finding from one look to the next, and decides which have lasted long enough to
 // report.
+part proofs/grace
+
 import ./audit { Finding }
 import ./fit
 import ./roster { Role }
@@ -31,9 +33,20 @@ pub type Timers {
   clocks: Clocks = Clocks {},
   unmet_since: MonotonicTime? = none,  // every look since then has had a finding
   wrong_since: MonotonicTime? = none,  // and every look since then, one that's more than a doubt
+  // every look so far, which the program doesn't keep
+  looks: ProofOnly<List<Look>> = proof_only([]),
 }
+  claim every concern: Concern {
+    are_true(clocks_of(@clocks.running, concern), @looks, concern)
+  }
+  claim @unmet_since == start_of(:unmet, @looks)
+  claim @wrong_since == start_of(:wrong, @looks)
 
-pub fn Timers.new(grace: Duration) -> Timers { Timers { grace } }
+pub fn Timers.new(grace: Duration) -> Timers {
+  claim result.grace == grace and result.looks.is_empty()
+
+  Timers { grace }
+}
 
 pub fn Timers.observe(
   edit self,
@@ -43,9 +56,59 @@ pub fn Timers.observe(
   now: MonotonicTime,
 ) -> Verdict {
   claim (result is :met) == findings.is_empty()
+  claim result is not :due([])
+  claim every finding in due_in(result) { findings.has(finding) }
+  claim @grace == old @grace
+  claim @looks.size == (old @looks).size + 1 and (old @looks).is_prefix_of(@looks)
+  claim @looks.last() is some(look)
+    and look.time == now
+    and look.concerns == findings.map(finding => concern_for(finding, roles, seen))
+
+  // As many of a concern's findings are due as were there at every look of the grace period. No
+  // more are, until the roster has been unmet for twice that long.
+  claim every concern: Concern {
+    count_about(concern, due_in(result), roles, seen) >= lasting_count(concern, @looks, @grace)
+  }
+
+  claim if @grace > 0s
+      and not has_lasted(:unmet, @looks, @grace * 2)
+      and not has_lasted(:wrong, @looks, @grace * 2) {
+    every concern: Concern {
+      count_about(concern, due_in(result), roles, seen) == lasting_count(concern, @looks, @grace)
+    }
+  }
+
+  claim if has_lasted(:wrong, @looks, @grace * 2) {
+    due_in(result).any(finding => not finding.is_doubt())
+  }
+
+  // Nobody is called out for a hiccup on a site that's otherwise well.
+  claim every good in 0..@looks.size {
+    if is_hiccup(@looks, good, now, @grace) { result is not :due(_) }
+  }
+
+  // And a sign that has been dark all through the grace period is never kept quiet.
+  claim every role: Size {
+    every first in 0..@looks.size {
+      if is_constant(shortage(role), @looks, first, now, @grace) {
+        due_in(result)
+          .any(finding => finding is :vacancy(short) | :unfilled(short, _, _) and short == role)
+      }
+    }
+  }
 
   concerns = findings.map(finding => concern_of(finding, roles, seen))
   ages = @clocks.carry_over(findings, concerns, seen, now)
+  @looks = proof_only(@looks + [Look { time: now, concerns }])
+  spec overdue = overdue_of(findings, ages, @grace)
+  prove every concern: Concern {
+    count_about(concern, overdue, roles, seen) == lasting_count(concern, @looks, @grace)
+      and count_about(concern, overdue, roles, seen) <= count_about(concern, findings, roles, seen)
+  } by {
+    counts_overdue(concern, findings, concerns, ages, @grace, roles, seen)
+    counts_lasting(concern, clocks_of(@clocks.running, concern), @looks, now, @grace)
+  }
+
   is_wrong = findings.any(finding => not finding.is_doubt())
   @unmet_since = if findings.is_empty() { none } else { @unmet_since else now }
   @wrong_since = if is_wrong { @wrong_since else now } else { none }
@@ -54,6 +117,26 @@ pub fn Timers.observe(
   unmet_for = now - (@unmet_since else now)
   wrong_for = now - (@wrong_since else now)
   due = choose_due(findings, ages, unmet_for, wrong_for, @grace)
+  prove every good in 0..@looks.size {
+    if is_hiccup(@looks, good, now, @grace) { due.is_empty() }
+  } by {
+    hiccup_has_not_lasted(@looks, good, now, @grace)
+    if due.first() is some(finding) {
+      prove count_about(concern_for(finding, roles, seen), due, roles, seen) > 0
+      prove lasting_count(concern_for(finding, roles, seen), @looks, @grace) == 0
+    }
+  }
+
+  prove every role: Size {
+    every first in 0..@looks.size {
+      if is_constant(shortage(role), @looks, first, now, @grace) {
+        count_about(shortage(role), due, roles, seen) > 0
+      }
+    }
+  } by {
+    constant_has_lasted(shortage(role), @looks, first, now, @grace)
+  }
+
   if due.is_empty() { :waiting } else { :due(due) }
 }
 
@@ -77,6 +160,15 @@ fn choose_due(
       any at in 0..findings.size { findings[at] == reported and ages[at] >= grace }
     }
   }
+
+  claim every finding in result { findings.has(finding) }
+  claim if unmet_for < grace * 2 and wrong_for < grace * 2 {
+    result == overdue_of(findings, ages, grace)
+  }
+
+  claim result == overdue_of(findings, ages, grace)
+    or result == findings
+    or overdue_of(findings, ages, grace).is_empty()
 
   // However its findings come and go, a site that stays broken isn't passed over in silence.
   claim if wrong_for >= grace * 2 and findings.any(finding => not finding.is_doubt()) {
@@ -107,6 +199,25 @@ fn Clocks.carry_over(
   seen: Snapshot,
   now: MonotonicTime,
 ) -> List<Duration> {
+  require concerns.size == findings.size
+
+  claim result.size == concerns.size
+  claim every concern: Concern {
+    are_kept(
+      clocks_of(@running, concern),
+      clocks_of(old @running, concern),
+      concerns.count_of(concern),
+      now,
+    )
+  }
+
+  claim every concern: Concern {
+    every span: Duration {
+      count_as_old(concern, concerns, result, span)
+        == clocks_of(@running, concern).count(time => now - time >= span)
+    }
+  }
+
   order = by_seniority(replace(edit @held, Map()), findings, concerns, seen, now)
   times = deal_clocks(edit @running, concerns, order, now)
   for at in order {
@@ -114,7 +225,17 @@ fn Clocks.carry_over(
     @held.get_or_insert(label, Deque()).push_back(times[at])
   }
 
-  times.map(time => now - time)
+  ages = times.map(time => now - time)
+  prove every concern: Concern {
+    every span: Duration {
+      count_as_old(concern, concerns, ages, span)
+        == clocks_of(@running, concern).count(time => now - time >= span)
+    }
+  } by {
+    order_is_ignored(concern, concerns, order, times, now, span)
+  }
+
+  ages
 }
 
 // Gives each concern's earliest clocks to its findings, in this order, and starts new ones if there
@@ -125,9 +246,41 @@ fn deal_clocks(
   order: [Size],
   now: MonotonicTime,
 ) -> List<MonotonicTime> {
+  proved require is_permutation(order, range_list(0, concerns.size))
+
+  claim result.size == concerns.size
+  claim every concern: Concern {
+    are_kept(
+      clocks_of(clocks, concern),
+      clocks_of(old clocks, concern),
+      concerns.count_of(concern),
+      now,
+    )
+  }
+
+  claim every concern: Concern {
+    clocks_of(clocks, concern) == positions_of(concern, concerns, order).map(at => result[at])
+  }
+
   earlier = replace(edit clocks, Map())
   var times = List.filled(concerns.size, now)
-  for at in order {
+  for done, at in order {
+    invariant times.size == concerns.size
+    invariant every rest in done..order.size { times[order[rest]] == now }
+    invariant every other: Concern {
+      clocks_of(clocks, other)
+        == positions_of(other, concerns, order[..done]).map(one => times[one])
+    }
+
+    invariant every other: Concern {
+      are_kept(
+        clocks_of(clocks, other),
+        clocks_of(earlier, other),
+        positions_of(other, concerns, order[..done]).size,
+        now,
+      )
+    }
+
     concern = concerns[at]
     edit dealt = clocks.get_or_insert(concern, [])
     if earlier.get(concern) is some(running) and dealt.size < running.size {
@@ -149,6 +302,8 @@ fn by_seniority(
   seen: Snapshot,
   now: MonotonicTime,
 ) -> List<Size> {
+  claim is_permutation(result, range_list(0, findings.size))
+
   var since = List.filled_by(
     findings.size,
     at => take_earliest(edit earlier, label_of(findings[at], concerns[at], seen)),
@@ -186,6 +341,8 @@ fn in_order_of_time(began: Map<Label, Deque<MonotonicTime>>) -> List<(MonotonicT
 }
 
 fn concern_of(finding: Finding, roles: [Role], seen: Snapshot) -> Concern {
+  claim result == concern_for(finding, roles, seen)
+
   topic: Topic = match finding {
     :vacancy(role) | :unfilled(role, _, _) => :places(role)
     :extra(at, _) => {
@@ -207,4 +364,94 @@ fn label_of(finding: Finding, concern: Concern, seen: Snapshot) -> Label {
   }
 
   Label { concern, process }
+}
+
+// The rest says, for the claims above, what has lasted how long. It reads back through every look.
+
+spec data Look { time: MonotonicTime, concerns: List<Concern> }
+
+spec type Trouble = unmet | wrong | more_than(count: Int, concern: Concern)
+
+spec fn shows(look: Look, trouble: Trouble) -> Bool {
+  match trouble {
+    :unmet => not look.concerns.is_empty()
+    :wrong => look.concerns.any(concern => not concern.is_doubt)
+    :more_than(count, concern) => look.concerns.count_of(concern) > count
+  }
+}
+
+// The time of the earliest look from which every look has shown the trouble, if the latest does.
+spec fn start_of(trouble: Trouble, looks: [Look]) -> MonotonicTime? {
+  claim (result is not none) == (looks.last() is some(latest) and shows(latest, trouble))
+  claim if result is some(start) {
+    any first in 0..looks.size {
+      looks[first].time == start
+        and (every at in first..looks.size { shows(looks[at], trouble) })
+        and (first == 0 or not shows(looks[first - 1], trouble))
+    }
+  }
+
+  latest = looks.last() else return none
+  if not shows(latest, trouble) { return none }
+  start_of(trouble, looks[..looks.size - 1]) else latest.time
+}
+
+spec fn has_lasted(trouble: Trouble, looks: [Look], span: Duration) -> Bool {
+  latest = looks.last() else return false
+  start_of(trouble, looks) is some(start) and latest.time - start >= span
+}
+
+spec fn lasting_count(concern: Concern, looks: [Look], span: Duration) -> Int {
+  range_list(0, latest_count(concern, looks))
+    .count(count => has_lasted(:more_than(count, concern), looks, span))
+}
+
+spec fn latest_count(concern: Concern, looks: [Look]) -> Int {
+  latest = looks.last() else return 0
+  latest.concerns.count_of(concern)
+}
+
+// The look at `good` found nothing, and all those after it were within the grace period.
+spec fn is_hiccup(looks: [Look], good: Int, now: MonotonicTime, grace: Duration) -> Bool {
+  0 <= good < looks.size
+    and looks[good].concerns.is_empty()
+    and every at in good + 1..looks.size { 0s <= now - looks[at].time < grace }
+}
+
+// Every look has had this concern, from one that was before the grace period.
+spec fn is_constant(
+  concern: Concern,
+  looks: [Look],
+  first: Int,
+  now: MonotonicTime,
+  grace: Duration,
+) -> Bool {
+  0 <= first < looks.size
+    and (every at in 0..=first { now - looks[at].time >= grace })
+    and every at in first..looks.size { looks[at].concerns.has(concern) }
+}
+
+spec fn shortage(role: Size) -> Concern { Concern { topic: :places(role), is_doubt: false } }
+
+spec fn concern_for(finding: Finding, roles: [Role], seen: Snapshot) -> Concern {
+  topic: Topic = match finding {
+    :vacancy(role) | :unfilled(role, _, _) => :places(role)
+    :extra(at, _) => :surplus(program_of(at, roles, seen))
+    :unreadable(_) | :hidden_processes => :visibility
+  }
+
+  Concern { topic, is_doubt: finding.is_doubt() }
+}
+
+spec fn program_of(at: Int, roles: [Role], seen: Snapshot) -> Size {
+  process = seen.processes.get(at) else return 0
+  roles.find_where(role => fit.is_called(process, role.program)) else 0
+}
+
+spec fn count_about(concern: Concern, findings: [Finding], roles: [Role], seen: Snapshot) -> Int {
+  findings.count(finding => concern_for(finding, roles, seen) == concern)
+}
+
+pub spec fn due_in(verdict: Verdict) -> [Finding] {
+  if verdict is :due(findings) { findings } else { [] }
 }

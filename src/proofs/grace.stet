@@ -1,0 +1,107 @@
+// The steps from the clocks to the claims on `Timers.observe`.
+part of grace
+
+spec fn overdue_of(findings: [Finding], ages: [Duration], grace: Duration) -> [Finding] {
+  range_list(0, min(findings.size, ages.size))
+    .filter(at => ages[at] >= grace)
+    .map(at => findings[at])
+}
+
+spec fn clocks_of(running: Map<Concern, List<MonotonicTime>>, concern: Concern) -> [MonotonicTime] {
+  running.get(concern) else []
+}
+
+spec fn are_true(clocks: [MonotonicTime], looks: [Look], concern: Concern) -> Bool {
+  clocks.size == latest_count(concern, looks)
+    and every count, time in clocks { start_of(:more_than(count, concern), looks) == time }
+}
+
+spec fn are_kept(
+  clocks: [MonotonicTime],
+  earlier: [MonotonicTime],
+  count: Int,
+  now: MonotonicTime,
+) -> Bool {
+  clocks.size == count and every at, time in clocks { time == (earlier.get(at) else now) }
+}
+
+spec fn positions_of(concern: Concern, concerns: [Concern], order: [Int]) -> [Int] {
+  order.filter(at => concerns.get(at) == concern)
+}
+
+spec fn count_as_old(
+  concern: Concern,
+  concerns: [Concern],
+  ages: [Duration],
+  span: Duration,
+) -> Int {
+  positions_of(concern, concerns, range_list(0, concerns.size))
+    .count(at => ages.get(at) is some(age) and age >= span)
+}
+
+proof fn order_is_ignored(
+  concern: Concern,
+  concerns: [Concern],
+  order: [Int],
+  times: [MonotonicTime],
+  now: MonotonicTime,
+  span: Duration,
+) {
+  require is_permutation(order, range_list(0, concerns.size)), times.size == concerns.size
+
+  claim count_as_old(concern, concerns, times.map(time => now - time), span)
+    == positions_of(concern, concerns, order).map(at => times[at]).count(time => now - time >= span)
+
+  permutation_filter(order, range_list(0, concerns.size), at => concerns.get(at) == concern)
+}
+
+proof fn counts_overdue(
+  concern: Concern,
+  findings: [Finding],
+  concerns: [Concern],
+  ages: [Duration],
+  span: Duration,
+  roles: [Role],
+  seen: Snapshot,
+) {
+  require ages.size == findings.size,
+    concerns == findings.map(finding => concern_for(finding, roles, seen))
+
+  claim count_about(concern, overdue_of(findings, ages, span), roles, seen)
+    == count_as_old(concern, concerns, ages, span)
+  claim count_as_old(concern, concerns, ages, span) <= count_about(concern, findings, roles, seen)
+}
+
+proof fn counts_lasting(
+  concern: Concern,
+  clocks: [MonotonicTime],
+  looks: [Look],
+  now: MonotonicTime,
+  span: Duration,
+) {
+  require are_true(clocks, looks, concern), looks.last() is some(latest) and latest.time == now
+
+  claim lasting_count(concern, looks, span) == clocks.count(time => now - time >= span)
+}
+
+proof fn hiccup_has_not_lasted(looks: [Look], good: Int, now: MonotonicTime, grace: Duration) {
+  require is_hiccup(looks, good, now, grace), looks.last() is some(latest) and latest.time == now
+
+  claim not has_lasted(:unmet, looks, grace * 2) and not has_lasted(:wrong, looks, grace * 2)
+  claim every concern: Concern { lasting_count(concern, looks, grace) == 0 }
+}
+
+proof fn constant_has_lasted(
+  concern: Concern,
+  looks: [Look],
+  first: Int,
+  now: MonotonicTime,
+  grace: Duration,
+) {
+  require is_constant(concern, looks, first, now, grace),
+    looks.last() is some(latest) and latest.time == now
+
+  claim lasting_count(concern, looks, grace) > 0
+
+  prove has_lasted(:more_than(0, concern), looks, grace)
+}
