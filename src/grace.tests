@@ -23,7 +23,7 @@ fn changes(seconds: Int, running: fn(Int) -> List<Process>, text: Str = two_role
     said = match timers.observe(roles, seen, findings, start + 1s * second) {
       :met => "ok"
       :waiting => continue
-      :due(due) => report.unmet(roles, seen, due, true).lines.join(" + ")
+      :due(due) => report.unmet(roles, seen, due, true).lines.map(line => line.text()).join(" + ")
     }
 
     if said != last { found.push("{second} {said}") }

@@ -12,10 +12,17 @@ pub table Outcome | exit_code: u8 | headline: Str {
   unverified      | 3             | "unsure: the roster can't be verified"
 }
 
-pub data Report { outcome: Outcome, lines: List<Text> }
+pub type Word = present | vacant | extra | misplaced | unverified | note
+
+pub data Line { word: Word, detail: Text }
+
+// A process chooses its own name, which mustn't be able to forge a line.
+pub fn Line.text(self) -> Text { "{@word.name}: {printf.replace_control_chars(@detail)}" }
+
+pub data Report { outcome: Outcome, lines: List<Line> }
 
 pub fn Report.text(self) -> Text {
-  "{@outcome.headline}\n" + @lines.map(line => "  {line}\n").join("")
+  "{@outcome.headline}\n" + @lines.map(line => "  {line.text()}\n").join("")
 }
 
 // A member that restarts within the grace period changes the attendance, but that's no news.
@@ -31,58 +38,65 @@ pub fn unmet(roles: [Role], seen: Snapshot, findings: [Finding], is_smallest: Bo
   outcome: Outcome = if findings.all(finding => finding.is_doubt()) { :unverified } else { :unmet }
   var lines = troubles(roles, seen, findings)
   if not is_smallest {
-    lines.push("note: the search was cut short, so less than this may be wrong")
+    lines.push(Line {
+      word: :note,
+      detail: "the search was cut short, so less than this may be wrong",
+    })
   }
 
   Report { outcome, lines }
 }
 
 // Says who fills each role, for a roll call with no findings.
-fn attendance(roles: [Role], seen: Snapshot, seats: [Size?]) -> List<Text> {
+fn attendance(roles: [Role], seen: Snapshot, seats: [Size?]) -> List<Line> {
   var pids = List.filled(roles.size, List<Int>())
   for at, seat in seats {
     if seat is some(role) { pids[role].push(seen.processes[at].id.pid) }
   }
 
-  var lines = List<Text>()
+  var lines = List<Line>()
   for position, role in roles {
     if role.count > 0 {
-      lines.push("present: {role.name}: {pid_list(pids[position])}")
+      lines.push(Line { word: :present, detail: "{role.name}: {pid_list(pids[position])}" })
     }
   }
 
-  lines.map(line => printf.replace_control_chars(line))
+  lines
 }
 
-fn troubles(roles: [Role], seen: Snapshot, findings: [Finding]) -> List<Text> {
-  var vacancies = Map<Size, Int>(), unreadable_pids = List<Int>(), details = List<Text>()
+fn troubles(roles: [Role], seen: Snapshot, findings: [Finding]) -> List<Line> {
+  var vacancies = Map<Size, Int>(), unreadable_pids = List<Int>(), details = List<Line>()
   for finding in findings {
     match finding {
       :vacancy(role) => vacancies.increment(role)
       :unfilled(role, at, flaws) => details += unfilled_lines(roles, seen, role, at, flaws)
       :extra(at, doubts) => details += extra_lines(roles, seen, at, doubts)
       :unreadable(pid) => unreadable_pids.push(pid)
-      :hidden_processes => details.push("unverified: /proc hides other users' processes")
+      :hidden_processes =>
+        details.push(Line { word: :unverified, detail: "/proc hides other users' processes" })
     }
   }
 
   var lines = vacancies.map((role, empty) => vacancy_line(roles[role], seen, empty)) + details
   if not unreadable_pids.is_empty() {
-    lines.push("unverified: {pid_list(unreadable_pids)} can't be read at all")
+    lines.push(Line {
+      word: :unverified,
+      detail: "{pid_list(unreadable_pids)} can't be read at all",
+    })
   }
 
-  // A process chooses its own name, which mustn't be able to forge a line.
-  lines.map(line => printf.replace_control_chars(line))
+  lines
 }
 
-fn vacancy_line(role: Role, seen: Snapshot, empty: Int) -> Text {
-  var line = "vacant: {role.name}: nobody fills {empty.with_commas()} of {role.count.with_noun("place", "places")}"
+fn vacancy_line(role: Role, seen: Snapshot, empty: Int) -> Line {
+  var detail =
+    "{role.name}: nobody fills {empty.with_commas()} of {role.count.with_noun("place", "places")}"
   zombie = seen.processes.last_where(process => {
     process.state is :zombie and fit.runs_program(process, role.program)
   })
 
-  if zombie is some(process) { line.add(" (pid {process.id.pid} is a zombie)") }
-  line
+  if zombie is some(process) { detail.add(" (pid {process.id.pid} is a zombie)") }
+  Line { word: :vacant, detail }
 }
 
 fn unfilled_lines(
@@ -91,29 +105,34 @@ fn unfilled_lines(
   role: Size,
   at: Size,
   flaws: [Flaw],
-) -> List<Text> {
-  var lines = List<Text>()
+) -> List<Line> {
+  var lines = List<Line>()
   faults = flaws.filter(flaw => not flaw.is_doubt())
   doubts = flaws.filter(flaw => flaw.is_doubt())
   if not faults.is_empty() {
-    kind = if faults.has(:not_running) { "vacant" } else { "misplaced" }
-    lines.push("{kind}: {roles[role].name}: {explain(roles, seen, at, faults)}")
+    word: Word = if faults.has(:not_running) { :vacant } else { :misplaced }
+    lines.push(Line { word, detail: "{roles[role].name}: {explain(roles, seen, at, faults)}" })
   }
 
   if not doubts.is_empty() {
-    lines.push("unverified: {roles[role].name}: {explain(roles, seen, at, doubts)}")
+    lines.push(Line {
+      word: :unverified,
+      detail: "{roles[role].name}: {explain(roles, seen, at, doubts)}",
+    })
   }
 
   lines
 }
 
-fn extra_lines(roles: [Role], seen: Snapshot, at: Size, doubts: [Flaw]) -> List<Text> {
+fn extra_lines(roles: [Role], seen: Snapshot, at: Size, doubts: [Flaw]) -> List<Line> {
   process = seen.processes[at]
   names = roles.filter(role => fit.answers_to(process, role)).map(role => role.name).join(" or ")
   state = if process.state is :stopped { ", and is stopped" } else { "" }
-  var lines: List<Text> = ["extra: {names}: pid {process.id.pid} has no place{state}"]
+  var lines: List<Line> = [
+    Line { word: :extra, detail: "{names}: pid {process.id.pid} has no place{state}" },
+  ]
   if not doubts.is_empty() {
-    lines.push("unverified: {names}: {explain(roles, seen, at, doubts)}")
+    lines.push(Line { word: :unverified, detail: "{names}: {explain(roles, seen, at, doubts)}" })
   }
 
   lines

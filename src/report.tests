@@ -21,13 +21,13 @@ fn writers() -> List<Process> {
 fn lines_for(processes: [Process], text: Str = causeway) -> List<Text> {
   roles = roster.parse(text)
   seen = snapshot_of(processes)
-  troubles(roles, seen, roll.call(roles, seen).findings)
+  troubles(roles, seen, roll.call(roles, seen).findings).map(line => line.text())
 }
 
 test "a full roster lists who is present" {
   roles = roster.parse("{causeway}\nrole retired\nprogram old\ncount 0")
   seen = snapshot_of([reader()] + writers())
-  expect attendance(roles, seen, roll.call(roles, seen).seats)
+  expect attendance(roles, seen, roll.call(roles, seen).seats).map(line => line.text())
     == ["present: reader: pid 10", "present: writer: pids 11, 12"]
 }
 
@@ -48,6 +48,11 @@ test "a misplaced member is one line, with every reason" {
     == ["misplaced: reader: pid 10 isn't working in /srv; doesn't hold /tide open"]
   expect lines_for([process(2, "a")], "role a\nprogram a\nholds /gone")
     == ["misplaced: a: pid 2 needs /gone, which doesn't exist"]
+}
+
+test "a path that can't be looked up leaves the member unverified" {
+  expect lines_for([process(2, "a")], "role a\nprogram a\nholds /private")
+    == ["unverified: a: pid 2 needs /private, which can't be looked up"]
 }
 
 test "a wrong parent is named, and its name can't forge a line" {
@@ -81,13 +86,17 @@ test "an unreadable process is unverified, whatever else is wrong with it" {
 }
 
 test "what can't be seen at all is unverified" {
-  expect troubles([], snapshot_of([]), [:unreadable(4), :unreadable(7), :hidden_processes]) == [
-    "unverified: /proc hides other users' processes",
-    "unverified: pids 4, 7 can't be read at all",
-  ]
+  expect troubles([], snapshot_of([]), [:unreadable(4), :unreadable(7), :hidden_processes])
+      .map(line => line.text())
+    == [
+      "unverified: /proc hides other users' processes",
+      "unverified: pids 4, 7 can't be read at all",
+    ]
 }
 
 test "a report says if a smaller mismatch may have been missed" {
-  expect unmet([], snapshot_of([]), [:unreadable(4)], is_smallest: false).lines.last()
+  expect unmet([], snapshot_of([]), [:unreadable(4)], is_smallest: false).lines
+      .map(line => line.text())
+      .last()
     == "note: the search was cut short, so less than this may be wrong"
 }
