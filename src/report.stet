@@ -17,24 +17,45 @@ pub type Word = present | vacant | extra | misplaced | unverified | note
 pub data Line { word: Word, detail: Text }
 
 // A process chooses its own name, which mustn't be able to forge a line.
-pub fn Line.text(self) -> Text { "{@word.name}: {printf.replace_control_chars(@detail)}" }
+pub fn Line.text(self) -> Text {
+  claim result.starts_with(spelling(@word))
+  claim not result.has('\n')
+  claim if not @detail.chars.any(char => char.is_unsafe_to_print()) {
+    result == spelling(@word) + @detail.bytes
+  }
 
-pub data Report { outcome: Outcome, lines: List<Line> }
+  "{@word.name}: {printf.replace_control_chars(@detail)}"
+}
+
+pub type Report { pub readonly outcome: Outcome, pub readonly lines: List<Line> }
+  // The headline agrees with the lines below it.
+  claim (@outcome is :unmet) == @lines.any(line => line.word is :vacant | :extra | :misplaced)
+  claim if @outcome is :met { @lines.all(line => line.word is :present) }
+  claim if @outcome is not :met { not @lines.any(line => line.word is :present) }
 
 pub fn Report.text(self) -> Text {
+  claim result == opening(@outcome) + @lines.flat_map(line => "  {line.text()}\n".bytes)
+
   "{@outcome.headline}\n" + @lines.map(line => "  {line.text()}\n").join("")
 }
 
 // A member that restarts within the grace period changes the attendance, but that's no news.
 pub fn Report.is_news_after(self, earlier: Report) -> Bool {
+  claim result == not says_the_same(self, earlier)
+
   if @outcome is :met { earlier.outcome is not :met } else { self != earlier }
 }
 
 pub fn met(roles: [Role], seen: Snapshot, seats: [Size?]) -> Report {
+  claim result.outcome is :met
+
   Report { outcome: :met, lines: attendance(roles, seen, seats) }
 }
 
 pub fn unmet(roles: [Role], seen: Snapshot, findings: [Finding], is_smallest: Bool) -> Report {
+  claim tells(result, findings, roles, seen)
+  claim result.lines.any(line => line.word is :note) == not is_smallest
+
   outcome: Outcome = if findings.all(finding => finding.is_doubt()) { :unverified } else { :unmet }
   var lines = troubles(roles, seen, findings)
   if not is_smallest {
@@ -49,6 +70,8 @@ pub fn unmet(roles: [Role], seen: Snapshot, findings: [Finding], is_smallest: Bo
 
 // Says who fills each role, for a roll call with no findings.
 fn attendance(roles: [Role], seen: Snapshot, seats: [Size?]) -> List<Line> {
+  claim result.all(line => line.word is :present)
+
   var pids = List.filled(roles.size, List<Int>())
   for at, seat in seats {
     if seat is some(role) { pids[role].push(seen.processes[at].id.pid) }
@@ -65,8 +88,26 @@ fn attendance(roles: [Role], seen: Snapshot, seats: [Size?]) -> List<Line> {
 }
 
 fn troubles(roles: [Role], seen: Snapshot, findings: [Finding]) -> List<Line> {
+  claim every finding in findings { is_told(finding, result, findings, roles, seen) }
+  claim every line in result { has_cause(line, findings, roles, seen) }
+
   var vacancies = Map<Size, Int>(), unreadable_pids = List<Int>(), details = List<Line>()
-  for finding in findings {
+  for done, finding in findings {
+    invariant every role: Size {
+      (vacancies.get(role) else 0) == audit.vacancy_count(findings[..done], role)
+    }
+
+    invariant every role, _ in vacancies { findings.has(:vacancy(role)) }
+    invariant every pid: Int {
+      unreadable_pids.has(pid) == findings[..done].has(:unreadable(pid))
+    }
+
+    invariant every earlier in findings[..done] {
+      earlier is :vacancy(_) | :unreadable(_) or is_told(earlier, details, findings, roles, seen)
+    }
+
+    invariant every line in details { has_cause(line, findings, roles, seen) }
+
     match finding {
       :vacancy(role) => vacancies.increment(role)
       :unfilled(role, at, flaws) => details += unfilled_lines(roles, seen, role, at, flaws)
@@ -77,18 +118,53 @@ fn troubles(roles: [Role], seen: Snapshot, findings: [Finding]) -> List<Line> {
     }
   }
 
-  var lines = vacancies.map((role, empty) => vacancy_line(roles[role], seen, empty)) + details
+  var lines = vacancies.map((role, empty) => vacancy_line(roles[role], seen, empty))
+  prove every role, empty in vacancies {
+    any line in lines {
+      line.word is :vacant and counts_empty(line, roles[role], empty)
+    }
+  }
+
+  prove every finding in findings {
+    if finding is :vacancy(role) {
+      vacancies.has(role) and is_told(finding, lines, findings, roles, seen)
+    }
+  }
+
+  prove every line in lines { has_cause(line, findings, roles, seen) }
+  lines += details
+  prove every finding in findings {
+    finding is :unreadable(_) or is_told(finding, lines, findings, roles, seen)
+  }
+
+  prove every finding in findings {
+    if finding is :unreadable(pid) { unreadable_pids.has(pid) }
+  }
+
+  prove every pid in unreadable_pids { findings.has(:unreadable(pid)) }
   if not unreadable_pids.is_empty() {
-    lines.push(Line {
-      word: :unverified,
-      detail: "{pid_list(unreadable_pids)} can't be read at all",
-    })
+    prove findings.has(:unreadable(unreadable_pids[0]))
+    lines.push(unreadable_line(unreadable_pids))
+    prove every finding in findings {
+      if finding is :unreadable(_) {
+        is_about(lines[lines.size - 1], finding, findings, roles, seen)
+      }
+    }
   }
 
   lines
 }
 
+fn unreadable_line(pids: [Int]) -> Line {
+  claim result.word is :unverified
+  claim every pid in pids { mentions(result, pid) }
+
+  Line { word: :unverified, detail: "{pid_list(pids)} can't be read at all" }
+}
+
 fn vacancy_line(role: Role, seen: Snapshot, empty: Int) -> Line {
+  claim result.word is :vacant and counts_empty(result, role, empty)
+
   var detail =
     "{role.name}: nobody fills {empty.with_commas()} of {role.count.with_noun("place", "places")}"
   zombie = seen.processes.last_where(process => {
@@ -104,8 +180,11 @@ fn unfilled_lines(
   seen: Snapshot,
   role: Size,
   at: Size,
-  flaws: [Flaw],
+  flaws: List<Flaw>,
 ) -> List<Line> {
+  claim is_told(:unfilled(role, at, flaws), result, [], roles, seen)
+  claim every line in result { has_cause(line, [:unfilled(role, at, flaws)], roles, seen) }
+
   var lines = List<Line>()
   faults = flaws.filter(flaw => not flaw.is_doubt())
   doubts = flaws.filter(flaw => flaw.is_doubt())
@@ -124,7 +203,10 @@ fn unfilled_lines(
   lines
 }
 
-fn extra_lines(roles: [Role], seen: Snapshot, at: Size, doubts: [Flaw]) -> List<Line> {
+fn extra_lines(roles: [Role], seen: Snapshot, at: Size, doubts: List<Flaw>) -> List<Line> {
+  claim is_told(:extra(at, doubts), result, [], roles, seen)
+  claim every line in result { has_cause(line, [:extra(at, doubts)], roles, seen) }
+
   process = seen.processes[at]
   names = roles.filter(role => fit.answers_to(process, role)).map(role => role.name).join(" or ")
   state = if process.state is :stopped { ", and is stopped" } else { "" }
@@ -139,6 +221,8 @@ fn extra_lines(roles: [Role], seen: Snapshot, at: Size, doubts: [Flaw]) -> List<
 }
 
 fn explain(roles: [Role], seen: Snapshot, at: Size, flaws: [Flaw]) -> Text {
+  claim result.starts_with(pid_of(at, seen))
+
   process = seen.processes[at]
   reasons = flaws.map(flaw => match flaw {
     :not_running => "is stopped"
@@ -161,6 +245,112 @@ fn parent_of(process: Process, seen: Snapshot) -> Text {
 }
 
 fn pid_list(pids: [Int]) -> Text {
+  claim every pid in pids { result.contains(signed_decimal(pid)) }
+
   noun = if pids.size == 1 { "pid" } else { "pids" }
   "{noun} {pids.map(pid => "{pid}").join(", ")}"
+}
+
+// The rest says, for the claims, what a report has to tell. It follows the README.
+
+// Each finding is there under the right word, no line is there without cause, and it's a mismatch
+// unless every finding is only a doubt.
+pub spec fn tells(report: Report, findings: [Finding], roles: [Role], seen: Snapshot) -> Bool {
+  report.outcome is not :met
+    and (report.outcome is :unmet) == findings.any(finding => not finding.is_doubt())
+    and (every finding in findings { is_told(finding, report.lines, findings, roles, seen) })
+    and every line in report.lines { line.word is :note or has_cause(line, findings, roles, seen) }
+}
+
+spec fn is_told(
+  finding: Finding,
+  lines: [Line],
+  all: [Finding],
+  roles: [Role],
+  seen: Snapshot,
+) -> Bool {
+  every word: Word {
+    if calls_for(finding, word) {
+      any line in lines {
+        line.word == word and is_about(line, finding, all, roles, seen)
+      }
+    }
+  }
+}
+
+spec fn has_cause(line: Line, findings: [Finding], roles: [Role], seen: Snapshot) -> Bool {
+  any finding in findings {
+    calls_for(finding, line.word) and is_about(line, finding, findings, roles, seen)
+  }
+}
+
+spec fn calls_for(finding: Finding, word: Word) -> Bool {
+  match finding {
+    :vacancy(_) => word is :vacant
+    :unfilled(_, _, flaws) => match word {
+      :vacant => flaws.has(:not_running)
+      :misplaced => not flaws.has(:not_running) and flaws.any(flaw => not flaw.is_doubt())
+      :unverified => flaws.any(flaw => flaw.is_doubt())
+      :present | :extra | :note => false
+    }
+    :extra(_, doubts) => word is :extra or (word is :unverified and not doubts.is_empty())
+    :unreadable(_) | :hidden_processes => word is :unverified
+  }
+}
+
+spec fn is_about(
+  line: Line,
+  finding: Finding,
+  all: [Finding],
+  roles: [Role],
+  seen: Snapshot,
+) -> Bool {
+  match finding {
+    :vacancy(role) =>
+      role < roles.size and counts_empty(line, roles[role], audit.vacancy_count(all, role))
+    :unfilled(role, at, _) => role < roles.size
+      and (roles[role].name.bytes + ": ".bytes + pid_of(at, seen)).is_prefix_of(line.detail.bytes)
+    :extra(at, _) => line.detail.bytes.contains(pid_of(at, seen))
+    :unreadable(pid) => mentions(line, pid)
+    :hidden_processes => line.detail.starts_with("/proc hides")
+  }
+}
+
+spec fn mentions(line: Line, pid: Int) -> Bool {
+  opaque
+  line.detail.contains(signed_decimal(pid))
+}
+
+spec fn counts_empty(line: Line, role: Role, empty: Int) -> Bool {
+  (
+    role.name.bytes + ": nobody fills ".bytes + decimal_with_commas(empty) + " of ".bytes
+  ).is_prefix_of(line.detail.bytes)
+}
+
+spec fn pid_of(at: Int, seen: Snapshot) -> [u8] {
+  process = seen.processes.get(at) else return []
+  "pid ".bytes + signed_decimal(process.id.pid) + " ".bytes
+}
+
+spec fn spelling(word: Word) -> [u8] {
+  match word {
+    :present => "present: "
+    :vacant => "vacant: "
+    :extra => "extra: "
+    :misplaced => "misplaced: "
+    :unverified => "unverified: "
+    :note => "note: "
+  }
+}
+
+spec fn opening(outcome: Outcome) -> [u8] {
+  match outcome {
+    :met => "ok: the roster is met\n"
+    :unmet => "mismatch: the roster isn't met\n"
+    :unverified => "unsure: the roster can't be verified\n"
+  }
+}
+
+pub spec fn says_the_same(report: Report, earlier: Report) -> Bool {
+  report.outcome == earlier.outcome and (report.outcome is :met or report.lines == earlier.lines)
 }
