@@ -47,17 +47,63 @@ fn print(text: Str) {
 }
 
 fn check(take lookout: Monitor) -> u8 {
+  claim if succeeds {
+    last Monitor.next_report returned some(found)
+      and io.printed() == found.text().bytes
+      and result == match found.outcome {
+        :met => 0
+        :unmet => 1
+        :unverified => 3
+      }
+  }
+
   found = next_report(edit lookout) else fail Failure { message: "the check was interrupted" }
   print(found.text())
   found.outcome.exit_code
 }
 
+fn announce(found: Report) {
+  claim if succeeds {
+    last Clock.now returned now
+      and io.printed() == time.format_ms(now).bytes + " ".bytes + found.text().bytes
+  }
+
+  print("{time.format_ms(Clock.now())} {found.text()}")
+}
+
 fn watch(take lookout: Monitor) -> u8 {
-  var last: Report? = none
+  // By the time of the next look, what was printed last says what was found last.
+  claim before Monitor.next_report(_) {
+    if last Monitor.next_report returned some(found) {
+      last announce(said) returned _ and report.says_the_same(found, said)
+    }
+  }
+
+  // It only prints what it has just found, and never the same thing twice in a row.
+  claim before announce(said) {
+    last Monitor.next_report returned some(found)
+      and said == found
+      and not (last announce(earlier) returned _ and report.says_the_same(said, earlier))
+  }
+
+  // It only stops if it's interrupted, or fails.
+  claim if succeeds { last Monitor.next_report returned none }
+
+  var shown: Report? = none
   while next_report(edit lookout) is some(found) {
-    if last is some(earlier) and not found.is_news_after(earlier) { continue }
-    print("{time.format_ms(Clock.now())} {found.text()}")
-    last = found
+    invariant if shown is some(kept) {
+      last announce(said) returned _ and said == kept
+    } else {
+      announce never called
+    }
+
+    invariant if last Monitor.next_report returned some(latest) {
+      shown is some(kept) and report.says_the_same(latest, kept)
+    }
+
+    if shown is some(earlier) and not found.is_news_after(earlier) { continue }
+    announce(found)
+    shown = found
   }
 
   0

@@ -1,5 +1,6 @@
 // Looks at the machine again and again, until there's something to say.
 import tasks
+import ./audit
 import ./grace { Timers }
 import ./procfs
 import ./report { Report }
@@ -15,6 +16,39 @@ pub fn Monitor.new(take roles: List<Role>, grace_period: Duration, interval: Dur
 // Returns at the next look that finds the roster met, or a finding that has outlasted the grace
 // period. Returns none if the task is canceled first.
 pub fn Monitor.next_report(edit self) -> Report? {
+  claim @roles == old @roles
+
+  // Each step works on what the one before it has just returned.
+  claim before procfs.take_snapshot(roles) { roles == old @roles }
+  claim before roll.call(roles, seen) {
+    roles == old @roles and last procfs.take_snapshot returned latest and identical(latest, seen)
+  }
+
+  claim before Timers.observe(_, roles, seen, findings, now) {
+    roles == old @roles
+      and last procfs.take_snapshot returned latest
+      and identical(latest, seen)
+      and last roll.call returned taken
+      and findings == taken.findings
+      and last Clock.monotonic returned time
+      and time == now
+  }
+
+  // It never looks again when there's something to say.
+  claim before procfs.take_snapshot(_) {
+    every Timers.observe returned verdict { verdict is :waiting }
+  }
+
+  // It says ok only of a look that satisfies the roster, and otherwise tells all that's due.
+  claim if succeeds and result is some(found) {
+    last procfs.take_snapshot returned seen
+      and last roll.call returned taken
+      and last Timers.observe returned verdict
+      and (found.outcome is :met) == audit.satisfies(@roles, seen, taken.seats)
+      and (found.outcome is :met
+        or (verdict is :due(due) and report.tells(found, due, @roles, seen)))
+  }
+
   loop {
     if @has_looked and tasks.sleep(@interval) is not :woke { return none }
     @has_looked = true
