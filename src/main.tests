@@ -1,9 +1,11 @@
 // These tests run the real main on a fake /proc. The scripts in test/ use real processes.
+import random
 import shlex
 import sim
 import system { FakeDisk, FakeEnv, FakeLog, FakeStdout }
 import tasks
 import ./fake_proc { boot, end, start, write }
+import ./sites
 
 with Env = FakeEnv.new(),
   Fs, Disk, FileInfo, FileControl = FakeDisk.new(),
@@ -71,6 +73,47 @@ test "a member that can't be read exits with 3" {
   expect rollcall("check /etc/roster") == (3, expected)
 }
 
+test "a /proc that hides other users' processes exits with 3" {
+  open_causeway()
+  end(1)
+  expect rollcall("check /etc/roster")
+    == (
+      3,
+      "unsure: the roster can't be verified\n  unverified: /proc hides other users' processes\n",
+    )
+}
+
+test "a drawn site gets the exit code and the headline that the model gives it" (seed: u32) {
+  var rng = random.new(seed)
+  var site = sites.random_site(edit rng)
+  for edit worker in site.workers {
+    if rng.below(8) == 0 { worker.is_readable = false }
+  }
+
+  boot()
+  fake_proc.staff(site)
+  write("/etc/roster", sites.shuffled_roster(edit rng, site))
+
+  (exit_code, output) = rollcall("check /etc/roster --grace 2s")
+  words = output.lines().map(line => line.trim().cut(':').0)
+  if sites.can_be_met(site) {
+    expect exit_code == 0 and words[0] == "ok"
+    expect words[1..] == site.wishes.map(_ => "present")
+  } else if sites.might_be_met(site) {
+    expect exit_code == 3 and words[0] == "unsure"
+    expect words.size > 1 and words[1..].all(word => word == "unverified")
+  } else {
+    expect exit_code == 1 and words[0] == "mismatch"
+    expect words[1..].any(word => word is "vacant" | "extra" | "misplaced")
+  }
+}
+
+test "a report that's lost exits with 2" {
+  open_causeway()
+  Stdout.write_unbuffered.answer_next(:failed(:full))
+  expect rollcall("{each("check", "watch")} /etc/roster") == (2, "")
+}
+
 test "a roster that's missing or has a mistake exits with 2" {
   expect rollcall("check /etc/roster") == (2, "")
   write("/etc/roster", "")
@@ -126,12 +169,12 @@ test "a grace period or an interval that makes no sense exits with 2" {
 }
 
 // Watches the causeway while `events` runs, and returns the output without its dates.
-fn watch_during(events: concurrent fn() fails io.Error) -> Text {
+fn watch_during(events: concurrent fn() fails io.Error, options: Str = "") -> Text {
   sim.set_max_delay(0ms)
   open_causeway()
   today = time.format_ms(Clock.now()).cut('T').0
   ((_, output), _) = tasks.race(
-    () => rollcall("watch /etc/roster"),
+    () => rollcall("watch /etc/roster {options}"),
     () => {
       events() catch e { panic("the fake /proc wasn't changed: {e}") }
     },
@@ -178,4 +221,60 @@ test "a watch notices that a held file has been replaced" {
   })
 
   expect output.ends_with("misplaced: reader: pid 10 doesn't hold /srv/tide open\n")
+}
+
+// The roster wants two writers.
+type Writers = Int where 0 <= it <= 3
+type Spell = Int where 1 <= it <= 5
+type Shifts = List<(Writers, Spell)> where it.size <= 10
+
+// What a watch with a grace period of 3 seconds has to say, given the writers at each second so
+// far.
+fn status_after(writers: [Int]) -> Text? {
+  now = writers[writers.size - 1]
+  if now == 2 { return all_present }
+
+  recent = writers.last_items(4)
+  is_restless = writers.size >= 7 and not writers.last_items(7).has(2)
+  lasting = if recent.all(count => count < 2) {
+    try recent.max()
+  } else if recent.all(count => count == 3) or is_restless {
+    now
+  } else {
+    return none
+  }
+
+  line = if lasting == 3 {
+    "extra: writer: pid 13 has no place"
+  } else {
+    "vacant: writer: nobody fills {2 - lasting} of 2 places"
+  }
+
+  "mismatch: the roster isn't met\n  {line}\n"
+}
+
+test "a watch prints every change in a drawn history, at its time, and nothing else" (
+  shifts: Shifts,
+) {
+  var writers: List<Int> = [2]
+  for (count, seconds) in shifts { writers.grow_by(seconds, count) }
+
+  // The writers change half a second before each look.
+  output = watch_during(() => {
+    wait(500ms)
+    for second in 1..writers.size {
+      for at in writers[second]..writers[second - 1] { end(11 + at) }
+      for at in writers[second - 1]..writers[second] { start(11 + at, "sign", parent: 10) }
+      wait(1s)
+    }
+  }, "--grace 3s")
+
+  var expected = "", last_status = ""
+  for second in 0..writers.size {
+    status = status_after(writers[..second + 1]) else continue
+    if status != last_status { expected.add("09:00:{second.zero_pad(2)}.000Z {status}") }
+    last_status = status
+  }
+
+  expect output == expected
 }

@@ -44,17 +44,29 @@ fn can_fill(worker: Worker, wish: Wish) -> Bool {
     and wish.holds.all(path => worker.holds.has(path))
 }
 
-pub fn can_be_met(site: Site) -> Bool { can_be_completed(site.wishes, site.workers, []) }
+fn might_fill(worker: Worker, wish: Wish) -> Bool {
+  applies_for(worker, wish) and worker.state == :running and not worker.is_readable
+}
+
+pub fn can_be_met(site: Site) -> Bool {
+  can_be_completed(site.wishes, site.workers, [], is_trusting: false)
+}
+
+// Whether it could be met, if each unreadable worker turned out to be just as a role wants.
+pub fn might_be_met(site: Site) -> Bool {
+  can_be_completed(site.wishes, site.workers, [], is_trusting: true)
+}
 
 // Whether `given`, which has a wish or none for the first few workers, can be completed.
-fn can_be_completed(wishes: [Wish], workers: [Worker], given: [Int?]) -> Bool {
+fn can_be_completed(wishes: [Wish], workers: [Worker], given: [Int?], is_trusting: Bool) -> Bool {
   worker = workers.get(given.size) else return is_complete(wishes, workers, given)
   if worker.state == :zombie or wishes.all(wish => not applies_for(worker, wish)) {
-    return can_be_completed(wishes, workers, given + [none])
+    return can_be_completed(wishes, workers, given + [none], is_trusting)
   }
 
   for at, wish in wishes {
-    if can_fill(worker, wish) and can_be_completed(wishes, workers, given + [at]) { return true }
+    fits = can_fill(worker, wish) or (is_trusting and might_fill(worker, wish))
+    if fits and can_be_completed(wishes, workers, given + [at], is_trusting) { return true }
   }
 
   false
