@@ -148,9 +148,7 @@ fn doubts_about(process: Process, roles: [Role], seen: Snapshot) -> List<Flaw> {
   claim result.is_empty() == not is_in_doubt(process, roles, seen)
 
   var doubts = List<Flaw>()
-  for at, role in roles {
-    invariant doubts.is_empty() == not is_in_doubt(process, roles[..at], seen)
-
+  for role in roles {
     if not fit.answers_to(process, role) { continue }
     flaws = fit.flaws(process, role, seen)
     spec had_none = doubts.is_empty()

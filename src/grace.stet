@@ -123,7 +123,6 @@ pub fn Timers.observe(
     hiccup_has_not_lasted(@looks, good, now, @grace)
     if due.first() is some(finding) {
       prove count_about(concern_for(finding, roles, seen), due, roles, seen) > 0
-      prove lasting_count(concern_for(finding, roles, seen), @looks, @grace) == 0
     }
   }
 

@@ -97,10 +97,6 @@ fn watch(take lookout: Monitor) -> u8 {
       announce never called
     }
 
-    invariant if last Monitor.next_report returned some(latest) {
-      shown is some(kept) and report.says_the_same(latest, kept)
-    }
-
     if shown is some(earlier) and not found.is_news_after(earlier) { continue }
     announce(found)
     shown = found

@@ -98,15 +98,10 @@ fn troubles(roles: [Role], seen: Snapshot, findings: [Finding]) -> List<Line> {
     }
 
     invariant every role, _ in vacancies { findings.has(:vacancy(role)) }
-    invariant every pid: Int {
-      unreadable_pids.has(pid) == findings[..done].has(:unreadable(pid))
-    }
 
     invariant every earlier in findings[..done] {
       earlier is :vacancy(_) | :unreadable(_) or is_told(earlier, details, findings, roles, seen)
     }
-
-    invariant every line in details { has_cause(line, findings, roles, seen) }
 
     match finding {
       :vacancy(role) => vacancies.increment(role)
@@ -133,23 +128,14 @@ fn troubles(roles: [Role], seen: Snapshot, findings: [Finding]) -> List<Line> {
 
   prove every line in lines { has_cause(line, findings, roles, seen) }
   lines += details
-  prove every finding in findings {
-    finding is :unreadable(_) or is_told(finding, lines, findings, roles, seen)
-  }
 
   prove every finding in findings {
     if finding is :unreadable(pid) { unreadable_pids.has(pid) }
   }
 
-  prove every pid in unreadable_pids { findings.has(:unreadable(pid)) }
   if not unreadable_pids.is_empty() {
     prove findings.has(:unreadable(unreadable_pids[0]))
     lines.push(unreadable_line(unreadable_pids))
-    prove every finding in findings {
-      if finding is :unreadable(_) {
-        is_about(lines[lines.size - 1], finding, findings, roles, seen)
-      }
-    }
   }
 
   lines

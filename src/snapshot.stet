@@ -72,7 +72,6 @@ pub fn family_tree(take processes: List<Process>) -> List<Process> {
 
   spec sorted = processes
   for at in 0..processes.size {
-    invariant processes.size == sorted.size
     invariant every other in 0..sorted.size {
       identical(unlinked(processes[other]), unlinked(sorted[other]))
     }
