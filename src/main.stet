@@ -86,7 +86,7 @@ fn watch(take lookout: Monitor) -> u8 {
       and not (last announce(earlier) returned _ and report.says_the_same(said, earlier))
   }
 
-  // It only stops if it's interrupted, or fails.
+  // It goes on for as long as there are reports.
   claim if succeeds { last Monitor.next_report returned none }
 
   var shown: Report? = none

@@ -34,6 +34,10 @@ pub fn Monitor.next_report(edit self) -> Report? {
       and time == now
   }
 
+  claim before report.unmet(_, _, _, is_smallest) {
+    last roll.call returned taken and is_smallest == taken.is_smallest
+  }
+
   // It never looks again when there's something to say.
   claim before procfs.take_snapshot(_) {
     every Timers.observe returned verdict { verdict is :waiting }
