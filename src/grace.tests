@@ -73,6 +73,18 @@ test "a newer extra doesn't take over the clock of one that's still there" {
   }) == ["10 extra: reader: pid 50 has no place"]
 }
 
+test "a replacement counts from the oldest that it replaced, ahead of a newer extra" {
+  expect changes(
+    11,
+    now => writers() + [reader()] + match now {
+      0..=2 => [reader(30)]
+      3..=4 => [reader(30), reader(40)]
+      5..=7 => [reader(30), reader(40), reader(50)]
+      else => [reader(40), reader(60)]
+    },
+  ) == ["10 extra: reader: pid 60 has no place"]
+}
+
 test "duplicates that overlap are reported on time" {
   // Each lasts seven seconds, and the next starts after five.
   expect changes(11, now => {
@@ -119,6 +131,15 @@ test "an unreadable member's quick restart isn't a mismatch" {
 test "an unreadable member that keeps crashing is still reported" {
   expect changes(22, now => writers() + if now % 2 == 0 { [] } else { [locked(reader())] })
     == ["21 unverified: reader: pid 10 has a working folder that can't be read"]
+}
+
+test "of two processes that can't be read, the one that has lasted is named" {
+  start = Clock.monotonic()
+  seen = snapshot_of([])
+  var timers = Timers.new(10s)
+  expect timers.observe([], seen, [:unreadable(7)], start) == :waiting
+  expect timers.observe([], seen, [:unreadable(4), :unreadable(7)], start + 10s)
+    == :due([:unreadable(7)])
 }
 
 type Staff = Int where 0 <= it <= 4
@@ -193,6 +214,20 @@ fn lasting(diary: [Page], seconds: Int, is_counted: fn(Entry) -> Bool) -> Int {
   diary[first..].map(page => page.entries.count(is_counted)).min() else panic("there's a page")
 }
 
+// What's new at the latest look, if it has replaced something that was there for `seconds`.
+fn heirs(diary: [Page], seconds: Int, matter: Text) -> List<Entry> {
+  [.., before, latest] = diary else return []
+  has_lost_one = before.entries.any(entry => {
+    entry.matter == matter
+      and not latest.entries.has(entry)
+      and lasting(diary[..diary.size - 1], seconds, one => one == entry) > 0
+  })
+
+  latest.entries.filter(
+    entry => has_lost_one and entry.matter == matter and not before.entries.has(entry)
+  )
+}
+
 fn expect_due(due: [Entry], diary: [Page], grace: Int) {
   current = diary[diary.size - 1].entries
   persistent = current.filter(entry => lasting(diary, grace, one => one.matter == entry.matter) > 0)
@@ -209,6 +244,9 @@ fn expect_due(due: [Entry], diary: [Page], grace: Int) {
 
       // A process that has been at fault all along is named, and not a newcomer in its place.
       expect due.count(one => one == entry) >= lasting(diary, grace, one => one == entry)
+
+      successors = heirs(diary, grace, entry.matter)
+      expect successors.is_empty() or due.any(one => successors.has(one))
     }
   }
 }
