@@ -26,7 +26,7 @@
 - Linux cuts a name to 15 bytes. The rest is taken from the command line, and if it isn't there, 15 bytes are enough. A title that begins with the whole name, as in `NAME: idle`, counts as that name.
 - A process is only unverified over what a role that it answers to asks about. One whose name can't be read is always unverified, and so is a /proc that hides pid 1.
 - As many of a role's places, or a program's extras, are reported as were at fault at every look of the grace period. Those that have been at fault longest are named, and a replacement counts from when the one it replaced did.
-- Being unverified has a grace period too.
+- Being unverified has a grace period too. If the roster has been unmet at every look for twice that long and nothing else is due, whatever is unverified is reported, however young.
 - Nothing is known of the time between two looks, so a mismatch that's there at both is taken to have lasted.
 - `check` ends at the first look that finds the roster met or a finding due, and leaves out younger findings.
 - `watch` reads the roster once. It says ok again only when a look finds nothing at all.
