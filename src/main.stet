@@ -47,6 +47,7 @@ fn print(text: Str) {
 }
 
 fn check(take lookout: Monitor) -> u8 {
+  claim Monitor.next_report.calls.size <= 1
   claim if succeeds {
     last Monitor.next_report returned some(found)
       and io.printed() == found.text().bytes
