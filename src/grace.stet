@@ -444,7 +444,8 @@ spec fn concern_for(finding: Finding, roles: [Role], seen: Snapshot) -> Concern 
 
 spec fn program_of(at: Int, roles: [Role], seen: Snapshot) -> Size {
   process = seen.processes.get(at) else return 0
-  roles.find_where(role => fit.is_called(process, role.program)) else 0
+  first = roles.find_where(role => fit.is_called(process, role.program)) else return 0
+  Size.of(first) else 0
 }
 
 spec fn count_about(concern: Concern, findings: [Finding], roles: [Role], seen: Snapshot) -> Int {
