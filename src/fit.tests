@@ -39,6 +39,15 @@ test "a title that begins with the whole name doesn't hide a process" {
   expect not is_sign_writer([each("causeway-sign-watcher: north", "causeway-sign-writer2 -q")])
 }
 
+test "a title needn't have a space after the name" {
+  expect is_sign_writer([each("causeway-sign-writer:north", "causeway-sign-writer[2]")])
+}
+
+test "a file that's named after the program doesn't hide a process" {
+  expect is_sign_writer(["north", "/etc/causeway-sign-writer.conf"])
+  expect is_sign_writer(["north: reading /etc/causeway-sign-writer.conf"])
+}
+
 test "each condition that isn't met is a flaw" {
   expect flaws_as(writer, process(2, "sign", folder: "/srv", holds: ["/log", "/tide", "/north"]))
     == []

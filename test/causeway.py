@@ -108,8 +108,10 @@ expect(check(f"role a\nprogram {long_names[0]}"), (0, [f"present: a: pid {pids[0
 
 # A duplicate that has given itself a title.
 time.sleep(0.02)
-titled = start(f"{long_names[0]}: idle", "300", executable=HERE / long_names[0])
-expect(check(f"role a\nprogram {long_names[0]}"), (1, [f"extra: a: pid {titled.pid} has no place"]))
+for title in ["NAME: idle", "NAME[2]", "north: reading /etc/NAME.conf"]:
+    titled = start(title.replace("NAME", long_names[0]), "300", executable=HERE / long_names[0])
+    expect(check(f"role a\nprogram {long_names[0]}"), (1, [f"extra: a: pid {titled.pid} has no place"]))
+    end(titled)
 
 
 def start_python(name, code):
