@@ -1,3 +1,4 @@
+import random
 import ./samples { locked, process, snapshot_of }
 
 const writer = Role { name: "writer", program: "sign", folder: "/srv", holds: ["/north", "/log"] }
@@ -46,6 +47,41 @@ test "a title needn't have a space after the name" {
 test "a file that's named after the program doesn't hide a process" {
   expect is_sign_writer(["north", "/etc/causeway-sign-writer.conf"])
   expect is_sign_writer(["north: reading /etc/causeway-sign-writer.conf"])
+}
+
+// A command line that a process running `program` could have, with its name in it somewhere.
+fn command_line_for(edit rng: random.Rng, program: Str) -> List<Text> {
+  path = pick(edit rng, ["", "./", "/opt/", "/opt/sign tools/", "/opt/{program}/bin/"]) + program
+  own_file = "/etc/{program}{pick(edit rng, [".conf", "-north.ini", "2", "_log"])}"
+  status = pick(edit rng, ["", "2", " idle", " reading {own_file}"])
+  marks = " :,;([<#@=|"
+  match rng.below(5) {
+    0 => [path, own_file]
+    1 => ["/bin/sh", "-e", path, own_file]
+    2 => ["{path}{Char(marks[rng.below(marks.size)])}{status}"]
+    3 => ["north", "--config", own_file]
+    else => ["north: reading {own_file}"]
+  }
+}
+
+fn pick(edit rng: random.Rng, words: [Str]) -> Text { words[rng.below(words.size)] }
+
+test "however a program is started or titled, it's known by its own name and no other" (seed: u32) {
+  var rng = random.new(seed)
+  (program, other) = each(
+    ("causeway-sign-writer", "causeway-sign-watcher"),
+    ("causeway sign writer", "causeway sign watcher"),
+    ("causeway-sign-été", "causeway-sign-écran"),
+  )
+
+  candidate = Process {
+    ..process(2, "x"),
+    name: copy short_name(program),
+    command_line: command_line_for(edit rng, program),
+  }
+
+  expect runs_program(candidate, program)
+  expect not runs_program(candidate, other)
 }
 
 test "each condition that isn't met is a flaw" {
