@@ -23,7 +23,7 @@
 - A process that a debugger has stopped counts as stopped. One whose first thread has ended counts as running while another thread is.
 - A forked copy, such as a script's subshell, is a process like any other, and is an extra if it lasts.
 - Files and folders are compared by device and inode, afresh at each look. A file that was deleted or replaced while it was open is no longer held.
-- Linux cuts a name to 15 bytes. The rest is taken from the command line, and if it isn't there, 15 bytes are enough. A title that begins with the whole name, as in `NAME: idle`, counts as that name.
+- Linux cuts a name to 15 bytes. The rest is taken from the command line, and if it isn't there, 15 bytes are enough. A title with the whole name, as in `NAME: idle` or `NAME[2]`, counts as that name. So does a file such as NAME.conf in the command line of a process that goes by an alias. NAME2, NAME-test and NAME.sh are other programs.
 - A process is only unverified over what a role that it answers to asks about. One whose name can't be read is always unverified, and so is a /proc that hides pid 1.
 - As many of a role's places, or a program's extras, are reported as were at fault at every look of the grace period. Those that have been at fault longest are named, and a replacement counts from when the one it replaced did.
 - Being unverified has a grace period too. If the roster has been unmet at every look for twice that long and nothing else is due, whatever is unverified is reported, however young.

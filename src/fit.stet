@@ -29,21 +29,31 @@ pub spec fn is_candidate(process: Process, role: Role) -> Bool {
     and every words in role.arguments { are_side_by_side(words, process.command_line) }
 }
 
-// Linux keeps 15 bytes of a name. Unless the process's title begins with the whole name, the first
-// word that may have the rest decides, if there is one.
+// Linux keeps 15 bytes of a name. Unless the process's title has the whole name, the first word
+// that may have the rest decides, if there is one.
 pub spec fn is_called(process: Process, program: Str) -> Bool {
   if program.size < 15 { return process.name == program.bytes }
   if process.name != program.bytes[..15] { return false }
   words = process.command_line
-  if words.first() is some(title) and is_title_of(title, program) { return true }
+  title = words.first() else return true
+  if any start in 0..title.size { is_named_at(start, title, program) } { return true }
   deciding = words.first_where(word => may_have_rest(word, process)) else return true
   last_part(deciding) == program.bytes
+    or (is_alias(title, process) and program.bytes.is_prefix_of(last_part(deciding)))
 }
 
-// A title is the program's name or path, then perhaps a colon, and then perhaps a space and more.
-spec fn is_title_of(title: [u8], program: Str) -> Bool {
-  start = title[..title.find_or_end(' ')]
-  last_part(if start.last() == ':' { start[..start.size - 1] } else { start }) == program.bytes
+// The name is here, at the start of the title or of a file name in it, and goes no further.
+spec fn is_named_at(start: Int, title: [u8], program: Str) -> Bool {
+  0 <= start <= title.size
+    and (start == 0 or title[start - 1] == '/')
+    and program.bytes.is_prefix_of(title[start..])
+    and not (title.get(start + program.size) is some(next) and continues_path(next))
+}
+
+// The title is neither the program's path nor an interpreter's, which Linux gives in full.
+spec fn is_alias(title: [u8], process: Process) -> Bool {
+  folder_size = (title[..title.find_or_end(' ')].find_last('/') else -1) + 1
+  title.first() != '/' and not process.name.is_prefix_of(title[folder_size..])
 }
 
 spec fn may_have_rest(word: Str, process: Process) -> Bool {
@@ -68,19 +78,45 @@ pub fn runs_program(process: Process, program: Str) -> Bool {
   if process.name != short_name(program) { return false }
   if process.name.size < max_name_bytes { return true }
 
-  // The name may have been cut. A daemon that has given itself a title, such as `NAME: idle`, has
-  // the rest at the start of that.
-  if process.command_line.first() is some(title)
-      and file_name(title.cut(' ').0.trim_suffix(":")) == program {
-    return true
-  }
+  // The name may have been cut. The rest is usually in the first word, which a daemon may have made
+  // into a title such as `NAME: idle`.
+  title = process.command_line.first() else return true
+  if has_whole_name(title, program) { return true }
 
-  // Otherwise it's usually in the first word, or for a script, after the interpreter.
+  // A script's is after the interpreter. Under an alias, NAME.conf is just a file of the program's.
   for word in process.command_line {
-    if file_name(word).bytes.starts_with(process.name) { return file_name(word) == program }
+    file = file_name(word)
+    if file.bytes.starts_with(process.name) {
+      return file == program or (file.starts_with(program) and goes_by_alias(process, title))
+    }
   }
 
   true
+}
+
+fn has_whole_name(title: [u8], program: Str) -> Bool {
+  claim result == any start in 0..title.size { is_named_at(start, title, program) }
+
+  for start in 0..title.size {
+    if start > 0 and title[start - 1] != '/' { continue }
+    rest = title[start..].strip_prefix(program) else continue
+    if rest.is_empty() or not continues_path(rest[0]) { return true }
+  }
+
+  false
+}
+
+// Whether a name that's followed by this byte is only the start of a longer name, or a folder.
+fn continues_path(byte: u8) -> Bool {
+  byte is 'a'..='z' | 'A'..='Z' | '0'..='9' | '-' | '_' | '.' | '+' | '~' | '/' | 128..=255
+}
+
+fn goes_by_alias(process: Process, title: Str) -> Bool {
+  claim result == is_alias(title, process)
+
+  path = title.cut(' ').0
+  from_file_name = title.bytes[path.size - file_name(path).size..]
+  not title.starts_with("/") and not from_file_name.starts_with(process.name)
 }
 
 fn file_name(path: Str) -> Str { path.cut_last('/').1 else path }

@@ -49,6 +49,12 @@ test "a file that's named after the program doesn't hide a process" {
   expect is_sign_writer(["north: reading /etc/causeway-sign-writer.conf"])
 }
 
+test "a script or a program whose name only begins with the whole name is another program" {
+  other = "causeway-sign-writer{each(".sh", "2", "-test", "_old", "~", "+", "é")}"
+  expect not is_sign_writer(["/bin/sh", "/opt/{other}"])
+  expect not is_sign_writer([each(other, "./{other}", "./{other} -c /etc/{other}.conf")])
+}
+
 // A command line that a process running `program` could have, with its name in it somewhere.
 fn command_line_for(edit rng: random.Rng, program: Str) -> List<Text> {
   path = pick(edit rng, ["", "./", "/opt/", "/opt/sign tools/", "/opt/{program}/bin/"]) + program
