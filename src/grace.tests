@@ -123,6 +123,19 @@ test "trouble that keeps moving is reported after twice the grace period" {
     == ["20 vacant: reader: nobody fills 1 of 1 place"]
 }
 
+// It's an extra while the good reader is up, and has the reader's place while that's down.
+test "a process that's at fault all along is reported on time, even beside another mismatch" {
+  stray = each(process(5, "tide"), Process { ..reader(5), state: :stopped })
+  expect changes(
+    11,
+    now => writers(1) + [stray] + if now % 4 < 2 { [] } else { [reader(100 + now / 4)] },
+  )
+    == [
+      "10 vacant: writer: nobody fills 1 of 2 places + extra: reader: pid 5 has no place"
+        + if stray.state is :stopped { ", and is stopped" } else { "" },
+    ]
+}
+
 test "an unreadable member's quick restart isn't a mismatch" {
   expect changes(60, now => writers() + if 40 <= now < 43 { [] } else { [locked(reader())] })
     == ["10 unverified: reader: pid 10 has a working folder that can't be read"]
