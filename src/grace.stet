@@ -63,6 +63,7 @@ pub fn Timers.observe(
   claim @looks.last() is some(look)
     and look.time == now
     and look.concerns == findings.map(finding => concern_for(finding, roles, seen))
+    and look.culprits == findings.filter_map(finding => culprit_for(finding, seen))
 
   // As many of a concern's findings are due as were there at every look of the grace period. No
   // more are, until the roster has been unmet for twice that long.
@@ -97,9 +98,15 @@ pub fn Timers.observe(
     }
   }
 
+  // Nor is a process that has been at fault all through it, whatever it was at each look.
+  claim every finding in findings {
+    if is_old_fault(finding, seen, @looks, @grace) { due_in(result).has(finding) }
+  }
+
   concerns = findings.map(finding => concern_of(finding, roles, seen))
   ages = @clocks.carry_over(findings, concerns, seen, now)
-  @looks = proof_only(@looks + [Look { time: now, concerns }])
+  spec culprits = findings.filter_map(finding => culprit_for(finding, seen))
+  @looks = proof_only(@looks + [Look { time: now, concerns, culprits }])
   spec overdue = overdue_of(findings, ages, @grace)
   prove every concern: Concern {
     count_about(concern, overdue, roles, seen) == lasting_count(concern, @looks, @grace)
@@ -367,15 +374,16 @@ fn label_of(finding: Finding, concern: Concern, seen: Snapshot) -> Label {
 
 // The rest says, for the claims above, what has lasted how long. It reads back through every look.
 
-spec data Look { time: MonotonicTime, concerns: List<Concern> }
+spec data Look { time: MonotonicTime, concerns: List<Concern>, culprits: List<Identity> }
 
-spec type Trouble = unmet | wrong | more_than(count: Int, concern: Concern)
+spec type Trouble = unmet | wrong | more_than(count: Int, concern: Concern) | at_fault(Identity)
 
 spec fn shows(look: Look, trouble: Trouble) -> Bool {
   match trouble {
     :unmet => not look.concerns.is_empty()
     :wrong => look.concerns.any(concern => not concern.is_doubt)
     :more_than(count, concern) => look.concerns.count_of(concern) > count
+    :at_fault(process) => look.culprits.has(process)
   }
 }
 
@@ -403,6 +411,19 @@ spec fn has_lasted(trouble: Trouble, looks: [Look], span: Duration) -> Bool {
 spec fn lasting_count(concern: Concern, looks: [Look], span: Duration) -> Int {
   range_list(0, latest_count(concern, looks))
     .count(count => has_lasted(:more_than(count, concern), looks, span))
+}
+
+// The finding is about a process that has been stopped, misplaced or extra at every look of `span`.
+spec fn is_old_fault(finding: Finding, seen: Snapshot, looks: [Look], span: Duration) -> Bool {
+  culprit_for(finding, seen) is some(process) and has_lasted(:at_fault(process), looks, span)
+}
+
+spec fn culprit_for(finding: Finding, seen: Snapshot) -> Identity? {
+  if finding is :unfilled(_, at, _) | :extra(at, _) and not finding.is_doubt() {
+    seen.processes.get(at)?.id
+  } else {
+    none
+  }
 }
 
 spec fn latest_count(concern: Concern, looks: [Look]) -> Int {

@@ -241,9 +241,19 @@ fn heirs(diary: [Page], seconds: Int, matter: Text) -> List<Entry> {
   )
 }
 
+// Its process has been at fault all through `seconds`, though not always in this way.
+fn has_shifted(entry: Entry, diary: [Page], seconds: Int) -> Bool {
+  entry.pid is not none
+    and not entry.is_unsure()
+    and lasting(diary, seconds, one => one.pid == entry.pid and not one.is_unsure()) > 0
+    and lasting(diary, seconds, one => one == entry) == 0
+}
+
 fn expect_due(due: [Entry], diary: [Page], grace: Int) {
   current = diary[diary.size - 1].entries
-  persistent = current.filter(entry => lasting(diary, grace, one => one.matter == entry.matter) > 0)
+  shifted = current.filter(entry => has_shifted(entry, diary, grace))
+  persistent =
+    shifted + current.filter(entry => lasting(diary, grace, one => one.matter == entry.matter) > 0)
   if persistent.all(entry => entry.is_unsure())
       and lasting(diary, 2 * grace, one => not one.is_unsure()) > 0 {
     expect due == current
@@ -251,9 +261,12 @@ fn expect_due(due: [Entry], diary: [Page], grace: Int) {
     expect due == current.filter(entry => entry.is_unsure())
   } else {
     expect due.all(entry => current.has(entry))
+    expect shifted.all(entry => due.has(entry))
     for entry in current {
-      expect due.count(one => one.matter == entry.matter)
-        == lasting(diary, grace, one => one.matter == entry.matter)
+      // One that has shifted may be among those that have lasted, or on top of them.
+      alike = due.filter(one => one.matter == entry.matter)
+      lasted = lasting(diary, grace, one => one.matter == entry.matter)
+      expect alike.count(one => not shifted.has(one)) <= lasted <= alike.size
 
       // A process that has been at fault all along is named, and not a newcomer in its place.
       expect due.count(one => one == entry) >= lasting(diary, grace, one => one == entry)
