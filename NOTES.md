@@ -5,7 +5,7 @@
 - **Is a count for the whole machine, or for each parent?** Taken as the whole machine, and exact.
 - **Is a role's "folder" its working folder, or one that it holds open?** Taken as the working folder. `holds` takes a folder too.
 - **Does a mismatch persist if its process keeps being replaced?** Taken as yes, as long as the role is short, or the program has an extra, at every look.
-- **What of trouble that keeps moving between roles, so that no one mismatch persists?** Once there has been a mismatch at every look for twice the grace period, the current findings are reported, however young.
+- **What of trouble that keeps moving between roles, so that no one mismatch persists?** Once there has been a mismatch at every look for twice the grace period, the current findings are reported, however young. That's only if no lasting mismatch is being reported, since beside one they can't be told from hiccups.
 - **Can a parent be outside the roster?** Taken as no. To require one, give it a role.
 
 ## Rules that must always hold
@@ -26,6 +26,7 @@
 - Linux cuts a name to 15 bytes. The rest is taken from the command line, and if it isn't there, 15 bytes are enough. A title with the whole name, as in `NAME: idle` or `NAME[2]`, counts as that name. So does a file such as NAME.conf in the command line of a process that goes by an alias. NAME2, NAME-test and NAME.sh are other programs.
 - A process is only unverified over what a role that it answers to asks about. One whose name can't be read is always unverified, and so is a /proc that hides pid 1.
 - As many of a role's places, or a program's extras, are reported as were at fault at every look of the grace period. Those that have been at fault longest are named, and a replacement counts from when the one it replaced did.
+- A process that was stopped, misplaced or extra at every look of the grace period is reported too, even if it changed from one to another.
 - Being unverified has a grace period too. If the roster has been unmet at every look for twice that long and nothing else is due, whatever is unverified is reported, however young.
 - Nothing is known of the time between two looks, so a mismatch that's there at both is taken to have lasted.
 - `check` ends at the first look that finds the roster met or a finding due, and leaves out younger findings.

@@ -53,14 +53,14 @@ The proofs begin with what was read from /proc and the roster, and end with what
 - **Who's checked.** A process answers to a role exactly when it isn't a zombie and has the role's program and arguments. Each process is linked to its parent, and never to a younger one that has inherited the pid.
 - **When all is well.** A look is reported as ok exactly when the assignment that it found satisfies the roster. That is: each role has its count, and no process has two places. Each member is running (not stopped or a zombie), was seen in its folder with its files open, and has its parent in the right role. No other process answers to a role, and none is hidden or wholly unreadable. So a second copy of a member never passes unless it has a place of its own.
 - **What's wrong.** For that assignment, each empty place, extra, stopped or misplaced member and unreadable process has a finding of the right kind, and there are no other findings. What couldn't be read is unverified, and is never taken as right or as wrong.
-- **When it's due.** Over any history of looks, as many findings are due as there were at every look of the grace period. That's counted for each role's unfilled places, each role's unverified members, each program's extras and the wholly unreadable processes. If there's a grace period, no more are due until the roster has been unmet for twice that long. Once there has been a mismatch at every look for twice that long, one is due. Nothing is due if all the trouble began within the grace period, after a good look.
+- **When it's due.** Over any history of looks, as many findings are due as there were at every look of the grace period. That's counted for each role's unfilled places, each role's unverified members, each program's extras and the wholly unreadable processes. A process that was stopped, misplaced or extra at all those looks is always due. Apart from such processes, if there's a grace period, no more are due until the roster has been unmet for twice that long. Once there has been a mismatch at every look for twice that long, one is due. Nothing is due if all the trouble began within the grace period, after a good look.
 - **The report.** Each due finding has a line under the right word, with its pid or its number of empty places, and every line of trouble has such a finding. The headline says mismatch exactly when a line says vacant, extra or misplaced. No name can break a line in two.
 - **The commands.** `check` prints the first report and nothing else, and exits with the code of its headline. `watch` prints each report that differs from the last one that it printed, before it looks again, and never repeats one. Two reports of ok count as the same.
 
 ## What's only tested
 - That an assignment is found whenever there is one, and that the mismatch is the smallest. These are compared with trying every assignment, on small random cases, with the roles and pids in any order.
 - Reading /proc. Random sites are laid out on a fake /proc and run through `check`, and the scripts in test/ use real processes.
-- Which of a role's findings are the due ones, when only some are, and so which pid is named. Random histories compare that with a model that keeps every look.
+- Which of a role's other findings are the due ones, when only some are, and that a process that has been at fault in the same way all along isn't counted twice. Random histories compare that with a model that keeps every look.
 - That the looks go on at the given interval, with the given grace period. Random histories are run through `watch`.
 - Reading the roster and the options, exit code 2, the reasons within a line, the roles that an extra is listed under, and the list of who's present.
 

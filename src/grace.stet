@@ -31,6 +31,9 @@ type Clocks {
 pub type Timers {
   grace: Duration,
   clocks: Clocks = Clocks {},
+  // A stray process is an extra or has a place, as others come and go, so it has a clock of its
+  // own.
+  at_fault_since: Map<Identity, MonotonicTime> = Map(),
   unmet_since: MonotonicTime? = none,  // every look since then has had a finding
   wrong_since: MonotonicTime? = none,  // and every look since then, one that's more than a doubt
   // every look so far, which the program doesn't keep
@@ -39,6 +42,10 @@ pub type Timers {
   claim every concern: Concern {
     are_true(clocks_of(@clocks.running, concern), @looks, concern)
   }
+  claim every process: Identity {
+    @at_fault_since.get(process) == start_of(:at_fault(process), @looks)
+  }
+  claim every look in @looks { look.culprits.size <= look.concerns.size }
   claim @unmet_since == start_of(:unmet, @looks)
   claim @wrong_since == start_of(:wrong, @looks)
 
@@ -65,8 +72,9 @@ pub fn Timers.observe(
     and look.concerns == findings.map(finding => concern_for(finding, roles, seen))
     and look.culprits == findings.filter_map(finding => culprit_for(finding, seen))
 
-  // As many of a concern's findings are due as were there at every look of the grace period. No
-  // more are, until the roster has been unmet for twice that long.
+  // As many of a concern's findings are due as were there at every look of the grace period.
+  // Apart from those of a process that was at fault at all those looks, no more are, until the
+  // roster has been unmet for twice that long.
   claim every concern: Concern {
     count_about(concern, due_in(result), roles, seen) >= lasting_count(concern, @looks, @grace)
   }
@@ -75,7 +83,8 @@ pub fn Timers.observe(
       and not has_lasted(:unmet, @looks, @grace * 2)
       and not has_lasted(:wrong, @looks, @grace * 2) {
     every concern: Concern {
-      count_about(concern, due_in(result), roles, seen) == lasting_count(concern, @looks, @grace)
+      count_others(concern, due_in(result), roles, seen, @looks, @grace)
+        <= lasting_count(concern, @looks, @grace)
     }
   }
 
@@ -104,15 +113,26 @@ pub fn Timers.observe(
   }
 
   concerns = findings.map(finding => concern_of(finding, roles, seen))
-  ages = @clocks.carry_over(findings, concerns, seen, now)
-  spec culprits = findings.filter_map(finding => culprit_for(finding, seen))
+  var ages = @clocks.carry_over(findings, concerns, seen, now)
+  culprits = findings.filter_map(finding => culprit_of(finding, seen))
+  @at_fault_since = keep_times(@at_fault_since, culprits, now)
   @looks = proof_only(@looks + [Look { time: now, concerns, culprits }])
+  spec concern_ages = ages
+  raise_ages(edit ages, findings, seen, @at_fault_since, now)
+  prove every at, finding in findings {
+    (ages[at] >= @grace)
+      == (concern_ages[at] >= @grace or is_old_fault(finding, seen, @looks, @grace))
+  }
+
   spec overdue = overdue_of(findings, ages, @grace)
   prove every concern: Concern {
-    count_about(concern, overdue, roles, seen) == lasting_count(concern, @looks, @grace)
-      and count_about(concern, overdue, roles, seen) <= count_about(concern, findings, roles, seen)
+    count_others(concern, overdue, roles, seen, @looks, @grace)
+      <= lasting_count(concern, @looks, @grace)
+      <= count_about(concern, overdue, roles, seen)
+      <= count_about(concern, findings, roles, seen)
   } by {
     counts_overdue(concern, findings, concerns, ages, @grace, roles, seen)
+    counts_raised(concern, findings, concerns, concern_ages, ages, @grace, roles, seen, @looks)
     counts_lasting(concern, clocks_of(@clocks.running, concern), @looks, now, @grace)
   }
 
@@ -129,7 +149,8 @@ pub fn Timers.observe(
   } by {
     hiccup_has_not_lasted(@looks, good, now, @grace)
     if due.first() is some(finding) {
-      prove count_about(concern_for(finding, roles, seen), due, roles, seen) > 0
+      prove not is_old_fault(finding, seen, @looks, @grace)
+      prove count_others(concern_for(finding, roles, seen), due, roles, seen, @looks, @grace) > 0
     }
   }
 
@@ -144,6 +165,46 @@ pub fn Timers.observe(
   }
 
   if due.is_empty() { :waiting } else { :due(due) }
+}
+
+// Keeps the times of these processes alone, and starts those that have none.
+fn keep_times(
+  earlier: Map<Identity, MonotonicTime>,
+  processes: [Identity],
+  now: MonotonicTime,
+) -> Map<Identity, MonotonicTime> {
+  claim every process: Identity {
+    result.get(process) == if processes.has(process) { earlier.get(process) else now } else { none }
+  }
+
+  Map.of(processes, process => (process, earlier.get(process) else now))
+}
+
+// A finding is at least as old as its process has been at fault.
+fn raise_ages(
+  edit ages: [Duration],
+  findings: [Finding],
+  seen: Snapshot,
+  at_fault_since: Map<Identity, MonotonicTime>,
+  now: MonotonicTime,
+) {
+  require ages.size == findings.size
+
+  claim every at, finding in findings {
+    ages[at]
+      == if culprit_for(finding, seen) is some(process)
+          and at_fault_since.get(process) is some(since) {
+            max((old ages)[at], now - since)
+          } else {
+            (old ages)[at]
+          }
+  }
+
+  for at, finding in findings {
+    process = culprit_of(finding, seen) else continue
+    since = at_fault_since.get(process) else panic("every culprit has a time")
+    ages[at] = max(ages[at], now - since)
+  }
 }
 
 // Trouble that moves from role to role could stay young forever, so after twice the grace period
@@ -362,6 +423,14 @@ fn concern_of(finding: Finding, roles: [Role], seen: Snapshot) -> Concern {
   Concern { topic, is_doubt: finding.is_doubt() }
 }
 
+// The process that's stopped, misplaced or extra, if the finding has one.
+fn culprit_of(finding: Finding, seen: Snapshot) -> Identity? {
+  claim result == culprit_for(finding, seen)
+
+  if finding.is_doubt() { return none }
+  if finding is :unfilled(_, at, _) | :extra(at, _) { seen.processes[at].id } else { none }
+}
+
 fn label_of(finding: Finding, concern: Concern, seen: Snapshot) -> Label {
   process: Identity? = match finding {
     :unfilled(_, at, _) | :extra(at, _) => seen.processes[at].id
@@ -471,6 +540,20 @@ spec fn program_of(at: Int, roles: [Role], seen: Snapshot) -> Size {
 
 spec fn count_about(concern: Concern, findings: [Finding], roles: [Role], seen: Snapshot) -> Int {
   findings.count(finding => concern_for(finding, roles, seen) == concern)
+}
+
+// The same, but without the old faults.
+spec fn count_others(
+  concern: Concern,
+  findings: [Finding],
+  roles: [Role],
+  seen: Snapshot,
+  looks: [Look],
+  span: Duration,
+) -> Int {
+  findings.count(finding => {
+    concern_for(finding, roles, seen) == concern and not is_old_fault(finding, seen, looks, span)
+  })
 }
 
 pub spec fn due_in(verdict: Verdict) -> [Finding] {

@@ -72,6 +72,30 @@ proof fn counts_overdue(
   claim count_as_old(concern, concerns, ages, span) <= count_about(concern, findings, roles, seen)
 }
 
+proof fn counts_raised(
+  concern: Concern,
+  findings: [Finding],
+  concerns: [Concern],
+  concern_ages: [Duration],
+  ages: [Duration],
+  span: Duration,
+  roles: [Role],
+  seen: Snapshot,
+  looks: [Look],
+) {
+  require ages.size == findings.size,
+    concern_ages.size == findings.size,
+    concerns == findings.map(finding => concern_for(finding, roles, seen)),
+    every at, finding in findings {
+      (ages[at] >= span) == (concern_ages[at] >= span or is_old_fault(finding, seen, looks, span))
+    }
+
+  claim count_others(concern, overdue_of(findings, ages, span), roles, seen, looks, span)
+    <= count_as_old(concern, concerns, concern_ages, span)
+  claim count_as_old(concern, concerns, concern_ages, span)
+    <= count_as_old(concern, concerns, ages, span)
+}
+
 proof fn counts_lasting(
   concern: Concern,
   clocks: [MonotonicTime],
@@ -86,9 +110,11 @@ proof fn counts_lasting(
 
 proof fn hiccup_has_not_lasted(looks: [Look], good: Int, now: MonotonicTime, grace: Duration) {
   require is_hiccup(looks, good, now, grace), looks.last() is some(latest) and latest.time == now
+  require looks[good].culprits.is_empty()
 
   claim not has_lasted(:unmet, looks, grace * 2) and not has_lasted(:wrong, looks, grace * 2)
   claim every concern: Concern { lasting_count(concern, looks, grace) == 0 }
+  claim every process: Identity { not has_lasted(:at_fault(process), looks, grace) }
 }
 
 proof fn constant_has_lasted(
