@@ -176,3 +176,9 @@ test "a bad first guess doesn't use up the effort" {
   add_pools(edit given, pools, broods)
   expect score(given, search(given).seats) == (1, 0)
 }
+
+test "two pools are filled promptly, though one needs all the largest broods" {
+  var given = Puzzle { posts: [], members: [] }
+  add_pools(edit given, [(20, 210), (20, 610)], List.filled_by(40, at => (at + 1) * 11 % 41))
+  expect score(given, search(given).seats) == (0, 0)
+}
