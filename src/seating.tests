@@ -182,3 +182,21 @@ test "two pools are filled promptly, though one needs all the largest broods" {
   add_pools(edit given, [(20, 210), (20, 610)], List.filled_by(40, at => (at + 1) * 11 % 41))
   expect score(given, search(given).seats) == (0, 0)
 }
+
+// The more the deal goes by size, the fewer seatings fit, so a blind search would run out of time.
+test "two pools of forty parents are filled promptly, however unevenly they were dealt" (
+  seed: u32,
+) {
+  var rng = random.new(seed), given = Puzzle { posts: [], members: [] }
+  var broods = List.filled_by(40, _ => 1 + rng.below(40)).sorted()
+  for _ in 0..rng.below(8) { broods.swap(rng.below(40), rng.below(40)) }
+  split = 5 + rng.below(31)
+  var pools: List<(Int, Int)> = [
+    (split, broods[..split].sum()),
+    (40 - split, broods[split..].sum()),
+  ]
+  rng.shuffle(edit pools)
+  rng.shuffle(edit broods)
+  add_pools(edit given, pools, broods)
+  expect score(given, search(given).seats) == (0, 0)
+}
