@@ -148,7 +148,37 @@ fn Search.estimate(self, limits: Limits) -> Estimate? {
   won = try matching.cheapest(capacities, bidders)
   seats: List<Size?> = won.map(bid => if bid.slot == outside { none } else { bid.slot })
   cost = won.sum(bid => Int(bid.cost)) + (@puzzle.place_count() - open.size) * @mismatch_cost
-  Estimate { cost, lean: @find_lean(seats, open, limits), seats }
+  least_cost = max(cost, @shortfall(open, limits) * @mismatch_cost)
+  Estimate { cost: least_cost, lean: @find_lean(seats, open, limits), seats }
+}
+
+// How many places can't be filled under the right parent, even if each role's room goes to the
+// parents with the most children. The matching can't see this, since it leans on them all at once.
+fn Search.shortfall(self, open: [List<Choice>], limits: Limits) -> Int {
+  var broods = List.filled(@puzzle.posts.size, Map<Size, Int>())
+  for member, choices in open {
+    parent = @puzzle.members[member].parent else continue
+    for choice in choices {
+      parent_role = @puzzle.posts[choice.role].parent else continue
+      if open[parent].any(other => other.role == parent_role) {
+        broods[choice.role].increment(parent)
+      }
+    }
+  }
+
+  room = @room(limits)
+  var short = 0
+  for role, post in @puzzle.posts {
+    parent_role = post.parent else continue
+    var assured = 0, offers = List<Int>()
+    for parent, children in broods[role] {
+      if limits.held.has(parent) { assured += children } else { offers.push(children) }
+    }
+
+    short += max(post.count - assured - offers.sorted().last_items(room[parent_role]).sum(), 0)
+  }
+
+  short
 }
 
 // How many of each role's places aren't held.
@@ -169,8 +199,9 @@ fn Search.open_choices(self, limits: Limits) -> List<List<Choice>> {
   })
 }
 
-// Picks the role with the least room, and for it the parent with the most children. Settling one
-// role before the next, hardest member first, shows up a wrong guess while it's still recent.
+// Picks the role with the least room, or of those the one that needs the most children, and for it
+// the parent with the most children. Settling one role before the next, hardest first, shows up a
+// wrong guess while it's still recent.
 fn Search.find_lean(self, seats: [Size?], open: [List<Choice>], limits: Limits) -> (Size, Size)? {
   var leans = List<(Size, Size)>(), child_counts = List.filled(seats.size, 0)
   for member, seat in seats {
@@ -184,7 +215,12 @@ fn Search.find_lean(self, seats: [Size?], open: [List<Choice>], limits: Limits) 
   }
 
   room = @room(limits)
-  leans.min_by(((parent, role)) => (room[role], role, -child_counts[parent]))
+  var needs = List.filled(room.size, 0)
+  for post in @puzzle.posts {
+    if post.parent is some(role) { needs[role] += post.count }
+  }
+
+  leans.min_by(((parent, role)) => (room[role], -needs[role], role, -child_counts[parent]))
 }
 
 fn Search.price(self, choice: Choice, has_parent: Bool) -> Int {
