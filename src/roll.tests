@@ -48,6 +48,27 @@ test "an unreadable process isn't blamed, and doesn't displace one that's known 
     == [:unfilled(1, 0, [:unread_files("/south")])]
 }
 
+// Five pools of three bosses. Each boss has a brood, and only the totals show which pool it's in.
+test "a healthy site that can't be read is unverified, and nobody in it is blamed" {
+  var text = "", processes = List<Process>()
+  for pool, workers in [21, 22, 31, 33, 31] {
+    text.add("role boss{pool}\nprogram boss\ncount 3\n")
+    text.add("role sign{pool}\nprogram sign\ncount {workers}\nparent boss{pool}\nholds /log\n")
+  }
+
+  for brood in [10, 4, 11, 4, 7, 12, 6, 14, 11, 9, 11, 11, 3, 15, 10] {
+    boss = 2 + processes.size
+    processes.push(process(boss, "boss"))
+    for at in 1..=brood {
+      processes.push(locked(process(boss + at, "sign", parent: boss)))
+    }
+  }
+
+  findings = findings_of(text, processes)
+  expect findings.count(finding => not finding.is_doubt()) == 0
+  expect findings.size == 138
+}
+
 // The rest compares whole roll calls with the model in sites.tests.
 
 fn call_shuffled(edit rng: random.Rng, site: Site) -> Roll {
