@@ -133,6 +133,7 @@ test "with no effort to spare, a flawless seating is still found" (seed: u32) {
     least = least_score(given, [])
     expect score(given, found.seats) is not none
     if found.is_best or least == (0, 0) { expect score(given, found.seats) == least }
+    if least is some((0, _)) { expect score(given, found.seats) is some((0, _)) }
   }
 }
 
@@ -149,6 +150,20 @@ test "pools that can be filled are filled, however they were dealt" (seed: u32) 
   rng.shuffle(edit broods)
   add_pools(edit given, pools, broods)
   expect score(given, search(given, effort: 0).seats) == (0, 0)
+}
+
+test "with no effort to spare, what can't be read never turns into a mismatch" (seed: u32) {
+  var rng = random.new(seed), given = Puzzle { posts: [], members: [] }
+  var broods = List.filled_by(12, _ => 1 + rng.below(5))
+  pools = broods.chunks(2 + rng.below(3)).map(dealt => (dealt.size, dealt.sum()))
+  rng.shuffle(edit broods)
+  add_pools(edit given, pools, broods)
+  for edit one in given.members {
+    if rng.below(4) > 0 { continue }
+    for edit choice in one.choices { choice.flaw_count = rng.below(3) }
+  }
+
+  expect score(given, search(given, effort: 0).seats) is some((0, _))
 }
 
 test "one child too many is one extra, however many parents look alike" {
