@@ -16,7 +16,8 @@ const usual_effort = 500_000
 // fewer mismatches, or as many with fewer flaws.
 pub data Seating { seats: List<Size?>, is_best: Bool }
 
-// If there's a flawless seating, this finds one, whatever the effort.
+// Whatever the effort, this finds a flawless seating if there is one, or else one with no mismatch
+// if there is one.
 pub fn search(puzzle: Puzzle, effort: Int = usual_effort) -> Seating {
   var seats = List<Size?>.filled(puzzle.members.size, none), is_best = true
 
@@ -105,8 +106,12 @@ fn Search.goes_on_with(edit self, estimate: Estimate) -> Bool {
   // A branch that may have a flawless seating is never given up until one has been found.
   claim if estimate.cost == 0 and @best_cost > 0 { result }
 
+  // Nor is one that may have only doubts, while the best so far blames somebody.
+  claim if estimate.cost < @mismatch_cost <= @best_cost { result }
+
   if estimate.cost >= @best_cost { return false }
   if estimate.cost == 0 or not @has_backed_up { return true }
+  if estimate.cost < @mismatch_cost <= @best_cost { return true }
   if estimate.cost <= @ceiling and @effort_left > 0 { return true }
   @least_skipped = min(@least_skipped, estimate.cost)
   false
