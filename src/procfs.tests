@@ -57,6 +57,15 @@ test "each state letter is understood" {
     == [:running, :running, :running, :stopped, :stopped, :zombie, :zombie]
 }
 
+test "a kernel thread's name isn't cut" {
+  boot()
+  start(20, "placeholder")
+  write("/proc/20/stat", status_line(20, "pool_workqueue_release", "I"))
+  write("/proc/20/cmdline", "")
+  role = Role { name: "pool", program: "pool_workqueue_release", folder: "/" }
+  expect roll.call([role], take_snapshot([role])).findings == []
+}
+
 test "a file is the same by any name" {
   boot()
   start(20, "tide", folder: "/srv", holds: ["/srv/tide"])
