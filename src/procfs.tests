@@ -66,6 +66,20 @@ test "a kernel thread's name isn't cut" {
   expect roll.call([role], take_snapshot([role])).findings == []
 }
 
+test "a name that /proc gives in full is found at any length, and isn't taken for a longer one" {
+  name = "k".repeat(each(1..64))
+  boot()
+  start(20, "placeholder")
+  write("/proc/20/stat", status_line(20, name))
+  write("/proc/20/cmdline", "")
+  role = Role { name: "thread", program: name, folder: "/" }
+  expect roll.call([role], take_snapshot([role])).findings == []
+
+  // Only a name of just 15 bytes may have been cut.
+  longer = Role { ..role, program: "{name}2" }
+  expect (roll.call([longer], take_snapshot([longer])).findings == []) == (name.size == 15)
+}
+
 test "a file is the same by any name" {
   boot()
   start(20, "tide", folder: "/srv", holds: ["/srv/tide"])
