@@ -29,11 +29,11 @@ pub spec fn is_candidate(process: Process, role: Role) -> Bool {
     and every words in role.arguments { are_side_by_side(words, process.command_line) }
 }
 
-// Linux keeps 15 bytes of a name. Unless the process's title has the whole name, the first word
-// that may have the rest decides, if there is one.
+// Linux keeps 15 bytes of a name, unless it's a kernel thread's. If the process's title doesn't
+// have the whole name, the first word that may have the rest decides, if there is one.
 pub spec fn is_called(process: Process, program: Str) -> Bool {
-  if program.size < 15 { return process.name == program.bytes }
-  if process.name != program.bytes[..15] { return false }
+  if process.name.size != 15 { return process.name == program.bytes }
+  if not process.name.is_prefix_of(program.bytes) { return false }
   words = process.command_line
   title = words.first() else return true
   if any start in 0..title.size { is_named_at(start, title, program) } { return true }
@@ -72,11 +72,16 @@ spec fn are_side_by_side(words: [Text], command_line: [Text]) -> Bool {
 // The name that Linux gives a process that runs this program.
 pub fn short_name(program: Str) -> [u8] { program.bytes.first_items(max_name_bytes) }
 
+// Whether a process of this name could be running the program. A kernel thread's name isn't cut.
+pub fn may_run(name: [u8], program: Str) -> Bool {
+  name == short_name(program) or name == program.bytes
+}
+
 pub fn runs_program(process: Process, program: Str) -> Bool {
   claim result == is_called(process, program)
 
-  if process.name != short_name(program) { return false }
-  if process.name.size < max_name_bytes { return true }
+  if not may_run(process.name, program) { return false }
+  if process.name.size != max_name_bytes { return true }
 
   // The name may have been cut. The rest is usually in the first word, which a daemon may have made
   // into a title such as `NAME: idle`.

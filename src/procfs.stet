@@ -70,7 +70,7 @@ fn read_process(pid: Int, roles: [Role]) -> Process {
   home: Path = "/proc/{pid}"
   Status { name, state, parent_pid, thread_count, started } = read_status(home)
   var process = Process { id: Identity { started, pid }, parent_pid, state, name }
-  if not roles.any(role => fit.short_name(role.program) == process.name) { return process }
+  if not roles.any(role => fit.may_run(process.name, role.program)) { return process }
 
   // If only its first thread has ended, a process looks like a zombie but is still at work.
   thread = if state is :zombie and thread_count > 1 { live_thread(home) else home } else { home }
