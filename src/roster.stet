@@ -7,6 +7,9 @@ pub const max_count = 4_194_304
 
 pub type Count = Int where 0 <= it <= max_count
 
+// Keeps a file from every process outside a role, or with `allows_reading`, only from writers.
+pub data Ban { path: Text, allows_reading: Bool = false }
+
 pub data Role {
   name: Text,
   program: Text,
@@ -16,22 +19,47 @@ pub data Role {
   parent: Size? = none,  // the position of the parent's role in the roster
   folder: Text? = none,
   holds: List<Text> = [],
+  writes: List<Text> = [],       // these have to be open for writing, and aren't in `holds` as well
+  bans: List<Ban> = [],          // one for each path, in order of path
+  shares_with: List<Size> = [],  // the positions of the roles that its bans don't cover
+}
+
+// Whether the bans of the role at `position` cover a process that has this seat.
+pub fn Role.bans_cover(self, position: Size, seat: Size?) -> Bool {
+  own = seat else return true
+  own != position and not @shares_with.has(own)
 }
 
 // Line 0 stands for the roster as a whole.
 pub data Mistake { line_number: Int, message: Text }
 
-table Setting | usage: Str          | may_repeat: Bool {
-  program     | "program NAME"      | false
-  arguments   | "arguments WORD..." | true
-  count       | "count NUMBER"      | false
-  parent      | "parent ROLE"       | false
-  folder      | "folder PATH"       | false
-  holds       | "holds PATH"        | true
+table Setting  | usage: Str          | may_repeat: Bool {
+  program      | "program NAME"      | false
+  arguments    | "arguments WORD..." | true
+  count        | "count NUMBER"      | false
+  parent       | "parent ROLE"       | false
+  folder       | "folder PATH"       | false
+  holds        | "holds PATH"        | true
+  holds_alone  | "holds-alone PATH"  | true
+  writes_alone | "writes-alone PATH" | true
+  shares_with  | "shares-with ROLE"  | true
 }
 
-// A role as it's written, before its parent has been looked up.
-type Draft { role: Role, parent_name: Text? = none, line_number: Int, lines: Map<Setting, Int> }
+fn Setting.keyword(self) -> Str { @usage.cut(' ').0 }
+
+// A line that asks for a file to be open.
+data Need { path: Text, is_writing: Bool, line_number: Int }
+
+// A role as it's written, before the roles that it names have been looked up.
+type Draft {
+  role: Role,
+  parent_name: Text? = none,
+  sharers: List<(Text, Int)> = [],  // each role that it shares with, and the line that says so
+  needs: List<Need> = [],
+  bans: List<Ban> = [],
+  line_number: Int,
+  lines: Map<Setting, Int>,
+}
 
 // Returns the roles in order of name, so that nothing can depend on the order they were written in.
 pub fn parse(text: Str) -> List<Role> {
@@ -55,9 +83,14 @@ pub fn parse(text: Str) -> List<Role> {
 
   var roles = List<Role>()
   for draft in drafts {
-    var role = draft.role
+    var role = draft.with_files()
     if draft.parent_name is some(name) {
       role.parent = positions.get(name) else fail draft.parent_mistake("there's no role {name}")
+    }
+
+    for (name, line_number) in draft.sharers {
+      sharer = positions.get(name) else fail mistake(line_number, "there's no role {name}")
+      role.shares_with.push_unique(sharer)
     }
 
     roles.push(role)
@@ -67,6 +100,7 @@ pub fn parse(text: Str) -> List<Role> {
     fail drafts[position].parent_mistake("role {roles[position].name} is its own ancestor")
   }
 
+  refuse_clashes(roles, drafts)
   roles
 }
 
@@ -84,8 +118,8 @@ fn read_drafts(text: Str) -> List<Draft> {
       continue
     }
 
-    setting = Setting.from_name(keyword) else {
-      known = Setting.all.map(each_one => each_one.name).join(", ")
+    setting = Setting.all.first_where(each_one => each_one.keyword() == keyword) else {
+      known = Setting.all.map(each_one => each_one.keyword()).join(", ")
       fail mistake(line_number, "`{keyword}` isn't one of: role, {known}")
     }
 
@@ -102,7 +136,7 @@ fn Draft.apply(edit self, setting: Setting, values: [Text], line_number: Int) {
   }
 
   if @lines.has(setting) and not setting.may_repeat {
-    fail mistake(line_number, "role {@role.name} already has a `{setting.name}` line")
+    fail mistake(line_number, "role {@role.name} already has a `{setting.keyword()}` line")
   }
 
   @lines[setting] = line_number
@@ -113,7 +147,54 @@ fn Draft.apply(edit self, setting: Setting, values: [Text], line_number: Int) {
     :count => @role.count = parse_count(value, line_number)
     :parent => @parent_name = value
     :folder => @role.folder = parse_path(value, line_number)
-    :holds => @role.holds.push_unique(parse_path(value, line_number))
+    :holds | :holds_alone | :writes_alone => {
+      path = parse_path(value, line_number)
+      is_writing = setting is :writes_alone
+      @needs.push(Need { path, is_writing, line_number })
+      if setting is not :holds { @bans.push(Ban { path, allows_reading: is_writing }) }
+    }
+    :shares_with => @sharers.push((value, line_number))
+  }
+}
+
+// Where several lines name one path, only the strictest need and the strictest ban are kept.
+fn Draft.with_files(self) -> Role {
+  var role = Role { ..@role, bans: @bans.sorted_by(ban => (ban.path[..], ban.allows_reading)) }
+  role.bans.dedup_by(ban => ban.path[..])
+  for need in @needs {
+    if need.is_writing {
+      role.writes.push_unique(need.path)
+    } else {
+      role.holds.push_unique(need.path)
+    }
+  }
+
+  role.holds.retain(path => not role.writes.has(path))
+  role
+}
+
+// No site could meet a roster that both asks for a file to be open and bans it. Paths are compared
+// as they're spelled, since only a look can tell which names are one file.
+fn refuse_clashes(roles: [Role], drafts: [Draft]) {
+  var bans_on = Map<Text, List<(Size, Ban)>>()
+  for owner, role in roles {
+    for ban in role.bans { bans_on.get_or_insert(ban.path, []).push((owner, ban)) }
+  }
+
+  for position, draft in drafts {
+    if draft.role.count == 0 { continue }
+    for need in draft.needs {
+      bans = bans_on.get(need.path) else continue
+      for (owner, ban) in bans {
+        if ban.allows_reading and not need.is_writing { continue }
+        if not roles[owner].bans_cover(owner, position) { continue }
+        verb = if need.is_writing { "write" } else { "hold" }
+        fail mistake(
+          need.line_number,
+          "role {draft.role.name} has to {verb} {need.path}, but role {roles[owner].name} bans that",
+        )
+      }
+    }
   }
 }
 

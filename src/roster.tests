@@ -55,7 +55,8 @@ test "a mistake is refused with its line" {
   expect refusal("role a\nholds /a b") == "2: expected `holds PATH`"
   expect refusal("role a\nfolder srv") == "2: expected a path that begins with /"
   expect refusal("role a\nhold /a")
-    == "2: `hold` isn't one of: role, program, arguments, count, parent, folder, holds"
+    == "2: `hold` isn't one of: role, program, arguments, count, parent, folder, holds, "
+      + "holds-alone, writes-alone, shares-with"
 }
 
 test "a count is a whole number that Linux could run" {
@@ -71,8 +72,77 @@ test "a parent has to be another role, above this one" {
     == "3: role a is its own ancestor"
 }
 
+const banning = """
+  role writer
+    program sign
+    writes-alone /sign
+    holds /sign
+    holds-alone /lock
+    holds /font
+    writes-alone /log
+    holds-alone /log
+    shares-with reader
+    shares-with reader
+  role reader
+    program tide
+  """
+
+test "each path is one need and one ban, the strictest that was given" {
+  expect parse(banning)[1] == Role {
+    name: "writer",
+    program: "sign",
+    holds: ["/lock", "/font"],
+    writes: ["/sign", "/log"],
+    bans: [
+      Ban { path: "/lock" },
+      Ban { path: "/log" },
+      Ban { path: "/sign", allows_reading: true },
+    ],
+    shares_with: [0],
+  }
+}
+
+test "a ban needs an absolute path, and is shared with a role of the roster" {
+  expect refusal("role a\n{each("holds-alone", "writes-alone")} log")
+    == "2: expected a path that begins with /"
+  expect refusal("role a\nshares-with b c") == "2: expected `shares-with ROLE`"
+  expect refusal("role a\nprogram a\nshares-with b\nshares-with a") == "3: there's no role b"
+}
+
+// Role a's lines start at line 3, and role b's two lines after them.
+fn refusal_of_pair(of_a: Str, of_b: Str) -> Text {
+  refusal("role a\nprogram a\n{of_a}\nrole b\nprogram b\n{of_b}")
+}
+
+test "a role can't be asked to open what another bans for it" {
+  expect refusal_of_pair("holds-alone /x", "holds /x")
+    == "6: role b has to hold /x, but role a bans that"
+  expect refusal_of_pair("holds-alone /x", "holds-alone /x")
+    == "3: role a has to hold /x, but role b bans that"
+  expect refusal_of_pair("count 0\n{each("holds", "writes")}-alone /x", "writes-alone /x")
+    == "7: role b has to write /x, but role a bans that"
+  expect refusal_of_pair("holds /x\nwrites-alone /x", "writes-alone /x")
+    == "4: role a has to write /x, but role b bans that"
+}
+
+test "reading, sharing, a count of 0 or another spelling is no clash" {
+  expect refusal_of_pair("writes-alone /x", "holds /x") == "accepted"
+  expect refusal_of_pair("holds-alone /x\nshares-with b", "holds /x") == "accepted"
+  expect refusal_of_pair("holds-alone /x", "holds /x\ncount 0") == "accepted"
+  expect refusal_of_pair("holds-alone /x", "holds-alone /./x") == "accepted"
+}
+
+test "sharing goes one way, and isn't passed on" {
+  expect refusal_of_pair("writes-alone /x\nshares-with b", "writes-alone /x")
+    == "3: role a has to write /x, but role b bans that"
+  expect refusal_of_pair(
+    "holds-alone /x\nshares-with b",
+    "shares-with c\nrole c\nprogram c\nholds /x",
+  ) == "10: role c has to hold /x, but role a bans that"
+}
+
 test "a damaged roster is read or refused, and never crashes" (position: u16, new_byte: u8?) {
-  var bytes = copy sample.bytes
+  var bytes = copy each(sample, banning).bytes
   index = Int(position) % bytes.size
   if new_byte is some(byte) { bytes[index] = byte } else { bytes.truncate(index) }
   roles = parse(bytes.utf8_lossy()) catch _ { return }
