@@ -39,13 +39,21 @@ pub fn start(
   folder: Str = "/",
   holds: [Str] = [],
   state: Str = "S",
+  writes: [Str] = [],
 ) {
   name = fit.short_name(command.cut(' ').0).utf8_lossy()
   write("/proc/{pid}/stat", status_line(pid, name, state, parent, started: pid))
   write("/proc/{pid}/cmdline", if state == "Z" { "" } else { "{command} ".replace(" ", "\0") })
   link("/proc/{pid}/cwd", folder)
   io.make_folders("/proc/{pid}/fd")
-  for descriptor, path in holds { link("/proc/{pid}/fd/{descriptor}", path) }
+  for descriptor, path in holds { open(pid, descriptor, path, "0100000") }
+  for at, path in writes { open(pid, holds.size + at, path, "0100001") }
+}
+
+// The flags are open(2)'s, in octal.
+pub fn open(pid: Int, descriptor: Int, path: Str, flags: Str) {
+  link("/proc/{pid}/fd/{descriptor}", path)
+  write("/proc/{pid}/fdinfo/{descriptor}", "pos:\t0\nflags:\t{flags}\nmnt_id:\t25\n")
 }
 
 pub fn end(pid: Int) { io.remove_tree("/proc/{pid}") }

@@ -8,6 +8,7 @@ pub type Flaw =
   | wrong_parent(role: Size)
   | wrong_folder(Text)
   | not_holding(Text)
+  | not_writing(Text)
   | missing_path(Text)
   | unread_folder
   | unread_files(Text)
@@ -16,7 +17,8 @@ pub type Flaw =
 // Whether this only says that something couldn't be checked, and not that it's wrong.
 pub fn Flaw.is_doubt(self) -> Bool {
   match self {
-    :not_running | :wrong_parent(_) | :wrong_folder(_) | :not_holding(_) | :missing_path(_) => false
+    :not_running | :wrong_parent(_) | :wrong_folder(_) => false
+    :not_holding(_) | :not_writing(_) | :missing_path(_) => false
     :unread_folder | :unread_files(_) | :unread_path(_) => true
   }
 }
@@ -160,7 +162,8 @@ fn has_arguments(command_line: [Text], words: [Text]) -> Bool {
 pub spec fn is_seen_at_work(process: Process, role: Role, seen: Snapshot) -> Bool {
   process.state is :running
     and (if role.folder is some(path) { is_seen_in(process, path, seen) } else { true })
-    and every path in role.holds { is_seen_holding(process, path, seen) }
+    and (every path in role.holds { is_seen_holding(process, path, seen) })
+    and every path in role.writes { is_seen_writing(process, path, seen) }
 }
 
 spec fn is_seen_in(process: Process, path: Str, seen: Snapshot) -> Bool {
@@ -171,10 +174,15 @@ spec fn is_seen_holding(process: Process, path: Str, seen: Snapshot) -> Bool {
   seen.targets.get(path) is some(:found(file)) and process.open_files.has(file)
 }
 
+spec fn is_seen_writing(process: Process, path: Str, seen: Snapshot) -> Bool {
+  seen.targets.get(path) is some(:found(file)) and process.written_files.has(file)
+}
+
 // The role asks about a folder or a file, and whether the process has it couldn't be read.
 pub spec fn is_unread(process: Process, role: Role, seen: Snapshot) -> Bool {
   (role.folder is some(path) and is_folder_unread(process, path, seen))
-    or any path in role.holds { is_file_unread(process, path, seen) }
+    or (any path in role.holds { is_file_unread(process, path, seen) })
+    or any path in role.writes { is_writing_unread(process, path, seen) }
 }
 
 // What could be read is enough to show that the process isn't at work in the role.
@@ -183,8 +191,11 @@ pub spec fn is_seen_failing(process: Process, role: Role, seen: Snapshot) -> Boo
     or (role.folder is some(path)
       and not is_seen_in(process, path, seen)
       and not is_folder_unread(process, path, seen))
-    or any path in role.holds {
+    or (any path in role.holds {
       not is_seen_holding(process, path, seen) and not is_file_unread(process, path, seen)
+    })
+    or any path in role.writes {
+      not is_seen_writing(process, path, seen) and not is_writing_unread(process, path, seen)
     }
 }
 
@@ -201,6 +212,14 @@ spec fn is_file_unread(process: Process, path: Str, seen: Snapshot) -> Bool {
       and not process.open_files.has(file))
 }
 
+spec fn is_writing_unread(process: Process, path: Str, seen: Snapshot) -> Bool {
+  target = seen.targets.get(path)
+  target is some(:unreadable)
+    or (target is some(:found(file))
+      and process.has_unread_files
+      and not process.written_files.has(file))
+}
+
 // Leaves out the parent, since that depends on where the other processes are placed.
 pub fn flaws(process: Process, role: Role, seen: Snapshot) -> List<Flaw> {
   claim result.is_empty() == is_seen_at_work(process, role, seen)
@@ -214,7 +233,9 @@ pub fn flaws(process: Process, role: Role, seen: Snapshot) -> List<Flaw> {
     found.push(flaw)
   }
 
-  found + role.holds.filter_map(path => file_flaw(process, path, seen))
+  found
+    + role.holds.filter_map(path => file_flaw(process, path, seen))
+    + role.writes.filter_map(path => writing_flaw(process, path, seen))
 }
 
 fn folder_flaw(process: Process, path: Str, seen: Snapshot) -> Flaw? {
@@ -232,5 +253,14 @@ fn file_flaw(process: Process, path: Str, seen: Snapshot) -> Flaw? {
     :unreadable => :unread_path(path)
     :found(file) if process.open_files.has(file) => none
     :found(_) => if process.has_unread_files { :unread_files(path) } else { :not_holding(path) }
+  }
+}
+
+fn writing_flaw(process: Process, path: Str, seen: Snapshot) -> Flaw? {
+  match seen.target(path) {
+    :missing => :missing_path(path)
+    :unreadable => :unread_path(path)
+    :found(file) if process.written_files.has(file) => none
+    :found(_) => if process.has_unread_files { :unread_files(path) } else { :not_writing(path) }
   }
 }

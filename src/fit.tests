@@ -111,3 +111,13 @@ test "a path that's missing can't be held, and one that can't be looked up is a 
   expect flaws_as(Role { ..writer, folder: "/private", holds: ["/gone"] }, process(2, "sign"))
     == [:unread_path("/private"), :missing_path("/gone")]
 }
+
+test "a file that the role writes has to be open for writing" {
+  logger = Role { name: "logger", program: "log", writes: ["/log"] }
+  expect flaws_as(logger, process(2, "log", writes: ["/log"])) == []
+  expect flaws_as(logger, process(2, "log", holds: [each("/log", "/tide")], writes: ["/north"]))
+    == [:not_writing("/log")]
+  expect flaws_as(logger, locked(process(2, "log"))) == [:unread_files("/log")]
+  expect flaws_as(Role { ..logger, writes: ["/gone", "/private"] }, process(2, "log"))
+    == [:missing_path("/gone"), :unread_path("/private")]
+}

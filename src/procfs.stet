@@ -20,9 +20,11 @@ pub fn take_snapshot(roles: [Role]) -> Snapshot {
   pids = list_numbers("/proc")
   if pids.is_empty() { fail NotMounted {} }
 
+  targets = look_up_paths(roles)
+  banned = banned_files(roles, targets)
   var processes = List<Process>(), unreadable_pids = List<Int>()
   for pid in pids {
-    process = read_process(pid, roles) catch _ {
+    process = read_process(pid, roles, banned) catch _ {
       if not has_gone(pid) { unreadable_pids.push(pid) }
       continue
     }
@@ -32,7 +34,7 @@ pub fn take_snapshot(roles: [Role]) -> Snapshot {
 
   Snapshot {
     processes: snapshot.family_tree(processes),
-    targets: look_up_paths(roles),
+    targets,
     unreadable_pids,
     is_partial: not pids.has(1),  // There's always a pid 1, so it's only left out when others are.
   }
@@ -51,10 +53,23 @@ fn look_up_paths(roles: [Role]) -> Map<Text, Target> {
   var targets = Map<Text, Target>()
   for role in roles {
     if role.folder is some(path) { targets[path] = look_up(system.any_path(path)) }
-    for path in role.holds { targets[path] = look_up(system.any_path(path)) }
+
+    // A role only bans what it holds or writes.
+    for path in role.holds + role.writes { targets[path] = look_up(system.any_path(path)) }
   }
 
   targets
+}
+
+fn banned_files(roles: [Role], targets: Map<Text, Target>) -> Set<FileId> {
+  var files = Set<FileId>()
+  for role in roles {
+    for ban in role.bans {
+      if targets[ban.path] is :found(file) { files.add(file) }
+    }
+  }
+
+  files
 }
 
 // Never opens the file, since opening a serial port can reset what's attached to it.
@@ -66,7 +81,7 @@ fn look_up(path: Path) -> Target {
 
 // Reads no more than the roster asks about. That's quicker, and keeps an unrelated process that's
 // stuck on a dead disk from holding up the checker.
-fn read_process(pid: Int, roles: [Role]) -> Process {
+fn read_process(pid: Int, roles: [Role], banned: Set<FileId>) -> Process {
   home: Path = "/proc/{pid}"
   Status { name, state, parent_pid, thread_count, started } = read_status(home)
   var process = Process { id: Identity { started, pid }, parent_pid, state, name }
@@ -82,7 +97,9 @@ fn read_process(pid: Int, roles: [Role]) -> Process {
     process.folder = folder
   }
 
-  if claimed.any(role => not role.holds.is_empty()) { read_open_files(thread, edit process) }
+  if claimed.any(role => not role.holds.is_empty() or not role.writes.is_empty()) {
+    read_open_files(thread, banned, edit process)
+  }
 
   // If the pid has passed on, some of those details belong to another process.
   if read_status(home).started != started { fail io.error(home, :changed) }
@@ -99,7 +116,7 @@ fn live_thread(home: Path) -> Path? {
   none
 }
 
-fn read_open_files(thread: Path, edit process: Process) {
+fn read_open_files(thread: Path, banned: Set<FileId>, edit process: Process) {
   descriptors = list_numbers("{thread}/fd") catch _ {
     process.has_unread_files = true
     return
@@ -108,11 +125,35 @@ fn read_open_files(thread: Path, edit process: Process) {
   process.has_unread_files = false
   for descriptor in descriptors {
     match look_up("{thread}/fd/{descriptor}") {
+      :found(file) if banned.has(file) => read_banned_file(thread, descriptor, file, edit process)
       :found(file) => process.open_files.add(file)
       :missing => {}  // It has been closed since the listing.
       :unreadable => process.has_unread_files = true
     }
   }
+}
+
+// A banned file takes one more read, to tell whether it's open for writing.
+fn read_banned_file(thread: Path, descriptor: Int, file: FileId, edit process: Process) {
+  info = io.read("{thread}/fdinfo/{descriptor}") catch _ { List<u8>() }
+
+  // If the descriptor has been closed or reused since, that says nothing of this file.
+  target = look_up("{thread}/fd/{descriptor}")
+  if target is :missing or (target is :found(other) and other != file) { return }
+
+  process.open_files.add(file)
+  match is_for_writing(info) {
+    some(is_writing) => if is_writing { process.written_files.add(file) }
+    none => process.has_unread_files = true
+  }
+}
+
+// The line is `flags: OCTAL`, as in proc_pid_fdinfo(5). Its low bits are 1 for O_WRONLY, and 2 for
+// O_RDWR. Appending needs one of those.
+fn is_for_writing(info: [u8]) -> Bool? {
+  line = try info.split('\n').first_where(each_one => each_one.starts_with("flags:"))
+  flags = try (try line.cut(':').1).trim().parse_digits(8)
+  flags % 4 is 1 | 2
 }
 
 fn read_status(folder: Path) -> Status {

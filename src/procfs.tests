@@ -160,3 +160,45 @@ test "a process whose threads have all ended is a zombie, even if one ends after
   io.make_folders("/proc/20/task/21")
   expect take_snapshot([reader]).processes[1].state == :zombie
 }
+
+fn logger() -> Role {
+  roster.parse("role logger\nprogram log\nwrites-alone /srv/log")[0]
+}
+
+test "write-only, read-write and append are writing, and nothing else is" {
+  (flags, is_writing) = each(
+    ("0100001", true),
+    ("02100002", true),
+    ("0102001", true),
+    ("0100000", false),
+    ("0102000", false),    // O_APPEND, but read-only
+    ("010000000", false),  // O_PATH
+    ("0100003", false),    // only for ioctl
+  )
+  boot()
+  start(20, "log", holds: ["/srv/log"], writes: ["/srv/tide"])
+  fake_proc.open(20, 7, "/srv/log", flags)
+  fake_proc.open(20, 8, "/srv/log", "0100000")
+  expect flaws_as(logger()) == if is_writing { [] } else { [:not_writing("/srv/log")] }
+}
+
+test "a file whose flags can't be read is neither written nor not" {
+  boot()
+  start(20, "log", writes: ["/srv/log"])
+  if each(true, false) {
+    io.remove("/proc/20/fdinfo/0")
+  } else {
+    write("/proc/20/fdinfo/0", "pos:")
+  }
+
+  expect flaws_as(logger()) == [:unread_files("/srv/log")]
+}
+
+test "the flags of a descriptor that has been reused aren't taken for the banned file's" {
+  boot()
+  start(20, "log", writes: ["/srv/tide"])
+  :found(log) = look_up("/srv/log") else panic("it exists")
+  var process = samples.process(20, "log")
+  read_banned_file("/proc/20", each(0, 1), log, edit process)
+  expect process == samples.process(20, "log")
+}

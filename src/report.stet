@@ -216,6 +216,7 @@ fn explain(roles: [Role], seen: Snapshot, at: Size, flaws: [Flaw]) -> Text {
       "has {parent_of(process, seen)} as its parent, not a member of {roles[role].name}"
     :wrong_folder(path) => "isn't working in {path}"
     :not_holding(path) => "doesn't hold {path} open"
+    :not_writing(path) => "doesn't hold {path} open for writing"
     :missing_path(path) => "needs {path}, which doesn't exist"
     :unread_folder => "has a working folder that can't be read"
     :unread_files(path) => "has open files that can't be read, so may not hold {path}"

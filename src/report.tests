@@ -48,6 +48,8 @@ test "a misplaced member is one line, with every reason" {
     == ["misplaced: reader: pid 10 isn't working in /srv; doesn't hold /tide open"]
   expect lines_for([process(2, "a")], "role a\nprogram a\nholds /gone")
     == ["misplaced: a: pid 2 needs /gone, which doesn't exist"]
+  expect lines_for([process(2, "a")], "role a\nprogram a\nholds /log\nwrites-alone /log")
+    == ["misplaced: a: pid 2 doesn't hold /log open for writing"]
 }
 
 test "a path that can't be looked up leaves the member unverified" {

@@ -16,6 +16,7 @@ pub fn process(
   folder: Str = "/",
   holds: [Str] = [],
   state: State = :running,
+  writes: [Str] = [],
 ) -> Process {
   words: List<Text> = command.words().map(word => copy word)
   Process {
@@ -25,14 +26,21 @@ pub fn process(
     name: copy fit.short_name(words[0]),
     command_line: if state is :zombie { [] } else { words },
     folder: file(folder),
-    open_files: Set.of(holds.map(path => file(path))),
+    open_files: Set.of((holds + writes).map(path => file(path))),
+    written_files: Set.of(writes.map(path => file(path))),
     has_unread_files: false,
   }
 }
 
 // The same process as another user sees it.
 pub fn locked(readable: Process) -> Process {
-  Process { ..readable, folder: none, open_files: Set(), has_unread_files: true }
+  Process {
+    ..readable,
+    folder: none,
+    open_files: Set(),
+    written_files: Set(),
+    has_unread_files: true,
+  }
 }
 
 pub fn snapshot_of(processes: [Process]) -> Snapshot {

@@ -21,6 +21,7 @@ pub data Process {
   command_line: List<Text> = [],
   folder: FileId? = none,  // none if it wasn't read
   open_files: Set<FileId> = Set(),
+  written_files: Set<FileId> = Set(),  // those open for writing, of the files that have a ban
   has_unread_files: Bool = true,
 }
 
