@@ -12,8 +12,9 @@ pub fn status_line(
   parent: Int = 1,
   threads: Int = 1,
   started: Int = 100,
+  flags: Int = 0x40_0000,
 ) -> Text {
-  "{pid} ({name}) {state} {parent} 7 7 0 -1 4194304 3 1 0 0 0 0 0 0 20 0 {threads} 0 {started} 29 4\n"
+  "{pid} ({name}) {state} {parent} 7 7 0 -1 {flags} 3 1 0 0 0 0 0 0 20 0 {threads} 0 {started} 29 4\n"
 }
 
 pub fn write(path: Str, contents: [u8]) {

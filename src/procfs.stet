@@ -14,30 +14,47 @@ pub NotMounted is Shown {
 }
 
 // The fields that matter in /proc/PID/stat.
-data Status { name: List<u8>, state: State, parent_pid: Int, thread_count: Int, started: Int }
+data Status {
+  name: List<u8>,
+  state: State,
+  is_kernel_thread: Bool = false,
+  parent_pid: Int,
+  thread_count: Int,
+  started: Int,
+}
+
+// PF_KTHREAD, in a process's flags.
+const kernel_thread_flag = 0x20_0000
 
 pub fn take_snapshot(roles: [Role]) -> Snapshot {
-  pids = list_numbers("/proc")
+  var pids = list_numbers("/proc")
   if pids.is_empty() { fail NotMounted {} }
+  is_partial = not pids.has(1)  // There's always a pid 1, so it's only left out when others are.
 
   targets = look_up_paths(roles)
   banned = banned_files(roles, targets)
-  var processes = List<Process>(), unreadable_pids = List<Int>()
-  for pid in pids {
-    process = read_process(pid, roles, banned) catch _ {
-      if not has_gone(pid) { unreadable_pids.push(pid) }
-      continue
+  var processes = List<Process>(), unreadable_pids = List<Int>(), listed = Set<Int>()
+  loop {
+    for pid in pids {
+      process = read_process(pid, roles, banned) catch _ {
+        if not has_gone(pid) { unreadable_pids.push(pid) }
+        continue
+      }
+
+      processes.push(process)
     }
 
-    processes.push(process)
+    // Reading everyone's files takes a while, and an intruder that's replaced sooner than that
+    // would never be seen. So those who have started since are read too, for as long as that
+    // catches up.
+    if banned.is_empty() { break }
+    listed.extend(pids)
+    newcomers = list_numbers("/proc").filter(pid => not listed.has(pid))
+    if newcomers.is_empty() or newcomers.size >= pids.size { break }
+    pids = newcomers
   }
 
-  Snapshot {
-    processes: snapshot.family_tree(processes),
-    targets,
-    unreadable_pids,
-    is_partial: not pids.has(1),  // There's always a pid 1, so it's only left out when others are.
-  }
+  Snapshot { processes: snapshot.family_tree(processes), targets, unreadable_pids, is_partial }
 }
 
 fn list_numbers(folder: Path) -> List<Int> {
@@ -50,6 +67,8 @@ fn has_gone(pid: Int) -> Bool {
 }
 
 fn look_up_paths(roles: [Role]) -> Map<Text, Target> {
+  claim never uses files except [file_details.metadata]
+
   var targets = Map<Text, Target>()
   for role in roles {
     if role.folder is some(path) { targets[path] = look_up(system.any_path(path)) }
@@ -74,35 +93,48 @@ fn banned_files(roles: [Role], targets: Map<Text, Target>) -> Set<FileId> {
 
 // Never opens the file, since opening a serial port can reset what's attached to it.
 fn look_up(path: Path) -> Target {
+  claim never uses files except [file_details.metadata]
+
   found = file_details.metadata(path.any_links(), true) catch _ { return :unreadable }
   metadata = found else return :missing
   :found(FileId { device: metadata.device, inode: metadata.inode })
 }
 
-// Reads no more than the roster asks about. That's quicker, and keeps an unrelated process that's
-// stuck on a dead disk from holding up the checker.
+// Reads no more than the roster asks about. That's quicker, and unless a file is banned, it keeps
+// an unrelated process that's stuck on a dead disk from holding up the checker.
 fn read_process(pid: Int, roles: [Role], banned: Set<FileId>) -> Process {
   home: Path = "/proc/{pid}"
-  Status { name, state, parent_pid, thread_count, started } = read_status(home)
-  var process = Process { id: Identity { started, pid }, parent_pid, state, name }
-  if not roles.any(role => fit.may_run(process.name, role.program)) { return process }
+  Status { name, state, is_kernel_thread, parent_pid, thread_count, started } = read_status(home)
+  var process = Process { id: Identity { started, pid }, parent_pid, state, is_kernel_thread, name }
+  is_named = roles.any(role => fit.may_run(process.name, role.program))
+  is_searched = not banned.is_empty() and not is_kernel_thread
+  if not is_named and not is_searched { return process }
 
   // If only its first thread has ended, a process looks like a zombie but is still at work.
   thread = if state is :zombie and thread_count > 1 { live_thread(home) else home } else { home }
   process.state = read_status(thread).state
-  process.command_line = split_command_line(io.read("{thread}/cmdline"))
+  if is_named {
+    process.command_line = split_command_line(io.read("{thread}/cmdline"))
+  }
 
   claimed = roles.filter(role => fit.answers_to(process, role))
   if claimed.any(role => role.folder is not none) and look_up("{thread}/cwd") is :found(folder) {
     process.folder = folder
   }
 
-  if claimed.any(role => not role.holds.is_empty() or not role.writes.is_empty()) {
+  if is_searched or claimed.any(role => not role.holds.is_empty() or not role.writes.is_empty()) {
     read_open_files(thread, banned, edit process)
   }
 
   // If the pid has passed on, some of those details belong to another process.
-  if read_status(home).started != started { fail io.error(home, :changed) }
+  latest = read_status(home)
+  if latest.started != started { fail io.error(home, :changed) }
+
+  // A thread that ended meanwhile showed no files, though another thread may still have them.
+  if is_searched and latest.state is :zombie and state is not :zombie {
+    return read_process(pid, roles, banned)
+  }
+
   process
 }
 
@@ -170,6 +202,7 @@ fn parse_status(line: [u8]) -> Status? {
   Status {
     name,
     state: state_of(fields[0][0]),
+    is_kernel_thread: ((try fields[6].to_int()) & kernel_thread_flag) != 0,
     parent_pid: try fields[1].to_int(),
     thread_count: try fields[17].to_int(),
     started: try fields[19].to_int(),

@@ -197,8 +197,70 @@ test "a file whose flags can't be read is neither written nor not" {
 test "the flags of a descriptor that has been reused aren't taken for the banned file's" {
   boot()
   start(20, "log", writes: ["/srv/tide"])
-  :found(log) = look_up("/srv/log") else panic("it exists")
   var process = samples.process(20, "log")
-  read_banned_file("/proc/20", each(0, 1), log, edit process)
+  read_banned_file("/proc/20", each(0, 1), log_file(), edit process)
   expect process == samples.process(20, "log")
+}
+
+fn log_file() -> FileId {
+  :found(file) = look_up("/srv/log") else panic("it exists")
+  file
+}
+
+test "a ban has every process's files read, by any name, but not its command line" {
+  boot()
+  link("/journal", "/srv/log")
+  start(20, "tee -a", state: each("S", "T"), writes: ["/journal"])
+  stranger = take_snapshot([logger()]).processes[1]
+  expect stranger.written_files.keys() == [log_file()] and not stranger.has_unread_files
+  expect stranger.command_line == []
+}
+
+test "without a ban on a file that exists, only a stranger's status is read" {
+  boot()
+  start(20, "tee", writes: ["/srv/log"])
+  io.remove("/srv/log")
+  _ = take_snapshot([each(reader, logger())])
+  expect Fs.read.calls.size == 2 and Fs.list.calls.size == 1
+}
+
+test "a stranger whose files are denied isn't wholly unreadable" {
+  boot()
+  start(20, "tee", writes: ["/srv/log"])
+  file_details.chmod("/proc/20/fd", each(0, 0o400))
+  seen = take_snapshot([logger()])
+  expect seen.processes[1].has_unread_files and seen.unreadable_pids == []
+}
+
+test "a kernel thread is known by its flags, and not by its name or its parent" {
+  boot()
+  write("/proc/20/stat", status_line(20, "kworker", "I", parent: 2, flags: 0x420_8060))
+  start(21, "kworker", parent: 2)
+  expect take_snapshot([logger()]).processes
+      .filter(one => one.is_kernel_thread)
+      .map(one => one.id.pid)
+    == [20]
+}
+
+test "a stranger's files are found though its first thread has ended, even during the look" {
+  boot()
+  start(20, "tee", state: "Z")
+  write("/proc/20/stat", status_line(20, "tee", "Z", threads: 2))
+  write("/proc/20/task/21/stat", status_line(21, "worker", threads: 2))
+  write("/proc/20/task/21/fdinfo/3", "flags:\t01\n")
+  io.make_folders("/proc/20/task/21/fd")
+  link("/proc/20/task/21/fd/3", "/srv/log")
+  if each(false, true) {
+    Fs.read.answer_next(:ok(status_line(20, "tee", threads: 2).bytes))
+  }
+
+  stranger = read_process(20, [logger()], Set.of([log_file()]))
+  expect stranger.state == :running and stranger.written_files.keys() == [log_file()]
+}
+
+test "under a ban, a process that replaces another during the look is read too" {
+  boot()
+  start(21, "tee", writes: ["/srv/log"])
+  Fs.list.answer_next(:ok(["1", "20"]))
+  expect take_snapshot([logger()]).processes.map(process => process.id.pid) == [1, 21]
 }

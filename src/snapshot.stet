@@ -17,6 +17,7 @@ pub data Process {
   parent_pid: Int,
   parent: Size? = none,  // the parent's position in the snapshot, if it's there
   state: State = :running,
+  is_kernel_thread: Bool = false,
   name: List<u8>,
   command_line: List<Text> = [],
   folder: FileId? = none,  // none if it wasn't read
