@@ -1,7 +1,8 @@
 // Lists all that's wrong with a seating. The search only proposes the seats, and this decides
 // whether they fill the roster.
+import ./bans
 import ./fit { Flaw }
-import ./roster { Role }
+import ./roster { BanId, Role }
 import ./snapshot { Process, Snapshot }
 
 // A process is named by its position in the snapshot, and a role by its position in the roster.
@@ -9,15 +10,17 @@ pub type Finding =
   | vacancy(role: Size)                                // one place, with nobody for it
   | unfilled(role: Size, at: Size, flaws: List<Flaw>)  // one place, and who should be filling it
   | extra(at: Size, doubts: List<Flaw>)
+  | intruder(ban: BanId, at: Size)  // a process that answers to no role
+  | ban_in_doubt(BanId)
   | unreadable(pid: Int)
   | hidden_processes
 
 // Whether this only says that something couldn't be checked, and not that it's wrong.
 pub fn Finding.is_doubt(self) -> Bool {
   match self {
-    :vacancy(_) | :extra(_, _) => false
+    :vacancy(_) | :extra(_, _) | :intruder(_, _) => false
     :unfilled(_, _, flaws) => flaws.all(flaw => flaw.is_doubt())
-    :unreadable(_) | :hidden_processes => true
+    :ban_in_doubt(_) | :unreadable(_) | :hidden_processes => true
   }
 }
 
@@ -27,7 +30,9 @@ pub spec fn satisfies(roles: [Role], seen: Snapshot, seats: [Size?]) -> Bool {
     and seen.unreadable_pids.is_empty()
     and not seen.is_partial
     and (every role in 0..roles.size { seats.count(seat => seat == role) == roles[role].count })
-    and every at in 0..seats.size { is_in_order(roles, seen, seats, at) }
+    and (every at in 0..seats.size { is_in_order(roles, seen, seats, at) })
+    and (every ban: BanId { not bans.may_be_broken(ban, roles, seen, seats) })
+    and not has_intruder(roles, seen, seats)
 }
 
 // The process fills its place, or else has none and is no business of the roster's.
@@ -56,7 +61,12 @@ pub fn findings(roles: [Role], seen: Snapshot, seats: [Size?]) -> List<Finding> 
   // A real mismatch is never played down as a doubt, and nobody is blamed for being unreadable.
   claim result.any(finding => not finding.is_doubt()) == is_known_wrong(roles, seen, seats)
 
+  ban_ids = bans.listed(roles)
   var found = vacancies(roles, seats) + judge_all(roles, seen, seats)
+  found += ban_ids.flat_map(ban => intruders(ban, roles, seen, seats))
+  found += ban_ids
+    .filter(ban => bans.is_in_doubt(ban, roles, seen, seats))
+    .map(ban => Finding.ban_in_doubt(ban))
 
   // Only `vacancies` makes a vacancy, so nothing else changes their count.
   prove every role in 0..roles.size {
@@ -162,13 +172,53 @@ fn doubts_about(process: Process, roles: [Role], seen: Snapshot) -> List<Flaw> {
   doubts
 }
 
+// In order of pid.
+fn intruders(ban: BanId, roles: [Role], seen: Snapshot, seats: [Size?]) -> List<Finding> {
+  require seats.size == seen.processes.size
+
+  claim every finding in result {
+    finding is :intruder(named, at) and named == ban and is_intruder(ban, roles, seen, seats, at)
+  }
+
+  claim every at in 0..seats.size {
+    if is_intruder(ban, roles, seen, seats, at) { result.has(:intruder(ban, at)) }
+  }
+
+  var found = List<Size>()
+  for at, process in seen.processes {
+    if seats[at] is none
+        and bans.uses_file(process, bans.ban_at(ban, roles), seen)
+        and not roles.any(role => fit.answers_to(process, role)) {
+      found.push(at)
+    }
+  }
+
+  found.sort_by(at => seen.processes[at].id.pid)
+  found.map(at => Finding.intruder(ban, at))
+}
+
 // The rest says, for the claims above, which findings a seating should have.
 
 // Something is wrong with this seating, whatever the parts that couldn't be read would show.
 pub spec fn is_known_wrong(roles: [Role], seen: Snapshot, seats: [Size?]) -> Bool {
-  (any role in 0..roles.size { empty_places(roles, seats, role) > 0 }) or any at in 0..seats.size {
-    is_extra(roles, seen, seats, at) or is_unfit(roles, seen, seats, at)
+  (any role in 0..roles.size { empty_places(roles, seats, role) > 0 })
+    or has_intruder(roles, seen, seats)
+    or any at in 0..seats.size {
+      is_extra(roles, seen, seats, at) or is_unfit(roles, seen, seats, at)
+    }
+}
+
+spec fn has_intruder(roles: [Role], seen: Snapshot, seats: [Size?]) -> Bool {
+  any ban: BanId {
+    any at in 0..seats.size { is_intruder(ban, roles, seen, seats, at) }
   }
+}
+
+spec fn is_intruder(ban: BanId, roles: [Role], seen: Snapshot, seats: [Size?], at: Int) -> Bool {
+  process = seen.processes.get(at) else return false
+  seats.get(at) is some(none)
+    and (every role in roles { not fit.is_candidate(process, role) })
+    and bans.is_broken_by(ban, process, none, roles, seen)
 }
 
 spec fn is_extra(roles: [Role], seen: Snapshot, seats: [Size?], at: Int) -> Bool {
@@ -218,7 +268,7 @@ spec fn describes(
       and flaws.has(:not_running) == (process.state is not :running)
       and flaws.any(flaw => not flaw.is_doubt()) == is_unfit(roles, seen, seats, at)
       and flaws.any(flaw => flaw.is_doubt()) == fit.is_unread(process, roles[role], seen)
-    :vacancy(_) | :unreadable(_) | :hidden_processes => false
+    :vacancy(_) | :intruder(_, _) | :ban_in_doubt(_) | :unreadable(_) | :hidden_processes => false
   }
 }
 
@@ -226,12 +276,15 @@ pub spec fn is_true(finding: Finding, roles: [Role], seen: Snapshot, seats: [Siz
   match finding {
     :vacancy(role) => role < roles.size and empty_places(roles, seats, role) > 0
     :unfilled(_, at, _) | :extra(at, _) => describes(finding, roles, seen, seats, at)
+    :intruder(ban, at) => is_intruder(ban, roles, seen, seats, at)
+    :ban_in_doubt(ban) => bans.may_be_broken(ban, roles, seen, seats)
     :unreadable(pid) => seen.unreadable_pids.has(pid)
     :hidden_processes => seen.is_partial
   }
 }
 
-// Each empty place has a finding, as does each process that's out of order or couldn't be read.
+// Each empty place has a finding, as does each process that's out of order or couldn't be read. So
+// does each ban that's in doubt, and each of its intruders.
 pub spec fn is_complete(found: [Finding], roles: [Role], seen: Snapshot, seats: [Size?]) -> Bool {
   (every role in 0..roles.size {
     vacancy_count(found, role) == empty_places(roles, seats, role)
@@ -239,6 +292,14 @@ pub spec fn is_complete(found: [Finding], roles: [Role], seen: Snapshot, seats: 
     and (every at in 0..seats.size {
       is_in_order(roles, seen, seats, at)
         or any finding in found { describes(finding, roles, seen, seats, at) }
+    })
+    and (every ban: BanId {
+      every at in 0..seats.size {
+        if is_intruder(ban, roles, seen, seats, at) { found.has(:intruder(ban, at)) }
+      }
+    })
+    and (every ban: BanId {
+      if bans.may_be_broken(ban, roles, seen, seats) { found.has(:ban_in_doubt(ban)) }
     })
     and (every pid in seen.unreadable_pids { found.has(:unreadable(pid)) })
     and (not seen.is_partial or found.has(:hidden_processes))

@@ -4,7 +4,7 @@ part proofs/grace
 
 import ./audit { Finding }
 import ./fit
-import ./roster { Role }
+import ./roster { BanId, Role }
 import ./snapshot { Identity, Snapshot }
 
 pub type Verdict = met | waiting | due(List<Finding>)
@@ -12,7 +12,7 @@ pub type Verdict = met | waiting | due(List<Finding>)
 // What a finding is about. A process that keeps crashing has a new pid at every look, so the clocks
 // belong to the topic, and pass from one of its findings to the next. A surplus is of a program,
 // which goes by the first role that has it.
-type Topic = places(role: Size) | surplus(role: Size) | visibility
+type Topic = places(role: Size) | surplus(role: Size) | ban(BanId) | visibility
 
 // A doubt never hands its clock to a mismatch, or an unreadable member's quick restart would count
 // as a long vacancy.
@@ -417,6 +417,7 @@ fn concern_of(finding: Finding, roles: [Role], seen: Snapshot) -> Concern {
         else panic("an extra answers to some role")
       :surplus(role)
     }
+    :intruder(ban, _) | :ban_in_doubt(ban) => :ban(ban)
     :unreadable(_) | :hidden_processes => :visibility
   }
 
@@ -433,9 +434,9 @@ fn culprit_of(finding: Finding, seen: Snapshot) -> Identity? {
 
 fn label_of(finding: Finding, concern: Concern, seen: Snapshot) -> Label {
   process: Identity? = match finding {
-    :unfilled(_, at, _) | :extra(at, _) => seen.processes[at].id
+    :unfilled(_, at, _) | :extra(at, _) | :intruder(_, at) => seen.processes[at].id
     :unreadable(pid) => Identity { started: 0, pid }
-    :vacancy(_) | :hidden_processes => none
+    :vacancy(_) | :ban_in_doubt(_) | :hidden_processes => none
   }
 
   Label { concern, process }
@@ -526,6 +527,7 @@ spec fn concern_for(finding: Finding, roles: [Role], seen: Snapshot) -> Concern 
   topic: Topic = match finding {
     :vacancy(role) | :unfilled(role, _, _) => :places(role)
     :extra(at, _) => :surplus(program_of(at, roles, seen))
+    :intruder(ban, _) | :ban_in_doubt(ban) => :ban(ban)
     :unreadable(_) | :hidden_processes => :visibility
   }
 

@@ -155,6 +155,40 @@ test "of two processes that can't be read, the one that has lasted is named" {
     == :due([:unreadable(7)])
 }
 
+const two_bans = "role old\nprogram old\ncount 0\nholds-alone /log\nholds-alone /tide"
+
+test "a brief backup is a hiccup, even beside a lasting intruder" {
+  backup = process(5, "tar", holds: ["/log", "/tide"])
+  expect changes(60, now => if 20 <= now < 30 { [backup] } else { [] }, two_bans) == []
+  expect changes(
+    60,
+    now => [process(9, "cu", holds: ["/tide"])] + if 25 <= now < 35 { [backup] } else { [] },
+    two_bans,
+  ) == ["10 intruder: old: pid 9 (cu) has /tide open"]
+}
+
+test "an intruder that keeps being replaced is reported on time" {
+  expect changes(11, now => [process(100 + now, "cu", holds: ["/tide"])], two_bans)
+    == ["10 intruder: old: pid 110 (cu) has /tide open"]
+}
+
+test "an intruder's time is counted for each path" {
+  expect changes(
+    19,
+    now => [process(9, "cu", holds: [if now < 8 { "/log" } else { "/tide" }])],
+    two_bans,
+  ) == ["18 intruder: old: pid 9 (cu) has /tide open"]
+}
+
+test "a ban's doubt is said once as processes come and go, and hands no time to an intruder" {
+  expect changes(
+    60,
+    now => List.filled_by(1 + now % 3, at => locked(process(100 + now + at, "cron")))
+      + if 40 <= now < 45 { [process(5, "tar", holds: ["/tide"])] } else { [] },
+    "role old\nprogram old\ncount 0\nholds-alone /tide",
+  ) == ["10 unverified: old: /tide may be open in a process that can't be read"]
+}
+
 type Staff = Int where 0 <= it <= 4
 type Spell = Int where 1 <= it <= 12
 type History = List<(Staff, Spell)> where it.size <= 8
@@ -194,7 +228,7 @@ const mixed_roles = """
   """
 
 // A finding, as the technician would name it: what's the matter, and with which pid, if any.
-data Entry { matter: Text, pid: Int? = none }
+data Entry { matter: Text, pid: Int? = none, is_intruder: Bool = false }
 
 data Page { second: Int, entries: List<Entry> }
 
@@ -213,12 +247,21 @@ fn entry_for(finding: Finding, seen: Snapshot) -> Entry {
       matter: "an extra {seen.processes[at].name.utf8_lossy()}",
       pid: seen.processes[at].id.pid,
     }
+    :intruder(ban, at) => Entry {
+      matter: "an intruder on {ban}",
+      pid: seen.processes[at].id.pid,
+      is_intruder: true,
+    }
+    :ban_in_doubt(ban) => Entry { matter: "unsure of {ban}" }
     :unreadable(pid) => Entry { matter: "unsure of /proc", pid }
     :hidden_processes => Entry { matter: "unsure of /proc" }
   }
 }
 
 fn Entry.is_unsure(self) -> Bool { @matter.starts_with("unsure") }
+
+// It's about a process that's stopped, misplaced or extra.
+fn Entry.is_fault(self) -> Bool { @pid is not none and not @is_unsure() and not @is_intruder }
 
 // The fewest such entries at any look, back to one that's `seconds` before the latest.
 fn lasting(diary: [Page], seconds: Int, is_counted: fn(Entry) -> Bool) -> Int {
@@ -243,9 +286,8 @@ fn heirs(diary: [Page], seconds: Int, matter: Text) -> List<Entry> {
 
 // Its process has been at fault all through `seconds`, though not always in this way.
 fn has_shifted(entry: Entry, diary: [Page], seconds: Int) -> Bool {
-  entry.pid is not none
-    and not entry.is_unsure()
-    and lasting(diary, seconds, one => one.pid == entry.pid and not one.is_unsure()) > 0
+  entry.is_fault()
+    and lasting(diary, seconds, one => one.pid == entry.pid and one.is_fault()) > 0
     and lasting(diary, seconds, one => one == entry) == 0
 }
 
@@ -278,12 +320,14 @@ fn expect_due(due: [Entry], diary: [Page], grace: Int) {
 }
 
 fn newcomer(edit rng: random.Rng, pid: Int) -> Process {
-  match rng.below(7) {
+  match rng.below(9) {
     0 => process(pid, "sign -n")
     1 => process(pid, "sign -s")
     2 => process(pid, "tide")
     3 => locked(reader(pid))
     4 => Process { ..reader(pid), state: :stopped }
+    5 => process(pid, "cu", holds: ["/tide"])
+    6 => process(pid, "tar", holds: ["/log", "/tide"])
     else => reader(pid)
   }
 }
@@ -318,7 +362,7 @@ fn healthy() -> Snapshot {
 
 test "what's due is what was there at every look of the grace period" (seed: u32) {
   var rng = random.new(seed)
-  roles = roster.parse(mixed_roles)
+  roles = roster.parse(each(mixed_roles, "{mixed_roles}\n{two_bans}"))
   grace = [0, 1, 4, 7][rng.below(4)]
   start = Clock.monotonic()
   var timers = Timers.new(1s * grace), seen = healthy(), diary = List<Page>(), second = 0

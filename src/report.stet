@@ -1,9 +1,10 @@
-// Puts a roll call into words. Each line of trouble begins with vacant, extra, misplaced or
-// unverified.
+// Puts a roll call into words. Each line of trouble begins with vacant, extra, misplaced, intruder
+// or unverified.
 import printf
 import ./audit { Finding }
+import ./bans
 import ./fit { Flaw }
-import ./roster { Role }
+import ./roster { BanId, Role }
 import ./snapshot { Process, Snapshot }
 
 pub table Outcome | exit_code: u8 | headline: Str {
@@ -12,7 +13,7 @@ pub table Outcome | exit_code: u8 | headline: Str {
   unverified      | 3             | "unsure: the roster can't be verified"
 }
 
-pub type Word = present | vacant | extra | misplaced | unverified | note
+pub type Word = present | vacant | extra | misplaced | intruder | unverified | note
 
 pub data Line { word: Word, detail: Text }
 
@@ -29,7 +30,8 @@ pub fn Line.text(self) -> Text {
 
 pub type Report { pub readonly outcome: Outcome, pub readonly lines: List<Line> }
   // The headline agrees with the lines below it.
-  claim (@outcome is :unmet) == @lines.any(line => line.word is :vacant | :extra | :misplaced)
+  claim (@outcome is :unmet)
+    == @lines.any(line => line.word is :vacant | :extra | :misplaced | :intruder)
   claim if @outcome is :met { @lines.all(line => line.word is :present) }
   claim if @outcome is not :met { not @lines.any(line => line.word is :present) }
 
@@ -107,6 +109,8 @@ fn troubles(roles: [Role], seen: Snapshot, findings: [Finding]) -> List<Line> {
       :vacancy(role) => vacancies.increment(role)
       :unfilled(role, at, flaws) => details += unfilled_lines(roles, seen, role, at, flaws)
       :extra(at, doubts) => details += extra_lines(roles, seen, at, doubts)
+      :intruder(ban, at) => details.push(intruder_line(roles, seen, ban, at))
+      :ban_in_doubt(ban) => details.push(ban_doubt_line(roles, ban))
       :unreadable(pid) => unreadable_pids.push(pid)
       :hidden_processes =>
         details.push(Line { word: :unverified, detail: "/proc hides other users' processes" })
@@ -206,6 +210,28 @@ fn extra_lines(roles: [Role], seen: Snapshot, at: Size, doubts: List<Flaw>) -> L
   lines
 }
 
+fn intruder_line(roles: [Role], seen: Snapshot, ban: BanId, at: Size) -> Line {
+  claim result.word is :intruder and names_intruder(result, ban, at, roles, seen)
+
+  process = seen.processes[at]
+  path = bans.ban_at(ban, roles).path
+  is_writing = seen.target(path) is :found(file) and process.written_files.has(file)
+  how = if is_writing { " for writing" } else { "" }
+  who = "pid {process.id.pid} ({process.name.utf8_lossy()})"
+  Line { word: :intruder, detail: "{roles[ban.role].name}: {who} has {path} open{how}" }
+}
+
+// It has no pids, so that it stays the same as processes come and go.
+fn ban_doubt_line(roles: [Role], ban: BanId) -> Line {
+  claim result.word is :unverified and doubts_ban(result, ban, roles)
+
+  path = bans.ban_at(ban, roles).path
+  Line {
+    word: :unverified,
+    detail: "{roles[ban.role].name}: {path} may be open in a process that can't be read",
+  }
+}
+
 fn explain(roles: [Role], seen: Snapshot, at: Size, flaws: [Flaw]) -> Text {
   claim result.starts_with(pid_of(at, seen))
 
@@ -278,10 +304,11 @@ spec fn calls_for(finding: Finding, word: Word) -> Bool {
       :vacant => flaws.has(:not_running)
       :misplaced => not flaws.has(:not_running) and flaws.any(flaw => not flaw.is_doubt())
       :unverified => flaws.any(flaw => flaw.is_doubt())
-      :present | :extra | :note => false
+      :present | :extra | :intruder | :note => false
     }
     :extra(_, doubts) => word is :extra or (word is :unverified and not doubts.is_empty())
-    :unreadable(_) | :hidden_processes => word is :unverified
+    :intruder(_, _) => word is :intruder
+    :ban_in_doubt(_) | :unreadable(_) | :hidden_processes => word is :unverified
   }
 }
 
@@ -298,6 +325,8 @@ spec fn is_about(
     :unfilled(role, at, _) => role < roles.size
       and (roles[role].name.bytes + ": ".bytes + pid_of(at, seen)).is_prefix_of(line.detail.bytes)
     :extra(at, _) => line.detail.bytes.contains(pid_of(at, seen))
+    :intruder(ban, at) => names_intruder(line, ban, at, roles, seen)
+    :ban_in_doubt(ban) => doubts_ban(line, ban, roles)
     :unreadable(pid) => mentions(line, pid)
     :hidden_processes => line.detail.starts_with("/proc hides")
   }
@@ -306,6 +335,25 @@ spec fn is_about(
 spec fn mentions(line: Line, pid: Int) -> Bool {
   opaque
   line.detail.contains(signed_decimal(pid))
+}
+
+spec fn names_intruder(line: Line, ban: BanId, at: Int, roles: [Role], seen: Snapshot) -> Bool {
+  opaque
+  owner = roles.get(ban.role) else return false
+  banned = owner.bans.get(ban.at) else return false
+  (owner.name.bytes + ": ".bytes + pid_of(at, seen)).is_prefix_of(line.detail.bytes)
+    and line.detail.bytes.contains(banned.path.bytes)
+}
+
+spec fn doubts_ban(line: Line, ban: BanId, roles: [Role]) -> Bool {
+  opaque
+  owner = roles.get(ban.role) else return false
+  banned = owner.bans.get(ban.at) else return false
+  line.detail.bytes
+    == owner.name.bytes
+      + ": ".bytes
+      + banned.path.bytes
+      + " may be open in a process that can't be read".bytes
 }
 
 spec fn counts_empty(line: Line, role: Role, empty: Int) -> Bool {
@@ -325,6 +373,7 @@ spec fn spelling(word: Word) -> [u8] {
     :vacant => "vacant: "
     :extra => "extra: "
     :misplaced => "misplaced: "
+    :intruder => "intruder: "
     :unverified => "unverified: "
     :note => "note: "
   }

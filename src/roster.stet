@@ -10,6 +10,9 @@ pub type Count = Int where 0 <= it <= max_count
 // Keeps a file from every process outside a role, or with `allows_reading`, only from writers.
 pub data Ban { path: Text, allows_reading: Bool = false }
 
+// Names a ban by its role's position in the roster, and its own among that role's bans.
+pub data BanId { role: Size, at: Size }
+
 pub data Role {
   name: Text,
   program: Text,

@@ -1,0 +1,102 @@
+import ./roll
+import ./report
+import ./samples { locked, process, snapshot_of }
+
+const site = """
+  role reader
+    program tide
+    holds-alone /tide
+  role logger
+    program log
+    writes-alone /log
+  """
+
+fn staff() -> List<Process> {
+  [process(10, "tide", holds: ["/tide"]), process(11, "log", writes: ["/log"])]
+}
+
+fn lines_of(text: Str, seen: Snapshot) -> List<Text> {
+  roles = roster.parse(text)
+  report.unmet(roles, seen, roll.call(roles, seen).findings, true).lines.map(line => line.text())
+}
+
+fn lines_for(processes: [Process], text: Str = site) -> List<Text> {
+  lines_of(text, snapshot_of(processes))
+}
+
+test "a stranger with a banned file is an intruder, even if it's stopped" {
+  expect lines_for(
+    staff() + [process(977, "minicom", holds: ["/tide"], state: each(:running, :stopped))]
+  ) == ["intruder: reader: pid 977 (minicom) has /tide open"]
+}
+
+test "others may read what a role writes alone" {
+  expect lines_for(staff() + [process(20, "tail", holds: ["/log"])]) == []
+  expect lines_for(staff() + [process(20, "tee", writes: ["/log"])])
+    == ["intruder: logger: pid 20 (tee) has /log open for writing"]
+}
+
+test "a ban stands while its role is vacant, or has a count of 0" {
+  text = "role reader\nprogram tide\nholds-alone /tide"
+  strangers = [process(20, "cat", holds: ["/tide"])]
+  line = "intruder: reader: pid 20 (cat) has /tide open"
+  expect lines_for(strangers, text) == ["vacant: reader: nobody fills 1 of 1 place", line]
+  expect lines_for(strangers, "{text}\ncount 0") == [line]
+}
+
+test "an intruder has one line for each role and path, in order of role, path and pid" {
+  text = """
+    role b
+      program b
+      count 0
+      holds-alone /north
+    role a
+      program a
+      count 0
+      writes-alone /south
+      holds-alone /south
+      holds-alone /north
+    """
+  var older = process(100, "old", holds: ["/north"], writes: ["/south"])
+  older.id.started = 1
+  expect lines_for([older, process(99, "new", holds: ["/north"])], text) == [
+    "intruder: a: pid 99 (new) has /north open",
+    "intruder: a: pid 100 (old) has /north open",
+    "intruder: a: pid 100 (old) has /south open for writing",
+    "intruder: b: pid 99 (new) has /north open",
+    "intruder: b: pid 100 (old) has /north open",
+  ]
+}
+
+const log_doubt = "unverified: logger: /log may be open in a process that can't be read"
+const tide_doubt = "unverified: reader: /tide may be open in a process that can't be read"
+
+test "a ban has one doubt, however many processes can't be read" {
+  strangers = List.filled_by(each(1, 3), at => locked(process(20 + at, "sshd")))
+  expect lines_for(staff() + strangers) == [log_doubt, tide_doubt]
+}
+
+test "a process that's hidden or wholly unreadable leaves every ban in doubt" {
+  expect lines_of(site, Snapshot { ..snapshot_of(staff()), is_partial: true })
+    == [log_doubt, tide_doubt, "unverified: /proc hides other users' processes"]
+  expect lines_of(site, Snapshot { ..snapshot_of(staff()), unreadable_pids: [7] })
+    == [log_doubt, tide_doubt, "unverified: pid 7 can't be read at all"]
+}
+
+test "an unreadable member only leaves the bans that cover it in doubt" {
+  text = "{site}\nshares-with viewer\nrole viewer\nprogram view"
+  expect lines_for(staff() + [locked(process(20, "view"))], text) == [tide_doubt]
+}
+
+test "zombies, kernel threads and paths that don't exist raise no doubt" {
+  zombie = locked(process(20, "sshd", state: :zombie))
+  thread = Process { ..locked(process(21, "kworker")), is_kernel_thread: true }
+  expect lines_for(staff() + [zombie, thread]) == []
+  expect lines_for([locked(process(20, "sshd"))], "role a\nprogram a\ncount 0\nholds-alone /gone")
+    == []
+}
+
+test "a banned path that can't be looked up is in doubt, even with no member to need it" {
+  expect lines_for([process(20, "sh")], "role a\nprogram a\ncount 0\nholds-alone /private")
+    == ["unverified: a: /private may be open in a process that can't be read"]
+}
