@@ -9,8 +9,8 @@ import ./snapshot { Process, Snapshot }
 pub type Finding =
   | vacancy(role: Size)                                // one place, with nobody for it
   | unfilled(role: Size, at: Size, flaws: List<Flaw>)  // one place, and who should be filling it
-  | extra(at: Size, doubts: List<Flaw>)
-  | intruder(ban: BanId, at: Size)  // a process that answers to no role
+  | extra(at: Size, flaws: List<Flaw>)                 // the bans that it breaks, and its doubts
+  | intruder(ban: BanId, at: Size)                     // a process that answers to no role
   | ban_in_doubt(BanId)
   | unreadable(pid: Int)
   | hidden_processes
@@ -44,6 +44,11 @@ pub spec fn is_in_order(roles: [Role], seen: Snapshot, seats: [Size?], at: Int) 
   fit.is_candidate(process, wanted)
     and fit.is_seen_at_work(process, wanted, seen)
     and is_under(process, wanted.parent, seats)
+    and not breaks_a_ban(process, seat, roles, seen)
+}
+
+spec fn breaks_a_ban(process: Process, seat: Size?, roles: [Role], seen: Snapshot) -> Bool {
+  any ban: BanId { bans.is_broken_by(ban, process, seat, roles, seen) }
 }
 
 spec fn is_under(process: Process, parent_role: Size?, seats: [Size?]) -> Bool {
@@ -62,7 +67,7 @@ pub fn findings(roles: [Role], seen: Snapshot, seats: [Size?]) -> List<Finding> 
   claim result.any(finding => not finding.is_doubt()) == is_known_wrong(roles, seen, seats)
 
   ban_ids = bans.listed(roles)
-  var found = vacancies(roles, seats) + judge_all(roles, seen, seats)
+  var found = vacancies(roles, seats) + judge_all(roles, seen, seats, ban_ids)
   found += ban_ids.flat_map(ban => intruders(ban, roles, seen, seats))
   found += ban_ids
     .filter(ban => bans.is_in_doubt(ban, roles, seen, seats))
@@ -108,8 +113,9 @@ fn vacancies(roles: [Role], seats: [Size?]) -> List<Finding> {
   found
 }
 
-fn judge_all(roles: [Role], seen: Snapshot, seats: [Size?]) -> List<Finding> {
+fn judge_all(roles: [Role], seen: Snapshot, seats: [Size?], ban_ids: [BanId]) -> List<Finding> {
   require seats.size == seen.processes.size
+  proved require bans.are_all(ban_ids, roles)
 
   claim result.is_empty() == every at in 0..seats.size { is_in_order(roles, seen, seats, at) }
   claim every finding in result {
@@ -123,14 +129,15 @@ fn judge_all(roles: [Role], seen: Snapshot, seats: [Size?]) -> List<Finding> {
 
   var found = List<Finding>()
   for at in 0..seats.size {
-    if judge(roles, seen, seats, at) is some(finding) { found.push(finding) }
+    if judge(roles, seen, seats, ban_ids, at) is some(finding) { found.push(finding) }
   }
 
   found
 }
 
-fn judge(roles: [Role], seen: Snapshot, seats: [Size?], at: Size) -> Finding? {
+fn judge(roles: [Role], seen: Snapshot, seats: [Size?], ban_ids: [BanId], at: Size) -> Finding? {
   require at < seats.size, seats.size == seen.processes.size
+  proved require bans.are_all(ban_ids, roles)
 
   claim (result is none) == is_in_order(roles, seen, seats, at)
   claim if result is some(finding) { describes(finding, roles, seen, seats, at) }
@@ -138,18 +145,37 @@ fn judge(roles: [Role], seen: Snapshot, seats: [Size?], at: Size) -> Finding? {
   process = seen.processes[at]
   position = seats[at] else {
     if not roles.any(role => fit.answers_to(process, role)) { return none }
-    return :extra(at, doubts_about(process, roles, seen))
+    return :extra(
+      at,
+      breaches(process, none, ban_ids, roles, seen) + doubts_about(process, roles, seen),
+    )
   }
 
   wanted = roles[position]
   if not fit.answers_to(process, wanted) { panic("a process only sits in a role it answers to") }
-  var flaws = fit.flaws(process, wanted, seen)
+  var flaws = fit.flaws(process, wanted, seen) + breaches(process, position, ban_ids, roles, seen)
   if wanted.parent is some(parent_role) {
     has_parent = process.parent is some(parent) and seats[parent] == parent_role
     if not has_parent { flaws.push(:wrong_parent(parent_role)) }
   }
 
   if flaws.is_empty() { none } else { :unfilled(position, at, flaws) }
+}
+
+fn breaches(
+  process: Process,
+  seat: Size?,
+  ban_ids: [BanId],
+  roles: [Role],
+  seen: Snapshot,
+) -> List<Flaw> {
+  proved require bans.are_all(ban_ids, roles)
+
+  claim every flaw in result { flaw is :breaking(_) }
+  claim result.is_empty() == not breaks_a_ban(process, seat, roles, seen)
+  claim has_breaches(result, process, seat, roles, seen)
+
+  bans.broken_by(process, seat, ban_ids, roles, seen).map(ban => Flaw.breaking(ban))
 }
 
 // What couldn't be checked, for any of the roles that the process answers to.
@@ -231,7 +257,22 @@ spec fn is_unfit(roles: [Role], seen: Snapshot, seats: [Size?], at: Int) -> Bool
   process = seen.processes.get(at) else return false
   some(some(position)) = seats.get(at) else return false
   wanted = roles.get(position) else return false
-  fit.is_seen_failing(process, wanted, seen) or not is_under(process, wanted.parent, seats)
+  fit.is_seen_failing(process, wanted, seen)
+    or not is_under(process, wanted.parent, seats)
+    or breaks_a_ban(process, position, roles, seen)
+}
+
+// The flaws name each ban that the process breaks, and no other.
+spec fn has_breaches(
+  flaws: [Flaw],
+  process: Process,
+  seat: Size?,
+  roles: [Role],
+  seen: Snapshot,
+) -> Bool {
+  every ban: BanId {
+    flaws.has(:breaking(ban)) == bans.is_broken_by(ban, process, seat, roles, seen)
+  }
 }
 
 // An extra might take any role that it answers to, so it's in doubt over all of them.
@@ -256,10 +297,11 @@ spec fn describes(
 ) -> Bool {
   process = seen.processes.get(at) else return false
   match finding {
-    :extra(named, doubts) => named == at
+    :extra(named, flaws) => named == at
       and is_extra(roles, seen, seats, at)
-      and doubts.all(flaw => flaw.is_doubt())
-      and doubts.is_empty() == not is_in_doubt(process, roles, seen)
+      and flaws.all(flaw => flaw.is_doubt() or flaw is :breaking(_))
+      and flaws.any(flaw => flaw.is_doubt()) == is_in_doubt(process, roles, seen)
+      and has_breaches(flaws, process, none, roles, seen)
     :unfilled(role, named, flaws) => named == at
       and seats.get(at) is some(some(seat))
       and seat == role
@@ -268,6 +310,7 @@ spec fn describes(
       and flaws.has(:not_running) == (process.state is not :running)
       and flaws.any(flaw => not flaw.is_doubt()) == is_unfit(roles, seen, seats, at)
       and flaws.any(flaw => flaw.is_doubt()) == fit.is_unread(process, roles[role], seen)
+      and has_breaches(flaws, process, role, roles, seen)
     :vacancy(_) | :intruder(_, _) | :ban_in_doubt(_) | :unreadable(_) | :hidden_processes => false
   }
 }

@@ -5,7 +5,7 @@ import ./snapshot { Process, Snapshot }
 
 // Every ban, in order of role and then of path.
 pub fn listed(roles: [Role]) -> List<BanId> {
-  claim every id: BanId { result.has(id) == exists(id, roles) }
+  claim are_all(result, roles)
 
   var ids = List<BanId>()
   for position, role in roles {
@@ -32,6 +32,23 @@ pub fn uses_file(process: Process, ban: Ban, seen: Snapshot) -> Bool {
   can_hold_files(process)
     and (process.written_files.has(file)
       or (not ban.allows_reading and process.open_files.has(file)))
+}
+
+// The bans that the process breaks, if it has this seat. `ids` is every ban.
+pub fn broken_by(
+  process: Process,
+  seat: Size?,
+  ids: [BanId],
+  roles: [Role],
+  seen: Snapshot,
+) -> List<BanId> {
+  claim if are_all(ids, roles) {
+    every id: BanId {
+      result.has(id) == is_broken_by(id, process, seat, roles, seen)
+    }
+  }
+
+  ids.filter(id => uses_file(process, ban_at(id, roles), seen) and covers(id, seat, roles))
 }
 
 pub fn hides_files(process: Process) -> Bool {
@@ -65,6 +82,10 @@ pub fn is_in_doubt(id: BanId, roles: [Role], seen: Snapshot, seats: [Size?]) -> 
 
 pub spec fn exists(id: BanId, roles: [Role]) -> Bool {
   id.role < roles.size and id.at < roles[id.role].bans.size
+}
+
+pub spec fn are_all(ids: [BanId], roles: [Role]) -> Bool {
+  every id: BanId { ids.has(id) == exists(id, roles) }
 }
 
 // The process, sitting where it does, was seen breaking the ban.

@@ -100,3 +100,97 @@ test "a banned path that can't be looked up is in doubt, even with no member to 
   expect lines_for([process(20, "sh")], "role a\nprogram a\ncount 0\nholds-alone /private")
     == ["unverified: a: /private may be open in a process that can't be read"]
 }
+
+const signs = """
+  role north
+    program sign
+    holds-alone /north
+  role south
+    program sign
+    holds-alone /south
+  """
+
+test "writers that both hold both signs are both misplaced" {
+  both = [
+    process(2, "sign", holds: ["/north", "/south"]),
+    process(3, "sign", holds: ["/north", "/south"]),
+  ]
+  expect lines_for(both, signs) == [
+    "misplaced: north: pid 2 has /south open, which is south's",
+    "misplaced: south: pid 3 has /north open, which is north's",
+  ]
+}
+
+test "a stopped member is within its own role, and still breaks another's ban" {
+  stopped = process(3, "sign", holds: ["/north", "/south"], state: :stopped)
+  expect lines_for([process(2, "sign", holds: ["/north"]), stopped], signs)
+    == ["vacant: south: pid 3 is stopped; has /north open, which is north's"]
+}
+
+test "a misplaced member is within its role, and in what's shared with that" {
+  text = "role a\nprogram a\nholds-alone /tide\nshares-with b\nrole b\nprogram b\nfolder /srv"
+  expect lines_for([process(2, "a", holds: ["/tide"]), process(3, "b", holds: ["/tide"])], text)
+    == ["misplaced: b: pid 3 isn't working in /srv"]
+}
+
+test "an extra stays one extra, and its line names the paths" {
+  expect lines_for(staff() + [process(20, "log", holds: ["/tide"], writes: ["/log"])]) == [
+    "extra: logger: pid 20 has no place; has /log open, which is logger's; "
+      + "has /tide open, which is reader's",
+  ]
+}
+
+test "an extra isn't a member of a role that's shared with" {
+  text = "role a\nprogram a\ncount 0\nholds-alone /tide\nshares-with b\nrole b\nprogram b"
+  expect lines_for([process(2, "b", holds: ["/tide"]), process(3, "b", holds: ["/tide"])], text)
+    == ["extra: b: pid 3 has no place; has /tide open, which is a's"]
+}
+
+test "of two duplicates, the one that breaks a ban is the extra, even if it's older" {
+  expect lines_for(staff() + [process(5, "tide", holds: ["/tide"], writes: ["/log"])]) == [
+    "extra: reader: pid 5 has no place; has /log open, which is logger's; "
+      + "has /tide open, which is reader's",
+  ]
+}
+
+test "sharing goes one way, and isn't passed on" {
+  text = """
+    role a
+      program a
+      holds-alone /north
+      shares-with b
+    role b
+      program b
+      holds-alone /south
+      shares-with c
+    role c
+      program c
+    """
+  expect lines_for(
+    ["a", "b", "c"].map(name => process(Int(name[0]), name, holds: ["/north", "/south"])),
+    text,
+  )
+    == [
+      "misplaced: a: pid 97 has /south open, which is b's",
+      "misplaced: c: pid 99 has /north open, which is a's",
+    ]
+}
+
+test "a process that has a banned file, or might, is seated where that's allowed" {
+  (allowed, barred) = each(("b", "c"), ("c", "b"))
+  (pid, other_pid) = each((2, 3), (3, 2))
+  text = "role a\nprogram a\ncount 0\nholds-alone /tide\nshares-with {allowed}\n"
+    + "role {allowed}\nprogram x\nrole {barred}\nprogram x"
+  holder = each(process(pid, "x", holds: ["/tide"]), locked(process(pid, "x")))
+  expect lines_for([holder, process(other_pid, "x")], text) == []
+}
+
+// Pid 2 fails two of the role's own conditions. Pid 3 fails none, but has banned files.
+test "each banned path is one unmet condition, however many roles ban it" {
+  ban = "program old\ncount 0\nholds-alone /north\nholds-alone /south\nholds-alone /tide"
+  text = "role x\nprogram x\nfolder /srv\nholds /log\nrole a\n{ban}\nrole b\n{ban}\nrole c\n{ban}"
+  (held, extra_pid) = each((2, 2), (4, 3))
+  holds = ["/log", "/north", "/south", "/tide"][..held]
+  lines = lines_for([process(2, "x"), process(3, "x", folder: "/srv", holds: holds)], text)
+  expect lines.size == 2 and lines.any(line => line.starts_with("extra: x: pid {extra_pid} "))
+}

@@ -1,5 +1,5 @@
 // How well one process fits one role.
-import ./roster { Role }
+import ./roster { BanId, Role }
 import ./snapshot { Process, Snapshot, max_name_bytes }
 
 // A reason why a process doesn't fill a place. Each text is a path from the roster.
@@ -10,6 +10,7 @@ pub type Flaw =
   | not_holding(Text)
   | not_writing(Text)
   | missing_path(Text)
+  | breaking(BanId)
   | unread_folder
   | unread_files(Text)
   | unread_path(Text)
@@ -18,7 +19,7 @@ pub type Flaw =
 pub fn Flaw.is_doubt(self) -> Bool {
   match self {
     :not_running | :wrong_parent(_) | :wrong_folder(_) => false
-    :not_holding(_) | :not_writing(_) | :missing_path(_) => false
+    :not_holding(_) | :not_writing(_) | :missing_path(_) | :breaking(_) => false
     :unread_folder | :unread_files(_) | :unread_path(_) => true
   }
 }
@@ -220,12 +221,14 @@ spec fn is_writing_unread(process: Process, path: Str, seen: Snapshot) -> Bool {
       and not process.written_files.has(file))
 }
 
-// Leaves out the parent, since that depends on where the other processes are placed.
+// Leaves out the parent, since that depends on where the other processes are placed, and the other
+// roles' bans.
 pub fn flaws(process: Process, role: Role, seen: Snapshot) -> List<Flaw> {
   claim result.is_empty() == is_seen_at_work(process, role, seen)
   claim result.any(flaw => flaw.is_doubt()) == is_unread(process, role, seen)
   claim result.any(flaw => not flaw.is_doubt()) == is_seen_failing(process, role, seen)
   claim result.has(:not_running) == (process.state is not :running)
+  claim every flaw in result { flaw is not :breaking(_) }
 
   var found = List<Flaw>()
   if process.state is not :running { found.push(:not_running) }

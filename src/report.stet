@@ -108,7 +108,7 @@ fn troubles(roles: [Role], seen: Snapshot, findings: [Finding]) -> List<Line> {
     match finding {
       :vacancy(role) => vacancies.increment(role)
       :unfilled(role, at, flaws) => details += unfilled_lines(roles, seen, role, at, flaws)
-      :extra(at, doubts) => details += extra_lines(roles, seen, at, doubts)
+      :extra(at, flaws) => details += extra_lines(roles, seen, at, flaws)
       :intruder(ban, at) => details.push(intruder_line(roles, seen, ban, at))
       :ban_in_doubt(ban) => details.push(ban_doubt_line(roles, ban))
       :unreadable(pid) => unreadable_pids.push(pid)
@@ -193,16 +193,21 @@ fn unfilled_lines(
   lines
 }
 
-fn extra_lines(roles: [Role], seen: Snapshot, at: Size, doubts: List<Flaw>) -> List<Line> {
-  claim is_told(:extra(at, doubts), result, [], roles, seen)
-  claim every line in result { has_cause(line, [:extra(at, doubts)], roles, seen) }
+fn extra_lines(roles: [Role], seen: Snapshot, at: Size, flaws: List<Flaw>) -> List<Line> {
+  claim is_told(:extra(at, flaws), result, [], roles, seen)
+  claim every line in result { has_cause(line, [:extra(at, flaws)], roles, seen) }
 
   process = seen.processes[at]
   names = roles.filter(role => fit.answers_to(process, role)).map(role => role.name).join(" or ")
   state = if process.state is :stopped { ", and is stopped" } else { "" }
+  breaches = flaws
+    .filter(flaw => not flaw.is_doubt())
+    .map(flaw => "; {reason(flaw, process, roles, seen)}")
+    .join("")
   var lines: List<Line> = [
-    Line { word: :extra, detail: "{names}: pid {process.id.pid} has no place{state}" },
+    Line { word: :extra, detail: "{names}: pid {process.id.pid} has no place{state}{breaches}" },
   ]
+  doubts = flaws.filter(flaw => flaw.is_doubt())
   if not doubts.is_empty() {
     lines.push(Line { word: :unverified, detail: "{names}: {explain(roles, seen, at, doubts)}" })
   }
@@ -236,7 +241,12 @@ fn explain(roles: [Role], seen: Snapshot, at: Size, flaws: [Flaw]) -> Text {
   claim result.starts_with(pid_of(at, seen))
 
   process = seen.processes[at]
-  reasons = flaws.map(flaw => match flaw {
+  reasons = flaws.map(flaw => reason(flaw, process, roles, seen))
+  "pid {process.id.pid} {reasons.join("; ")}"
+}
+
+fn reason(flaw: Flaw, process: Process, roles: [Role], seen: Snapshot) -> Text {
+  match flaw {
     :not_running => "is stopped"
     :wrong_parent(role) =>
       "has {parent_of(process, seen)} as its parent, not a member of {roles[role].name}"
@@ -244,12 +254,11 @@ fn explain(roles: [Role], seen: Snapshot, at: Size, flaws: [Flaw]) -> Text {
     :not_holding(path) => "doesn't hold {path} open"
     :not_writing(path) => "doesn't hold {path} open for writing"
     :missing_path(path) => "needs {path}, which doesn't exist"
+    :breaking(ban) => "has {bans.ban_at(ban, roles).path} open, which is {roles[ban.role].name}'s"
     :unread_folder => "has a working folder that can't be read"
     :unread_files(path) => "has open files that can't be read, so may not hold {path}"
     :unread_path(path) => "needs {path}, which can't be looked up"
-  })
-
-  "pid {process.id.pid} {reasons.join("; ")}"
+  }
 }
 
 fn parent_of(process: Process, seen: Snapshot) -> Text {
@@ -306,7 +315,8 @@ spec fn calls_for(finding: Finding, word: Word) -> Bool {
       :unverified => flaws.any(flaw => flaw.is_doubt())
       :present | :extra | :intruder | :note => false
     }
-    :extra(_, doubts) => word is :extra or (word is :unverified and not doubts.is_empty())
+    :extra(_, flaws) =>
+      word is :extra or (word is :unverified and flaws.any(flaw => flaw.is_doubt()))
     :intruder(_, _) => word is :intruder
     :ban_in_doubt(_) | :unreadable(_) | :hidden_processes => word is :unverified
   }

@@ -1,8 +1,9 @@
 // One roll call: seats the processes of a snapshot, and says what's wrong.
 import ./audit { Finding }
+import ./bans
 import ./fit
 import ./puzzle { Choice, Member, Post, Puzzle }
-import ./roster { Role }
+import ./roster { BanId, Role }
 import ./seating { Seating }
 import ./snapshot { Process, Snapshot }
 
@@ -42,26 +43,72 @@ pub fn call(roles: [Role], seen: Snapshot) -> Roll {
     }
   }
 
+  // And whoever has a file that a role keeps to itself, or can't be read and so might, is one of
+  // that role's own or a member of a role that it shares with.
+  claim if result.findings.is_empty() {
+    every owner, role in roles {
+      every ban in role.bans {
+        every at, process in seen.processes {
+          if seen.targets.get(ban.path) is some(:found(file))
+              and process.state is not :zombie
+              and not process.is_kernel_thread
+              and (process.has_unread_files
+                or process.written_files.has(file)
+                or (process.open_files.has(file) and not ban.allows_reading)) {
+            result.seats[at] is some(seat) and (seat == owner or role.shares_with.has(seat))
+          }
+        }
+      }
+    }
+  }
+
   Seating { seats, is_best } = propose_seats(roles, seen)
   Roll { findings: audit.findings(roles, seen, seats), seats, is_smallest: is_best }
 }
 
 fn propose_seats(roles: [Role], seen: Snapshot) -> Seating {
   posts = roles.map(role => Post { count: role.count, parent: role.parent })
+  ban_ids = bans.listed(roles).filter(ban => seen.target(bans.ban_at(ban, roles).path) is :found(_))
+  ban_counts =
+    List.filled_by(roles.size, seat => ban_ids.count(ban => bans.covers(ban, Size(seat), roles)))
   members = seen.processes.map(process => {
-    Member { parent: process.parent, choices: choices_of(process, roles, seen) }
+    Member {
+      parent: process.parent,
+      choices: choices_of(process, roles, seen, ban_ids, ban_counts),
+    }
   })
 
   seating.search(Puzzle { posts, members })
 }
 
-fn choices_of(process: Process, roles: [Role], seen: Snapshot) -> List<Choice> {
+// `ban_ids` are the bans on files that were found, and `ban_counts` how many cover each role.
+fn choices_of(
+  process: Process,
+  roles: [Role],
+  seen: Snapshot,
+  ban_ids: [BanId],
+  ban_counts: [Int],
+) -> List<Choice> {
+  broken_as_extra = bans.broken_by(process, none, ban_ids, roles, seen)
   var choices = List<Choice>()
   for position, role in roles {
     if not fit.answers_to(process, role) { continue }
     flaws = fit.flaws(process, role, seen)
-    is_wrong = flaws.any(flaw => not flaw.is_doubt())
-    choices.push(Choice { role: position, flaw_count: flaws.size, is_wrong })
+
+    // A path is one condition, however many roles ban it.
+    var paths = Set<Text>()
+    for ban in broken_as_extra {
+      if bans.covers(ban, position, roles) { paths.add(bans.ban_at(ban, roles).path) }
+    }
+
+    // Its seat decides which bans an unreadable process leaves in doubt, if any.
+    doubt_count = if bans.hides_files(process) { ban_counts[position] } else { 0 }
+    is_wrong = not paths.is_empty() or flaws.any(flaw => not flaw.is_doubt())
+    choices.push(Choice {
+      role: position,
+      flaw_count: flaws.size + paths.size + doubt_count,
+      is_wrong,
+    })
   }
 
   choices
