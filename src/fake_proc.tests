@@ -71,7 +71,13 @@ pub fn staff(site: Site) {
       :zombie => "Z"
     }
 
-    start(pid, "placeholder", folder: worker.folder, holds: worker.holds.map(path => path[..]))
+    start(
+      pid,
+      "placeholder",
+      folder: worker.folder,
+      holds: worker.holds.map(path => path[..]),
+      writes: worker.writes.map(path => path[..]),
+    )
 
     // A name that's cut in the middle of a character isn't text, so it goes in as bytes.
     line = status_line(pid, "NAME", state, worker.parent_pid)

@@ -85,7 +85,7 @@ test "a /proc that hides other users' processes exits with 3" {
 
 test "a drawn site gets the exit code and the headline that the model gives it" (seed: u32) {
   var rng = random.new(seed)
-  var site = sites.random_site(edit rng)
+  var site = sites.random_site(edit rng, has_bans: each(false, true))
   for edit worker in site.workers {
     if rng.below(8) == 0 { worker.is_readable = false }
   }
@@ -104,7 +104,7 @@ test "a drawn site gets the exit code and the headline that the model gives it" 
     expect words.size > 1 and words[1..].all(word => word == "unverified")
   } else {
     expect exit_code == 1 and words[0] == "mismatch"
-    expect words[1..].any(word => word is "vacant" | "extra" | "misplaced")
+    expect words[1..].any(word => word is "vacant" | "extra" | "misplaced" | "intruder")
   }
 }
 
@@ -132,6 +132,96 @@ test "a machine with no /proc exits with 2" {
   io.make_folders("/proc")
   expect rollcall("check /etc/roster") == (2, "")
   expect Log.lines == ["rollcall: can't list the processes: /proc isn't mounted"]
+}
+
+// Returns the exit code, and the output or else the error.
+fn check_now(lines: [Str]) -> (u8, Text) {
+  boot()
+  write("/etc/roster", lines.join("\n"))
+  (exit_code, output) = rollcall("check /etc/roster --grace 0s")
+  (exit_code, output + Log.lines.join(""))
+}
+
+fn all_vacant(names: [Str]) -> (u8, Text) {
+  lines = names.map(name => "  vacant: {name}: nobody fills 1 of 1 place\n")
+  (1, "mismatch: the roster isn't met\n{lines.join("")}")
+}
+
+test "a role may both hold and write a file alone, and another may read what one writes" {
+  expect check_now([
+    "role writer\nprogram writer\nholds-alone /no/sign\nwrites-alone /no/sign",
+    "role logger\nprogram logger\nwrites-alone /no/tide.log",
+    "role viewer\nprogram viewer\nholds /no/tide.log",
+  ]) == all_vacant(["logger", "viewer", "writer"])
+}
+
+test "a retired role's ban only clashes with a role that has places" {
+  (count, expected) = each(
+    (0, (0, "ok: the roster is met\n")),
+    (
+      1,
+      (
+        2,
+        "rollcall: /etc/roster:8: role terminal has to hold /no/gauge, but role old-reader bans that",
+      ),
+    ),
+  )
+  (exit_code, output) = check_now([
+    "role old-reader\nprogram reader\ncount 0\nholds-alone /no/gauge",
+    "role terminal\nprogram terminal\ncount {count}\nholds /no/gauge",
+  ])
+  expect exit_code == expected.0 and output == expected.1
+}
+
+test "two roles that write a file alone both have to share it" {
+  expect check_now([
+    "role logger\nprogram logger\nwrites-alone /no/tide.log\nshares-with wrapper",
+    "role wrapper\nprogram wrapper\nwrites-alone /no/tide.log",
+  ])
+    == (
+      2,
+      "rollcall: /etc/roster:3: role logger has to write /no/tide.log, but role wrapper bans that",
+    )
+}
+
+const sharing_reader = "role reader\nprogram reader\nholds-alone /no/gauge\nshares-with writer"
+
+test "a role may hold what's shared with it" {
+  expect check_now([sharing_reader, "role writer\nprogram writer\nparent reader\nholds /no/gauge"])
+    == all_vacant(["reader", "writer"])
+}
+
+test "a role can't pass on what's shared with it" {
+  expect check_now([
+    sharing_reader,
+    "role writer\nprogram writer\nholds /no/gauge\nshares-with viewer",
+    "role viewer\nprogram viewer\nholds /no/gauge",
+  ])
+    == (2, "rollcall: /etc/roster:11: role viewer has to hold /no/gauge, but role reader bans that")
+}
+
+test "sharing with a role that isn't there exits with 2" {
+  expect check_now([sharing_reader]) == (2, "rollcall: /etc/roster:4: there's no role writer")
+}
+
+test "two spellings of one path aren't refused" {
+  expect check_now([
+    "role north\nprogram writer\nholds-alone /no/sign",
+    "role south\nprogram writer\nholds-alone /no/./sign",
+  ]) == all_vacant(["north", "south"])
+}
+
+test "two names for one file show up at the look" {
+  start(10, "tide", holds: ["/srv/tide"])
+  start(11, "view", holds: ["/srv/tide"])
+  expect check_now([
+    "role reader\nprogram tide\nholds-alone /srv/tide",
+    "role viewer\nprogram view\nholds /srv/./tide",
+  ])
+    == (
+      1,
+      "mismatch: the roster isn't met\n  misplaced: viewer: pid 11 has /srv/tide open, which is reader's\n",
+    )
 }
 
 test "a check waits no longer than it has to" {

@@ -144,7 +144,7 @@ test "a /proc that hides processes, or isn't mounted, is noticed" {
 // A snapshot leaves out what the roster doesn't ask about, which mustn't change the answer.
 test "a site that's read from /proc has the findings that it would if all were known" (seed: u32) {
   var rng = random.new(seed)
-  site = sites.random_site(edit rng)
+  site = sites.random_site(edit rng, has_bans: each(false, true))
   roles = roster.parse(sites.shuffled_roster(edit rng, site))
   boot()
   fake_proc.staff(site)

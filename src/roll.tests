@@ -79,8 +79,8 @@ fn call_shuffled(edit rng: random.Rng, site: Site) -> Roll {
 
 test "the roster is met just when some assignment meets it, in any listing order" (seed: u32) {
   var rng = random.new(seed)
-  for _ in 0..10 {
-    site = sites.random_site(edit rng)
+  for round in 0..20 {
+    site = sites.random_site(edit rng, has_bans: round >= 10)
     taken = call_shuffled(edit rng, site)
     expect taken.findings.is_empty() == sites.can_be_met(site)
     expect call_shuffled(edit rng, site) == taken
@@ -90,8 +90,8 @@ test "the roster is met just when some assignment meets it, in any listing order
 // Roles are sorted by name and processes by age, so only new names and pids reorder the search.
 test "other names and pids make the mismatch no larger or smaller" (seed: u32) {
   var rng = random.new(seed)
-  for _ in 0..10 {
-    site = sites.random_site(edit rng)
+  for round in 0..20 {
+    site = sites.random_site(edit rng, has_bans: round >= 10)
     findings = call_shuffled(edit rng, site).findings
     others = call_shuffled(edit rng, sites.relabeled(edit rng, site)).findings
     expect others.is_empty() == findings.is_empty()

@@ -12,6 +12,9 @@ pub data Wish {
   parent: Int?,
   folder: Text?,
   holds: List<Text>,
+  holds_alone: List<Text> = [],
+  writes_alone: List<Text> = [],
+  shares_with: List<Int> = [],
 }
 
 // How the program's name appears in the command line.
@@ -25,6 +28,7 @@ pub data Worker {
   parent_pid: Int,
   folder: Text,
   holds: List<Text>,
+  writes: List<Text> = [],
   state: State = :running,
   is_readable: Bool = true,
 }
@@ -39,9 +43,34 @@ fn applies_for(worker: Worker, wish: Wish) -> Bool {
 fn can_fill(worker: Worker, wish: Wish) -> Bool {
   applies_for(worker, wish)
     and worker.state == :running
-    and (worker.is_readable or (wish.folder is none and wish.holds.is_empty()))
+    and (worker.is_readable or (wish.folder is none and wish.files().is_empty()))
     and (wish.folder is none or wish.folder == worker.folder)
-    and wish.holds.all(path => worker.holds.has(path))
+    and wish.files().all(path => worker.has_open(path))
+    and wish.writes_alone.all(path => worker.writes.has(path))
+}
+
+fn Wish.files(self) -> List<Text> { @holds + @holds_alone + @writes_alone }
+
+fn Worker.has_open(self, path: Text) -> Bool { @holds.has(path) or @writes.has(path) }
+
+// Whether a worker in this place, or in none, keeps off the files that aren't for it.
+fn keeps_off(worker: Worker, place: Int?, wishes: [Wish], is_trusting: Bool) -> Bool {
+  for at, wish in wishes {
+    if worker.state == :zombie or place == at or wish.shares_with.any(other => place == other) {
+      continue
+    }
+
+    is_off = if worker.is_readable {
+      not wish.holds_alone.any(path => worker.has_open(path))
+        and not wish.writes_alone.any(path => worker.writes.has(path))
+    } else {
+      is_trusting or (wish.holds_alone + wish.writes_alone).is_empty()
+    }
+
+    if not is_off { return false }
+  }
+
+  true
 }
 
 fn might_fill(worker: Worker, wish: Wish) -> Bool {
@@ -59,7 +88,7 @@ pub fn might_be_met(site: Site) -> Bool {
 
 // Whether `given`, which has a wish or none for the first few workers, can be completed.
 fn can_be_completed(wishes: [Wish], workers: [Worker], given: [Int?], is_trusting: Bool) -> Bool {
-  worker = workers.get(given.size) else return is_complete(wishes, workers, given)
+  worker = workers.get(given.size) else return is_complete(wishes, workers, given, is_trusting)
   if worker.state == :zombie or wishes.all(wish => not applies_for(worker, wish)) {
     return can_be_completed(wishes, workers, given + [none], is_trusting)
   }
@@ -72,12 +101,13 @@ fn can_be_completed(wishes: [Wish], workers: [Worker], given: [Int?], is_trustin
   false
 }
 
-fn is_complete(wishes: [Wish], workers: [Worker], given: [Int?]) -> Bool {
+fn is_complete(wishes: [Wish], workers: [Worker], given: [Int?], is_trusting: Bool) -> Bool {
   for at, wish in wishes {
     if given.count(place => place == at) != wish.count { return false }
   }
 
   for at, worker in workers {
+    if not keeps_off(worker, given[at], wishes, is_trusting) { return false }
     wanted = wishes[given[at] else continue].parent else continue
     parent = workers.find_where(other => other.pid == worker.parent_pid) else return false
     if given[parent] != wanted { return false }
@@ -106,8 +136,45 @@ fn some_arguments(edit rng: random.Rng) -> List<Text> {
   ["--id 1", "--id 2", "-q"].filter_map(line => if rng.below(5) == 0 { copy line } else { none })
 }
 
+// Two wishes that can't both be met, unless the first shares with the second.
+fn clashes(owner: Wish, other: Wish) -> Bool {
+  owner.holds_alone.any(path => other.files().has(path))
+    or owner.writes_alone.any(path => other.writes_alone.has(path))
+}
+
+// Shares where the roster would otherwise be refused, and at random. Then perhaps lets a stranger
+// in, or changes what a worker writes.
+fn vary_bans(edit rng: random.Rng, edit site: Site) {
+  for owner in 0..site.wishes.size {
+    for other in 0..site.wishes.size {
+      if clashes(site.wishes[owner], site.wishes[other]) or rng.below(2) == 0 {
+        if other != owner { site.wishes[owner].shares_with.push(other) }
+      }
+    }
+  }
+
+  victim = rng.below(site.workers.size + 1)
+  if rng.below(4) == 0 and edit site.workers.get(victim) is some(worker) {
+    worker.writes = some_files(edit rng)
+  }
+
+  if rng.below(2) == 0 { return }
+  site.workers.push(Worker {
+    pid: 98,
+    program: "minicom",
+    launch: :by_name,
+    arguments: "",
+    parent_pid: 1,
+    folder: "/",
+    holds: some_files(edit rng),
+    writes: some_files(edit rng),
+    state: State.all[rng.below(State.all.size)],
+    is_readable: rng.below(4) > 0,
+  })
+}
+
 // Makes a roster, staffs it, and then perhaps spoils one thing.
-pub fn random_site(edit rng: random.Rng) -> Site {
+pub fn random_site(edit rng: random.Rng, has_bans: Bool) -> Site {
   programs = program_pairs[rng.below(program_pairs.size)]
   var wishes = List<Wish>(), workers = List<Worker>(), staff = List<List<Int>>()
   for at in 0..1 + rng.below(4) {
@@ -119,6 +186,8 @@ pub fn random_site(edit rng: random.Rng) -> Site {
       parent: if at > 0 and rng.below(3) > 0 { rng.below(at) } else { none },
       folder: if rng.below(4) == 0 { "/srv" } else { none },
       holds: some_files(edit rng),
+      holds_alone: if has_bans and rng.below(2) == 0 { some_files(edit rng) } else { [] },
+      writes_alone: if has_bans { some_files(edit rng) } else { [] },
     }
 
     staff.push([])
@@ -140,7 +209,8 @@ pub fn random_site(edit rng: random.Rng) -> Site {
         arguments: arguments.join(" "),
         parent_pid,
         folder,
-        holds: wish.holds + some_files(edit rng),
+        holds: wish.holds + wish.holds_alone + some_files(edit rng),
+        writes: wish.writes_alone,
       })
 
       staff[at].push(pid)
@@ -165,7 +235,9 @@ pub fn random_site(edit rng: random.Rng) -> Site {
     else => {}
   }
 
-  Site { wishes, workers }
+  var site = Site { wishes, workers }
+  if has_bans { vary_bans(edit rng, edit site) }
+  site
 }
 
 // The same site, with the roles' names and the workers' pids dealt out again.
@@ -192,6 +264,9 @@ pub fn shuffled_roster(edit rng: random.Rng, site: Site) -> Text {
     if wish.parent is some(at) { text.add("parent {site.wishes[at].name}\n") }
     if wish.folder is some(path) { text.add("folder {path}\n") }
     for path in wish.holds { text.add("holds {path}\n") }
+    for path in wish.holds_alone { text.add("holds-alone {path}\n") }
+    for path in wish.writes_alone { text.add("writes-alone {path}\n") }
+    for at in wish.shares_with { text.add("shares-with {site.wishes[at].name}\n") }
     text
   })
 
@@ -203,8 +278,10 @@ pub fn shuffled_roster(edit rng: random.Rng, site: Site) -> Text {
 // parent's.
 pub fn process_of(worker: Worker) -> Process {
   holds = worker.holds.map(path => path[..])
-  var made =
-    process(worker.pid, worker.program, worker.parent_pid, worker.folder, holds, worker.state)
+  writes = worker.writes.map(path => path[..])
+  var made = process(
+    worker.pid, worker.program, worker.parent_pid, worker.folder, holds, worker.state, writes,
+  )
   made.id = Identity { started: 100, pid: worker.pid }
   if worker.state is not :zombie { made.command_line = command_line_of(worker) }
   if worker.is_readable { made } else { locked(made) }
