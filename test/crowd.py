@@ -26,6 +26,11 @@ code, lines = check(roster(500), grace="60s")
 expect((code, [line.count(",") + 1 for line in lines]), (0, [500, 20, 500, 20]))
 expect(check(roster(501)), (1, ["vacant: north: nobody fills 1 of 501 places"]))
 
+# Under a ban, every one of them is read.
+_, lines = check(f"role old\nprogram {named('old')}\ncount 0\nholds-alone '{HERE}/north'", grace="200ms")
+pids = [int(line.split()[3]) for line in lines if line.startswith("intruder: old: ")]
+expect((len(set(pids)), pids), (500, sorted(pids)))
+
 # A process that ends while it's being read is gone, and not unverified.
 start("sh", "-c", 'for _ in $(seq 100000); do "$1" 0; done', "sh", program("brief"))
 for _ in range(20):
