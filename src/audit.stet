@@ -31,8 +31,13 @@ pub spec fn satisfies(roles: [Role], seen: Snapshot, seats: [Size?]) -> Bool {
     and not seen.is_partial
     and (every role in 0..roles.size { seats.count(seat => seat == role) == roles[role].count })
     and (every at in 0..seats.size { is_in_order(roles, seen, seats, at) })
-    and (every ban: BanId { not bans.may_be_broken(ban, roles, seen, seats) })
-    and not has_intruder(roles, seen, seats)
+    and are_bans_clear(roles, seen, seats)
+}
+
+// No ban has an intruder or is in doubt. A member that breaks one isn't in order.
+spec fn are_bans_clear(roles: [Role], seen: Snapshot, seats: [Size?]) -> Bool {
+  not has_intruder(roles, seen, seats)
+    and every ban: BanId { not bans.may_be_broken(ban, roles, seen, seats) }
 }
 
 // The process fills its place, or else has none and is no business of the roster's.
@@ -67,18 +72,18 @@ pub fn findings(roles: [Role], seen: Snapshot, seats: [Size?]) -> List<Finding> 
   claim result.any(finding => not finding.is_doubt()) == is_known_wrong(roles, seen, seats)
 
   ban_ids = bans.listed(roles)
-  var found = vacancies(roles, seats) + judge_all(roles, seen, seats, ban_ids)
-  found += ban_ids.flat_map(ban => intruders(ban, roles, seen, seats))
-  found += ban_ids
-    .filter(ban => bans.is_in_doubt(ban, roles, seen, seats))
-    .map(ban => Finding.ban_in_doubt(ban))
+  var found = vacancies(roles, seats)
+    + judge_all(roles, seen, seats, ban_ids)
+    + judge_bans(roles, seen, seats, ban_ids)
 
   // Only `vacancies` makes a vacancy, so nothing else changes their count.
   prove every role in 0..roles.size {
     vacancy_count(found, role) == empty_places(roles, seats, role)
   }
 
-  for pid in seen.unreadable_pids {
+  prove found.any(finding => not finding.is_doubt()) == is_known_wrong(roles, seen, seats)
+  for done, pid in seen.unreadable_pids {
+    invariant every earlier in seen.unreadable_pids[..done] { found.has(:unreadable(earlier)) }
     invariant every role in 0..roles.size {
       vacancy_count(found, role) == empty_places(roles, seats, role)
     }
@@ -118,6 +123,10 @@ fn judge_all(roles: [Role], seen: Snapshot, seats: [Size?], ban_ids: [BanId]) ->
   proved require bans.are_all(ban_ids, roles)
 
   claim result.is_empty() == every at in 0..seats.size { is_in_order(roles, seen, seats, at) }
+  claim result.any(finding => not finding.is_doubt()) == any at in 0..seats.size {
+    is_extra(roles, seen, seats, at) or is_unfit(roles, seen, seats, at)
+  }
+
   claim every finding in result {
     finding is :unfilled(_, at, _) | :extra(at, _) and describes(finding, roles, seen, seats, at)
   }
@@ -198,6 +207,42 @@ fn doubts_about(process: Process, roles: [Role], seen: Snapshot) -> List<Flaw> {
   doubts
 }
 
+// Every ban's intruders, and then the bans that are in doubt.
+fn judge_bans(roles: [Role], seen: Snapshot, seats: [Size?], ban_ids: [BanId]) -> List<Finding> {
+  require seats.size == seen.processes.size
+  proved require bans.are_all(ban_ids, roles)
+
+  claim result.is_empty() == are_bans_clear(roles, seen, seats)
+  claim result.any(finding => not finding.is_doubt()) == has_intruder(roles, seen, seats)
+  claim every finding in result {
+    finding is :intruder(_, _) | :ban_in_doubt(_) and is_true(finding, roles, seen, seats)
+  }
+
+  claim has_ban_findings(result, roles, seen, seats)
+
+  var found = List<Finding>()
+  for done, ban in ban_ids {
+    invariant every finding in found {
+      finding is :intruder(named, at) and is_intruder(named, roles, seen, seats, at)
+    }
+
+    invariant every earlier in ban_ids[..done] {
+      every at in 0..seats.size {
+        if is_intruder(earlier, roles, seen, seats, at) { found.has(:intruder(earlier, at)) }
+      }
+    }
+
+    found += intruders(ban, roles, seen, seats)
+  }
+
+  doubted = ban_ids.filter(ban => bans.is_in_doubt(ban, roles, seen, seats))
+  prove every ban: BanId {
+    doubted.has(ban) == bans.may_be_broken(ban, roles, seen, seats)
+  }
+
+  found + doubted.map(ban => Finding.ban_in_doubt(ban))
+}
+
 // In order of pid.
 fn intruders(ban: BanId, roles: [Role], seen: Snapshot, seats: [Size?]) -> List<Finding> {
   require seats.size == seen.processes.size
@@ -212,6 +257,10 @@ fn intruders(ban: BanId, roles: [Role], seen: Snapshot, seats: [Size?]) -> List<
 
   var found = List<Size>()
   for at, process in seen.processes {
+    invariant every other: Size {
+      found.has(other) == (other < at and is_intruder(ban, roles, seen, seats, other))
+    }
+
     if seats[at] is none
         and bans.uses_file(process, bans.ban_at(ban, roles), seen)
         and not roles.any(role => fit.answers_to(process, role)) {
@@ -336,18 +385,32 @@ pub spec fn is_complete(found: [Finding], roles: [Role], seen: Snapshot, seats: 
       is_in_order(roles, seen, seats, at)
         or any finding in found { describes(finding, roles, seen, seats, at) }
     })
-    and (every ban: BanId {
-      every at in 0..seats.size {
-        if is_intruder(ban, roles, seen, seats, at) { found.has(:intruder(ban, at)) }
-      }
-    })
-    and (every ban: BanId {
-      if bans.may_be_broken(ban, roles, seen, seats) { found.has(:ban_in_doubt(ban)) }
-    })
+    and has_ban_findings(found, roles, seen, seats)
     and (every pid in seen.unreadable_pids { found.has(:unreadable(pid)) })
     and (not seen.is_partial or found.has(:hidden_processes))
 }
 
+spec fn has_ban_findings(found: [Finding], roles: [Role], seen: Snapshot, seats: [Size?]) -> Bool {
+  (every ban: BanId {
+    every at in 0..seats.size {
+      if is_intruder(ban, roles, seen, seats, at) { found.has(:intruder(ban, at)) }
+    }
+  })
+    and every ban: BanId {
+      if bans.may_be_broken(ban, roles, seen, seats) { found.has(:ban_in_doubt(ban)) }
+    }
+}
+
 pub spec fn vacancy_count(found: [Finding], role: Int) -> Int {
   found.count(finding => finding is :vacancy(empty) and empty == role)
+}
+
+// What a seating that satisfies the roster means for one ban and one process.
+pub proof fn keeps_ban(roles: [Role], seen: Snapshot, seats: [Size?], ban: BanId, at: Int) {
+  require satisfies(roles, seen, seats), 0 <= at < seats.size
+
+  claim not bans.is_broken_by(ban, seen.processes[at], seats[at], roles, seen)
+  claim not bans.may_be_broken(ban, roles, seen, seats)
+
+  prove is_in_order(roles, seen, seats, at) and not is_intruder(ban, roles, seen, seats, at)
 }

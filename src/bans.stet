@@ -9,7 +9,16 @@ pub fn listed(roles: [Role]) -> List<BanId> {
 
   var ids = List<BanId>()
   for position, role in roles {
-    for at in 0..role.bans.size { ids.push(BanId { role: position, at }) }
+    invariant every id: BanId { ids.has(id) == (exists(id, roles) and id.role < position) }
+
+    for at in 0..role.bans.size {
+      invariant every id: BanId {
+        ids.has(id)
+          == (exists(id, roles) and (id.role < position or (id.role == position and id.at < at)))
+      }
+
+      ids.push(BanId { role: position, at })
+    }
   }
 
   ids

@@ -45,21 +45,22 @@ pub fn call(roles: [Role], seen: Snapshot) -> Roll {
 
   // And whoever has a file that a role keeps to itself, or can't be read and so might, is one of
   // that role's own or a member of a role that it shares with.
-  claim if result.findings.is_empty() {
-    every owner, role in roles {
-      every ban in role.bans {
-        every at, process in seen.processes {
-          if seen.targets.get(ban.path) is some(:found(file))
-              and process.state is not :zombie
-              and not process.is_kernel_thread
-              and (process.has_unread_files
-                or process.written_files.has(file)
-                or (process.open_files.has(file) and not ban.allows_reading)) {
-            result.seats[at] is some(seat) and (seat == owner or role.shares_with.has(seat))
-          }
+  claim every owner, role in roles {
+    every position, ban in role.bans {
+      every at, process in seen.processes {
+        if result.findings.is_empty()
+            and seen.targets.get(ban.path) is some(:found(file))
+            and process.state is not :zombie
+            and not process.is_kernel_thread
+            and (process.has_unread_files
+              or process.written_files.has(file)
+              or (process.open_files.has(file) and not ban.allows_reading)) {
+          result.seats[at] is some(seat) and (seat == owner or role.shares_with.has(seat))
         }
       }
     }
+  } by {
+    audit.keeps_ban(roles, seen, result.seats, BanId { role: owner, at: position }, at)
   }
 
   Seating { seats, is_best } = propose_seats(roles, seen)
