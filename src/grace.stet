@@ -27,6 +27,11 @@ type Clocks {
   // label.
   held: Map<Label, Deque<MonotonicTime>> = Map(),
 }
+  claim every concern: Concern {
+    every limit: MonotonicTime {
+      held_count(@held, concern, limit) <= count_until(clocks_of(@running, concern), limit)
+    }
+  }
 
 pub type Timers {
   grace: Duration,
@@ -44,6 +49,14 @@ pub type Timers {
   }
   claim every process: Identity {
     @at_fault_since.get(process) == start_of(:at_fault(process), @looks)
+  }
+  claim if are_in_order(@looks) and @looks.last() is some(latest) {
+    all_ascend(@clocks.running, latest.time)
+  }
+  claim every label: Label {
+    if are_in_order(@looks) and start_of(:same(label), @looks) is some(start) {
+      earliest(@clocks.held, label) is some(time) and time <= start
+    }
   }
   claim every look in @looks { look.culprits.size <= look.concerns.size }
   claim @unmet_since == start_of(:unmet, @looks)
@@ -71,6 +84,7 @@ pub fn Timers.observe(
     and look.time == now
     and look.concerns == findings.map(finding => concern_for(finding, roles, seen))
     and look.culprits == findings.filter_map(finding => culprit_for(finding, seen))
+    and look.labels == labels_for(findings, look.concerns, seen)
 
   // As many of a concern's findings are due as were there at every look of the grace period.
   // Apart from those of a process that was at fault at all those looks, no more are, until the
@@ -88,6 +102,22 @@ pub fn Timers.observe(
     }
   }
 
+  // A process that has had the same concern all along is one of those that have lasted, and never
+  // comes on top of them. Beside a lasting mismatch, that holds however long it has gone on.
+  claim every concern: Concern {
+    if are_in_order(@looks) and is_settled(@looks, @grace) {
+      count_unshifted(concern, due_in(result), roles, seen, @looks, @grace)
+        <= lasting_count(concern, @looks, @grace)
+    }
+  }
+
+  claim every finding in findings {
+    if are_in_order(@looks) and is_steady(finding, roles, seen, @looks, @grace) {
+      due_in(result).has(finding)
+        and lasting_count(concern_for(finding, roles, seen), @looks, @grace) > 0
+    }
+  }
+
   claim if has_lasted(:wrong, @looks, @grace * 2) {
     due_in(result).any(finding => not finding.is_doubt())
   }
@@ -95,6 +125,19 @@ pub fn Timers.observe(
   // Nobody is called out for a hiccup on a site that's otherwise well.
   claim every good in 0..@looks.size {
     if is_hiccup(@looks, good, now, @grace) { result is not :due(_) }
+  }
+
+  // Nor for a brief extra beside a lasting one, or a brief vacancy beside a role's lasting fault.
+  claim every brief in findings {
+    every lasting in findings {
+      every calm in 0..@looks.size {
+        if is_brief_beside(brief, lasting, calm, roles, seen, @looks, @grace) {
+          not due_in(result).has(brief)
+        }
+      }
+    }
+  } by {
+    brief_is_not_due(brief, lasting, calm, due_in(result), roles, seen, @looks, @grace)
   }
 
   // And a sign that has been dark all through the grace period is never kept quiet.
@@ -113,15 +156,41 @@ pub fn Timers.observe(
   }
 
   concerns = findings.map(finding => concern_of(finding, roles, seen))
+  spec earlier_looks = @looks
+  spec labels = labels_for(findings, concerns, seen)
   var ages = @clocks.carry_over(findings, concerns, seen, now)
   culprits = findings.filter_map(finding => culprit_of(finding, seen))
   @at_fault_since = keep_times(@at_fault_since, culprits, now)
-  @looks = proof_only(@looks + [Look { time: now, concerns, culprits }])
+  @looks = proof_only(@looks + [Look { time: now, concerns, culprits, labels }])
   spec concern_ages = ages
+  prove if are_in_order(@looks) {
+    are_in_order(earlier_looks) and all_ascend(old @clocks.running, now)
+  }
+
+  prove every at in 0..findings.size {
+    if are_in_order(@looks) and start_of(:same(labels[at]), @looks) is some(start) {
+      is_unique(labels, at) and concern_ages[at] >= now - start
+    }
+  }
+
+  prove every at, finding in findings {
+    if are_in_order(@looks) and is_steady(finding, roles, seen, @looks, @grace) {
+      concern_ages[at] >= @grace
+    }
+  }
+
   raise_ages(edit ages, findings, seen, @at_fault_since, now)
   prove every at, finding in findings {
     (ages[at] >= @grace)
       == (concern_ages[at] >= @grace or is_old_fault(finding, seen, @looks, @grace))
+  }
+
+  prove every at in 0..findings.size {
+    if concern_ages[at] >= @grace { lasting_count(concerns[at], @looks, @grace) > 0 }
+  } by {
+    counts_lasting(concerns[at], clocks_of(@clocks.running, concerns[at]), @looks, now, @grace)
+    prove positions_of(concerns[at], concerns, range_list(0, concerns.size)).has(at)
+    prove count_as_old(concerns[at], concerns, concern_ages, @grace) > 0
   }
 
   spec overdue = overdue_of(findings, ages, @grace)
@@ -136,6 +205,16 @@ pub fn Timers.observe(
     counts_lasting(concern, clocks_of(@clocks.running, concern), @looks, now, @grace)
   }
 
+  prove every concern: Concern {
+    if are_in_order(@looks) {
+      count_unshifted(concern, overdue, roles, seen, @looks, @grace)
+        <= lasting_count(concern, @looks, @grace)
+    }
+  } by {
+    counts_unshifted(concern, findings, concerns, concern_ages, ages, @grace, roles, seen, @looks)
+    counts_lasting(concern, clocks_of(@clocks.running, concern), @looks, now, @grace)
+  }
+
   is_wrong = findings.any(finding => not finding.is_doubt())
   @unmet_since = if findings.is_empty() { none } else { @unmet_since else now }
   @wrong_since = if is_wrong { @wrong_since else now } else { none }
@@ -144,6 +223,14 @@ pub fn Timers.observe(
   unmet_for = now - (@unmet_since else now)
   wrong_for = now - (@wrong_since else now)
   due = choose_due(findings, ages, unmet_for, wrong_for, @grace)
+  prove every concern: Concern {
+    if not concern.is_doubt and lasting_count(concern, @looks, @grace) > 0 { due == overdue }
+  } by {
+    prove count_about(concern, overdue, roles, seen) > 0
+    prove overdue.any(finding => not finding.is_doubt())
+  }
+
+  prove if is_settled(@looks, @grace) { due == overdue }
   prove every good in 0..@looks.size {
     if is_hiccup(@looks, good, now, @grace) { due.is_empty() }
   } by {
@@ -237,6 +324,10 @@ fn choose_due(
     or result == findings
     or overdue_of(findings, ages, grace).is_empty()
 
+  claim if overdue_of(findings, ages, grace).any(finding => not finding.is_doubt()) {
+    result == overdue_of(findings, ages, grace)
+  }
+
   // However its findings come and go, a site that stays broken isn't passed over in silence.
   claim if wrong_for >= grace * 2 and findings.any(finding => not finding.is_doubt()) {
     result.any(finding => not finding.is_doubt())
@@ -285,11 +376,47 @@ fn Clocks.carry_over(
     }
   }
 
+  // A finding that was there at the last look keeps its age, or takes a greater one.
+  spec labels = labels_for(findings, concerns, seen)
+  claim every at in 0..labels.size {
+    if is_unique(labels, at) {
+      earliest(@held, labels[at]) is some(time) and result[at] == now - time
+    }
+  }
+
+  claim if all_ascend(old @running, now) {
+    all_ascend(@running, now) and every at in 0..labels.size {
+      result[at] >= 0s
+        and if is_unique(labels, at) and earliest(old @held, labels[at]) is some(time) {
+          result[at] >= now - time
+        } else {
+          true
+        }
+    }
+  }
+
   order = by_seniority(replace(edit @held, Map()), findings, concerns, seen, now)
   times = deal_clocks(edit @running, concerns, order, now)
-  for at in order {
-    label = label_of(findings[at], concerns[at], seen)
-    @held.get_or_insert(label, Deque()).push_back(times[at])
+  @held = by_label(times, order, findings, concerns, seen)
+  prove every at in 0..labels.size {
+    if all_ascend(old @running, now) {
+      times[at] <= now
+        and if is_unique(labels, at) and earliest(old @held, labels[at]) is some(time) {
+          times[at] <= time
+        } else {
+          true
+        }
+    }
+  } by {
+    spec positions = positions_of(concerns[at], concerns, order)
+    prove order.has(at)
+    prove positions.has(at)
+    spec rank = positions.find(at) else 0
+    prove positions[rank] == at
+    prove times[at] == (clocks_of(old @running, concerns[at]).get(rank) else now)
+    if earliest(old @held, labels[at]) is some(time) {
+      rank_is_early(clocks_of(old @running, concerns[at]), now, rank, time)
+    }
   }
 
   ages = times.map(time => now - time)
@@ -360,6 +487,66 @@ fn deal_clocks(
   times
 }
 
+// Files each finding's clock under its label.
+fn by_label(
+  times: [MonotonicTime],
+  order: [Size],
+  findings: [Finding],
+  concerns: [Concern],
+  seen: Snapshot,
+) -> Map<Label, Deque<MonotonicTime>> {
+  require concerns.size == findings.size, times.size == findings.size
+  proved require is_permutation(order, range_list(0, findings.size))
+
+  spec labels = labels_for(findings, concerns, seen)
+  claim every at in 0..labels.size {
+    if is_unique(labels, at) { earliest(result, labels[at]) == times[at] }
+  }
+
+  claim every concern: Concern {
+    every limit: MonotonicTime {
+      held_count(result, concern, limit)
+        == count_until(positions_of(concern, concerns, order).map(at => times[at]), limit)
+    }
+  }
+
+  var held = Map<Label, Deque<MonotonicTime>>()
+  for done, at in order {
+    invariant every one in 0..labels.size {
+      if is_unique(labels, one) {
+        earliest(held, labels[one]) == if order[..done].has(one) { times[one] } else { none }
+      }
+    }
+
+    invariant every concern: Concern {
+      every limit: MonotonicTime {
+        held_count(held, concern, limit) == count_until(
+          positions_of(concern, concerns, order[..done]).map(one => times[one]),
+          limit,
+        )
+      }
+    }
+
+    spec before = held
+    held.get_or_insert(label_of(findings[at], concerns[at], seen), Deque()).push_back(times[at])
+    prove every concern: Concern {
+      every limit: MonotonicTime {
+        held_count(held, concern, limit)
+          == held_count(before, concern, limit)
+            + Int(concerns[at] == concern and times[at] <= limit)
+      }
+    }
+
+    prove every concern: Concern {
+      positions_of(concern, concerns, order[..done + 1])
+        == positions_of(concern, concerns, order[..done])
+          + if concerns[at] == concern { [at] } else { [] }
+    }
+  }
+
+  held
+}
+
 // Returns the findings' positions, the longest-standing first. A new finding stands where one that
 // has just ended did. This only decides which of a concern's findings are due, and not how many.
 fn by_seniority(
@@ -369,25 +556,144 @@ fn by_seniority(
   seen: Snapshot,
   now: MonotonicTime,
 ) -> List<Size> {
+  require concerns.size == findings.size
+
   claim is_permutation(result, range_list(0, findings.size))
 
-  var since = List.filled_by(
-    findings.size,
-    at => take_earliest(edit earlier, label_of(findings[at], concerns[at], seen)),
-  )
-
-  var ended = Map<Concern, Deque<MonotonicTime>>()
-  for (time, label) in in_order_of_time(earlier) {
-    ended.get_or_insert(label.concern, Deque()).push_back(time)
+  // A finding that was there before has no more ahead of it than there were clocks as old as its
+  // own.
+  spec labels = labels_for(findings, concerns, seen)
+  claim every concern: Concern {
+    every rank, at in positions_of(concern, concerns, result) {
+      if is_unique(labels, at) and earliest(old earlier, labels[at]) is some(time) and time < now {
+        rank < held_count(old earlier, concern, time)
+      }
+    }
   }
 
-  for at, concern in concerns {
-    if since[at] is none { since[at] = take_earliest(edit ended, concern) }
-  }
-
+  since = standings(earlier, findings, concerns, seen)
   var order = List.filled_by(findings.size, at => Size(at))
   order.sort_by(at => since[at] else now)
+  prove every concern: Concern {
+    every rank, at in positions_of(concern, concerns, order) {
+      if since[at] is some(time) and time < now {
+        rank < standing_count(since, concerns, concern, time)
+      }
+    }
+  } by {
+    rank_is_counted(since, concerns, concern, order, now, rank)
+  }
+
   order
+}
+
+// Returns the clock that each finding had, or else one that has just been given up, if any has.
+fn standings(
+  take earlier: Map<Label, Deque<MonotonicTime>>,
+  findings: [Finding],
+  concerns: [Concern],
+  seen: Snapshot,
+) -> List<MonotonicTime?> {
+  require concerns.size == findings.size
+
+  spec labels = labels_for(findings, concerns, seen)
+  claim result.size == findings.size
+  claim every at in 0..labels.size {
+    if is_unique(labels, at) and earliest(old earlier, labels[at]) is some(time) {
+      result[at] == time
+    }
+  }
+
+  // No clock is given out twice.
+  claim every concern: Concern {
+    every limit: MonotonicTime {
+      standing_count(result, concerns, concern, limit) <= held_count(old earlier, concern, limit)
+    }
+  }
+
+  var since = List<MonotonicTime?>.filled(findings.size, none)
+  for at, finding in findings {
+    invariant since.size == findings.size
+    invariant every rest in at..since.size { since[rest] is none }
+    invariant every one in 0..labels.size {
+      if is_unique(labels, one) {
+        earliest(old earlier, labels[one])
+          == if one < at { since[one] } else { earliest(earlier, labels[one]) }
+      }
+    }
+
+    invariant every concern: Concern {
+      every limit: MonotonicTime {
+        standing_count(since, concerns, concern, limit) + held_count(earlier, concern, limit)
+          <= held_count(old earlier, concern, limit)
+      }
+    }
+
+    spec before = earlier
+    time = take_earliest(edit earlier, label_of(finding, concerns[at], seen))
+    prove every concern: Concern {
+      every limit: MonotonicTime {
+        held_count(earlier, concern, limit)
+            + Int(concerns[at] == concern and time is some(taken) and taken <= limit)
+          == held_count(before, concern, limit)
+      }
+    }
+
+    proof one_more_stands(since, concerns, at, time)
+    since[at] = time
+  }
+
+  spec own = since
+  var ended = by_concern(earlier)
+  for at, concern in concerns {
+    invariant since.size == findings.size
+    invariant every one in 0..own.size { own[one] is none or since[one] == own[one] }
+    invariant every other: Concern {
+      every limit: MonotonicTime {
+        standing_count(since, concerns, other, limit) + queued_count(ended, other, limit)
+          <= held_count(old earlier, other, limit)
+      }
+    }
+
+    if since[at] is not none { continue }
+    spec before = ended
+    time = take_earliest(edit ended, concern)
+    prove every other: Concern {
+      every limit: MonotonicTime {
+        queued_count(ended, other, limit)
+            + Int(concern == other and time is some(taken) and taken <= limit)
+          == queued_count(before, other, limit)
+      }
+    }
+
+    proof one_more_stands(since, concerns, at, time)
+    since[at] = time
+  }
+
+  since
+}
+
+// Each concern's clocks, earliest first.
+fn by_concern(held: Map<Label, Deque<MonotonicTime>>) -> Map<Concern, Deque<MonotonicTime>> {
+  claim every concern: Concern {
+    every limit: MonotonicTime {
+      queued_count(result, concern, limit) == held_count(held, concern, limit)
+    }
+  }
+
+  entries = in_order_of_time(held)
+  var queues = Map<Concern, Deque<MonotonicTime>>()
+  for done, (time, label) in entries {
+    invariant every concern: Concern {
+      every limit: MonotonicTime {
+        queued_count(queues, concern, limit) == entry_count(entries[..done], concern, limit)
+      }
+    }
+
+    queues.get_or_insert(label.concern, Deque()).push_back(time)
+  }
+
+  queues
 }
 
 fn take_earliest<K: Key + Copy>(
@@ -399,9 +705,33 @@ fn take_earliest<K: Key + Copy>(
 }
 
 fn in_order_of_time(began: Map<Label, Deque<MonotonicTime>>) -> List<(MonotonicTime, Label)> {
+  claim every concern: Concern {
+    every limit: MonotonicTime {
+      entry_count(result, concern, limit) == held_count(began, concern, limit)
+    }
+  }
+
   var entries = List<(MonotonicTime, Label)>()
   for label, times in began {
-    for time in times { entries.push((time, label)) }
+    invariant every concern: Concern {
+      every limit: MonotonicTime {
+        entry_count(entries, concern, limit)
+            + began.entry_list()
+              .sum(entry => if entry.key.concern == concern and _rest.has(entry.key) {
+                entry.value.count(time => time <= limit)
+              } else {
+                0
+              })
+          == held_count(began, concern, limit)
+      }
+    }
+
+    spec before = entries
+    for done, time in times {
+      invariant entries == before + times.map(one => (one, label))[..done]
+
+      entries.push((time, label))
+    }
   }
 
   entries.sorted_by(entry => entry.0)
@@ -433,6 +763,8 @@ fn culprit_of(finding: Finding, seen: Snapshot) -> Identity? {
 }
 
 fn label_of(finding: Finding, concern: Concern, seen: Snapshot) -> Label {
+  claim result == label_for(finding, concern, seen)
+
   process: Identity? = match finding {
     :unfilled(_, at, _) | :extra(at, _) | :intruder(_, at) => seen.processes[at].id
     :unreadable(pid) => Identity { started: 0, pid }
@@ -444,9 +776,19 @@ fn label_of(finding: Finding, concern: Concern, seen: Snapshot) -> Label {
 
 // The rest says, for the claims above, what has lasted how long. It reads back through every look.
 
-spec data Look { time: MonotonicTime, concerns: List<Concern>, culprits: List<Identity> }
+spec data Look {
+  time: MonotonicTime,
+  concerns: List<Concern>,
+  culprits: List<Identity>,
+  labels: List<Label>,
+}
 
-spec type Trouble = unmet | wrong | more_than(count: Int, concern: Concern) | at_fault(Identity)
+spec type Trouble =
+  | unmet
+  | wrong
+  | more_than(count: Int, concern: Concern)
+  | at_fault(Identity)
+  | same(Label)
 
 spec fn shows(look: Look, trouble: Trouble) -> Bool {
   match trouble {
@@ -454,6 +796,9 @@ spec fn shows(look: Look, trouble: Trouble) -> Bool {
     :wrong => look.concerns.any(concern => not concern.is_doubt)
     :more_than(count, concern) => look.concerns.count_of(concern) > count
     :at_fault(process) => look.culprits.has(process)
+    :same(label) => any at in 0..look.labels.size {
+      look.labels[at] == label and is_unique(look.labels, at)
+    }
   }
 }
 
@@ -488,6 +833,65 @@ spec fn is_old_fault(finding: Finding, seen: Snapshot, looks: [Look], span: Dura
   culprit_for(finding, seen) is some(process) and has_lasted(:at_fault(process), looks, span)
 }
 
+// Every look of `span` has had this one finding, with the same concern and the same process.
+spec fn is_steady(
+  finding: Finding,
+  roles: [Role],
+  seen: Snapshot,
+  looks: [Look],
+  span: Duration,
+) -> Bool {
+  has_lasted(:same(label_for(finding, concern_for(finding, roles, seen), seen)), looks, span)
+}
+
+// Its process has been at fault all through `span`, but not always under this concern.
+spec fn has_shifted(
+  finding: Finding,
+  roles: [Role],
+  seen: Snapshot,
+  looks: [Look],
+  span: Duration,
+) -> Bool {
+  is_old_fault(finding, seen, looks, span) and not is_steady(finding, roles, seen, looks, span)
+}
+
+// The rule for trouble that keeps moving doesn't apply: it's too soon, or a mismatch has lasted.
+spec fn is_settled(looks: [Look], grace: Duration) -> Bool {
+  (grace > 0s
+      and not has_lasted(:unmet, looks, grace * 2)
+      and not has_lasted(:wrong, looks, grace * 2))
+    or any concern: Concern {
+      not concern.is_doubt and lasting_count(concern, looks, grace) > 0
+    }
+}
+
+// The clock has never gone backward.
+spec fn are_in_order(looks: [Look]) -> Bool {
+  every later in 0..looks.size {
+    every sooner in 0..later { looks[sooner].time <= looks[later].time }
+  }
+}
+
+spec fn is_unique(labels: [Label], at: Int) -> Bool {
+  0 <= at < labels.size
+    and every other in 0..labels.size { other == at or labels[other] != labels[at] }
+}
+
+spec fn labels_for(findings: [Finding], concerns: [Concern], seen: Snapshot) -> [Label] {
+  range_list(0, min(findings.size, concerns.size))
+    .map(at => label_for(findings[at], concerns[at], seen))
+}
+
+spec fn label_for(finding: Finding, concern: Concern, seen: Snapshot) -> Label {
+  process: Identity? = match finding {
+    :unfilled(_, at, _) | :extra(at, _) | :intruder(_, at) => seen.processes.get(at)?.id
+    :unreadable(pid) => Identity { started: 0, pid }
+    :vacancy(_) | :ban_in_doubt(_) | :hidden_processes => none
+  }
+
+  Label { concern, process }
+}
+
 spec fn culprit_for(finding: Finding, seen: Snapshot) -> Identity? {
   if finding is :unfilled(_, at, _) | :extra(at, _) and not finding.is_doubt() {
     seen.processes.get(at)?.id
@@ -506,6 +910,29 @@ spec fn is_hiccup(looks: [Look], good: Int, now: MonotonicTime, grace: Duration)
   0 <= good < looks.size
     and looks[good].concerns.is_empty()
     and every at in good + 1..looks.size { 0s <= now - looks[at].time < grace }
+}
+
+// `lasting` has been there all through the grace period, and had its concern to itself at the look
+// `calm` within it. `brief` has that concern too, and isn't about a process that was long at fault.
+spec fn is_brief_beside(
+  brief: Finding,
+  lasting: Finding,
+  calm: Int,
+  roles: [Role],
+  seen: Snapshot,
+  looks: [Look],
+  grace: Duration,
+) -> Bool {
+  concern = concern_for(lasting, roles, seen)
+  are_in_order(looks)
+    and not concern.is_doubt
+    and is_steady(lasting, roles, seen, looks, grace)
+    and 0 <= calm < looks.size
+    and looks[looks.size - 1].time - looks[calm].time < grace
+    and looks[calm].concerns.count_of(concern) == 1
+    and brief != lasting
+    and concern_for(brief, roles, seen) == concern
+    and not is_old_fault(brief, seen, looks, grace)
 }
 
 // Every look has had this concern, from one that was before the grace period.
@@ -555,6 +982,21 @@ spec fn count_others(
 ) -> Int {
   findings.count(finding => {
     concern_for(finding, roles, seen) == concern and not is_old_fault(finding, seen, looks, span)
+  })
+}
+
+// The same, but with the old faults that have kept to one concern.
+spec fn count_unshifted(
+  concern: Concern,
+  findings: [Finding],
+  roles: [Role],
+  seen: Snapshot,
+  looks: [Look],
+  span: Duration,
+) -> Int {
+  findings.count(finding => {
+    concern_for(finding, roles, seen) == concern
+      and not has_shifted(finding, roles, seen, looks, span)
   })
 }
 

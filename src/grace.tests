@@ -73,6 +73,22 @@ test "a newer extra doesn't take over the clock of one that's still there" {
   }) == ["10 extra: reader: pid 50 has no place"]
 }
 
+test "a brief extra isn't reported beside a lasting one, however long that has lasted" {
+  (start, pid) = (each(5, 15, 40), each(40, 60))
+  expect changes(60, now => {
+    writers() + [reader(), reader(50)] + if start <= now < start + 10 { [reader(pid)] } else { [] }
+  }) == ["10 extra: reader: pid 50 has no place"]
+}
+
+test "a brief vacancy isn't reported beside its role's lasting fault" {
+  start = each(5, 15, 40)
+  stopped = process(30, "sign", state: :stopped)
+  expect changes(
+    60,
+    now => [reader(), stopped] + writers(if start <= now < start + 10 { 0 } else { 1 }),
+  ) == ["10 vacant: writer: pid 30 is stopped"]
+}
+
 test "a replacement counts from the oldest that it replaced, ahead of a newer extra" {
   expect changes(
     11,
