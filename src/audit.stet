@@ -411,6 +411,4 @@ pub proof fn keeps_ban(roles: [Role], seen: Snapshot, seats: [Size?], ban: BanId
 
   claim not bans.is_broken_by(ban, seen.processes[at], seats[at], roles, seen)
   claim not bans.may_be_broken(ban, roles, seen, seats)
-
-  prove is_in_order(roles, seen, seats, at) and not is_intruder(ban, roles, seen, seats, at)
 }

@@ -9,8 +9,6 @@ pub fn listed(roles: [Role]) -> List<BanId> {
 
   var ids = List<BanId>()
   for position, role in roles {
-    invariant every id: BanId { ids.has(id) == (exists(id, roles) and id.role < position) }
-
     for at in 0..role.bans.size {
       invariant every id: BanId {
         ids.has(id)

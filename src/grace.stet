@@ -410,9 +410,7 @@ fn Clocks.carry_over(
   } by {
     spec positions = positions_of(concerns[at], concerns, order)
     prove order.has(at)
-    prove positions.has(at)
     spec rank = positions.find(at) else 0
-    prove positions[rank] == at
     prove times[at] == (clocks_of(old @running, concerns[at]).get(rank) else now)
     if earliest(old @held, labels[at]) is some(time) {
       rank_is_early(clocks_of(old @running, concerns[at]), now, rank, time)

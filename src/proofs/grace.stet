@@ -235,11 +235,6 @@ proof fn rank_is_early(
   require ascend(clocks, now)
 
   claim if 0 <= rank < count_until(clocks, limit) { rank < clocks.size and clocks[rank] <= limit }
-
-  if 0 <= rank < clocks.size and clocks[rank] > limit {
-    prove count_until(clocks[rank..], limit) == 0
-    prove count_until(clocks, limit) == count_until(clocks[..rank], limit)
-  }
 }
 
 proof fn rank_is_counted(
@@ -266,8 +261,6 @@ proof fn rank_is_counted(
     prove every at in positions[..rank + 1] { stands_by(at, since, concerns, concern, time) }
     prove positions[..rank + 1].count(at => stands_by(at, since, concerns, concern, time))
       == rank + 1
-    prove positions.count(at => stands_by(at, since, concerns, concern, time)) > rank
-    prove order.count(at => stands_by(at, since, concerns, concern, time)) > rank
   }
 }
 
@@ -312,15 +305,5 @@ proof fn brief_is_not_due(
 
   claim not due.has(brief)
 
-  prove every count in 1..latest_count(concern, looks) {
-    not has_lasted(:more_than(count, concern), looks, grace)
-  }
-
   prove lasting_count(concern, looks, grace) <= 1
-  spec counted = due.filter(
-    finding => concern_for(finding, roles, seen) == concern
-      and not has_shifted(finding, roles, seen, looks, grace)
-  )
-  prove counted.size <= 1 and counted.has(lasting)
-  prove not counted.has(brief)
 }
