@@ -6,7 +6,7 @@ Checks the processes on a Linux machine against a roster of roles, and explains 
     out/rollcall check causeway.roster    # waits out the grace period if it has to, reports and exits
     out/rollcall watch causeway.roster    # keeps looking, and prints each change with its time
 
-`--grace` is how long a mismatch may last before it's reported (10s), and `--interval` is the pause between looks (1s). `check` exits with 0 if the roster is met, 1 if it isn't, 2 if the check can't be made, and 3 if the only trouble is that something can't be read. Run it as root, or as the user who owns the processes. If even a member's name can't be read, as under `hidepid`, its place is vacant too, and that's a 1.
+`--grace` is how long a mismatch may last before it's reported (10s), and `--interval` is the pause between looks (1s). `check` exits with 0 if the roster is met, 1 if it isn't, 2 if the check can't be made, and 3 if the only trouble is that something can't be read. Run it as root, or if the roster has no [bans](#bans), as the user who owns the processes. If even a member's name can't be read, as under `hidepid`, its place is vacant too, and that's a 1.
 
 To try it:
 
@@ -29,41 +29,62 @@ To try it:
 | `parent ROLE` | The role of each one's direct parent |
 | `folder PATH` | Its working folder |
 | `holds PATH` | A file, device or folder that it has open. May be repeated |
+| `holds-alone PATH` | As `holds`, and no process outside the role may have it open. May be repeated |
+| `writes-alone PATH` | It has this open for writing, and no process outside the role may. Others may read it. May be repeated |
+| `shares-with ROLE` | That role's members are exempt from this role's bans. May be repeated |
 
-`program` and `arguments` say which processes answer to a role, and a process that answers to none is ignored. Any process can take any name, so this catches mistakes and not impostors.
+`program` and `arguments` say which processes answer to a role, and a process that answers to none is ignored unless it breaks a ban. Any process can take any name, so this catches mistakes and not impostors.
+
+### Bans
+`holds-alone` and `writes-alone` each make a ban. It covers every process, named in the roster or not, and stands while the role is vacant or its count is 0. Read-write and append count as writing. Inherited files count, and so do a stopped process's. A stopped or misplaced member is still within its role, but an extra is within none. `shares-with` goes one way, and isn't passed on.
+
+A roster is refused if a role whose count isn't 0 must open a path in a way that another role bans for it. That's only noticed when both spell the path alike. Other names for one file show up at the look.
+
+**Limits.**
+- A ban is checked and not enforced. A process that opens the file and closes it between two looks isn't seen, and a look isn't taken in one instant.
+- A single process whose open files can't be read leaves each ban that covers it unverified. So it takes root to get an ok, and on a machine that keeps some process even from root, the best answer is 3. A banned path that can't be looked up is unverified too. Zombies, kernel threads and paths that don't exist raise no doubt.
+- Files are compared by device and inode, so a link makes no difference. But a second device node for the same port is another file, as is one that was deleted or replaced while it was open. A ban on a folder doesn't reach the files in it.
+- Only a process's own table of open files is read. That leaves out a file that's mapped into memory and then closed, one that a thread keeps in a table of its own, and one that the kernel holds. Processes on other machines, or outside the checker's container, aren't seen.
+
+**What a look costs.** While a banned file exists, each look asks about every open file of every process, though it opens none of them. That takes about 3 seconds for each million: 0.3 s for a thousand processes with a hundred files each, against 0.01 s with no ban. On a busy machine, give `watch` a longer `--interval`. Any process's file on a dead network disk can hold a look up. A roster with no bans only reads the files of the processes that it names.
 
 ## The report
     mismatch: the roster isn't met
       vacant: north-writer: nobody fills 1 of 1 place (pid 412 is a zombie)
       misplaced: reader: pid 410 isn't working in /srv/causeway
-      extra: logger: pid 977 has no place
+      misplaced: south-writer: pid 413 has /dev/sign-north open, which is north-writer's
+      extra: logger: pid 977 has no place; has /var/log/causeway.log open, which is logger's
+      intruder: reader: pid 980 (minicom) has /dev/ttyUSB0 open for writing
 
 | Line | Meaning |
 |-|-|
 | `vacant` | Nobody answers for a place, or only a stopped process does |
-| `misplaced` | A process answers for a place, but has the wrong parent, folder or files |
-| `extra` | A process answers to a role, and there's no place left for it |
-| `unverified` | A process can't be read, so it isn't counted as filling a place |
+| `misplaced` | A process answers for a place, but has the wrong parent, folder or files, or breaks a ban |
+| `extra` | A process answers to a role, and there's no place left for it. The line names any bans that it breaks |
+| `intruder` | A process answers to no role, and breaks this role's ban |
+| `unverified` | A process can't be read, so it isn't counted as filling a place, or it might be breaking this role's ban |
 
-The smallest mismatch has the fewest vacant places, extras and misplaced processes, and then the fewest unmet conditions. If the search gives up on making it smaller, the report says so. It never gives up while the roster might be met. A look at a thousand members takes well under a second, or a second or two if each has a role of its own. But the search is exponential at worst, and nothing is printed while it runs. That can happen with dozens of parents in three or more roles, if nothing that can be read tells either the parents or their children apart.
+The smallest mismatch has the fewest vacant places, extras and misplaced processes, and then the fewest unmet conditions. Each banned path that a member has open is one condition. If the search gives up on making it smaller, the report says so. It never gives up while the roster might be met. A look at a thousand members takes well under a second, or a second or two if each has a role of its own. But the search is exponential at worst, and nothing is printed while it runs. That can happen with dozens of parents in three or more roles, if nothing that can be read tells either the parents or their children apart.
 
 ## What's proved
 The proofs begin with what was read from /proc and the roster, and end with what's printed and the exit code.
 
 - **Who's checked.** A process answers to a role exactly when it isn't a zombie and has the role's program and arguments. For a name of 15 bytes or more, the program is a guess from the command line, by the rule in NOTES.md. Each process is linked to its parent, and never to a younger one that has inherited the pid.
-- **When all is well.** A look is reported as ok exactly when the assignment that it found satisfies the roster. That is: each role has its count, and no process has two places. Each member is running (not stopped or a zombie), was seen in its folder with its files open, and has its parent in the right role. No other process answers to a role, and none is hidden or wholly unreadable. So a second copy of a member never passes unless it has a place of its own.
-- **What's wrong.** For that assignment, each empty place, extra, stopped or misplaced member and unreadable process has a finding of the right kind, and there are no other findings. A folder or a file that couldn't be read is unverified, and is never taken as right or as wrong. A process that's wholly unreadable is unverified and has no place, so its role may be reported as vacant and its children as misplaced.
-- **When it's due.** Over any history of looks, as many findings are due as there were at every look of the grace period. That's counted for each role's unfilled places, each role's unverified members, each program's extras and the wholly unreadable processes. A process that was stopped, misplaced or extra at all those looks is always due. Apart from such processes, if there's a grace period, no more are due until the roster has been unmet for twice that long. Once there has been a mismatch at every look for twice that long, one is due. Nothing is due if all the trouble began within the grace period, after a good look.
-- **The report.** Each due finding has a line under the right word, with its pid or its number of empty places, and every line of trouble has such a finding. The headline says mismatch exactly when a line says vacant, extra or misplaced. No name can break a line in two.
+- **When all is well.** A look is reported as ok exactly when the assignment that it found satisfies the roster. That is: each role has its count, and no process has two places. Each member is running (not stopped or a zombie), was seen in its folder with its files open, and has its parent in the right role. No other process answers to a role, and none is hidden or wholly unreadable. No process was seen breaking a ban, and no ban is in doubt. So a second copy of a member never passes unless it has a place of its own. Nor does a process that has a banned file in a banned way, or whose files can't be read, unless it's a member of that role or of one that it shares with.
+- **What's wrong.** For that assignment, each empty place, extra, stopped or misplaced member, unreadable process, intruder and ban in doubt has a finding of the right kind, and there are no other findings. A member's or an extra's finding has exactly the bans that it breaks. A folder or a file that couldn't be read is unverified, and is never taken as right or as wrong. A process that's wholly unreadable is unverified and has no place, so its role may be reported as vacant and its children as misplaced.
+- **When it's due.** Over any history of looks, as many findings are due as there were at every look of the grace period. That's counted for each role's unfilled places, each role's unverified members, each program's extras, each ban's intruders, each ban's doubt and the wholly unreadable processes. A process that was stopped, misplaced or extra at all those looks is always due. Apart from such processes, if there's a grace period, no more are due until the roster has been unmet for twice that long. Once there has been a mismatch at every look for twice that long, one is due. Nothing is due if all the trouble began within the grace period, after a good look.
+- **A hiccup beside lasting trouble.** A process that was in the same one of those counts at every look of the grace period is due, and is part of that count. Only one that has moved from one count to another can come on top. Beside a lasting mismatch, that holds however long it has gone on. So a brief extra isn't due beside a lasting one of the same program, nor a brief vacancy beside a role's lasting fault, nor a brief intruder beside a lasting one. This assumes that the clock never goes backward, and that no look lists a process twice.
+- **The report.** Each due finding has a line under the right word, with its pid, its number of empty places or its ban's path, and every line of trouble has such a finding. The headline says mismatch exactly when a line says vacant, extra, misplaced or intruder. No name can break a line in two.
 - **The commands.** `check` prints the first report and nothing else, and exits with the code of its headline. `watch` prints each report that differs from the last one that it printed, before it looks again, and never repeats one. Two reports of ok count as the same.
 
 ## What's only tested
-- That an assignment is found whenever there is one, and that the mismatch is the smallest. These are compared with trying every assignment, on small random cases, with the roles and pids in any order. So is the rule that unreadable folders and files alone never make a mismatch.
+- That an assignment is found whenever there is one, and that the mismatch is the smallest. These are compared with trying every assignment, on small random cases, with the roles and pids in any order. So is the rule that unreadable folders and files alone never make a mismatch. The random sites have bans too, but that a banned path weighs one condition is only tried on examples.
 - That the guess at a long name is right. It's tried on random titles, aliases and scripts.
-- Reading /proc. Random sites are laid out on a fake /proc and run through `check`, and the scripts in test/ use real processes.
-- Which of a role's other findings are the due ones, when only some are, and that a process that has been at fault in the same way all along isn't counted twice. Random histories compare that with a model that keeps every look.
+- Reading /proc, which includes telling which files are open for writing, and which processes are kernel threads. Random sites are laid out on a fake /proc and run through `check`, and the scripts in test/ use real processes.
+- That a look never opens a file that it's asked about. A script watches real files for that. The compiler checks that the functions which look paths up only ask for metadata.
+- Which of a role's other findings are the due ones, when only some are. Random histories compare that with a model that keeps every look.
 - That the looks go on at the given interval, with the given grace period. Random histories are run through `watch`.
-- Reading the roster and the options, exit code 2, the reasons within a line, the roles that an extra is listed under, and the list of who's present.
+- Reading the roster and the options, refusing a clash, exit code 2, the reasons within a line, that each intruder comes once and in order, the roles that an extra is listed under, and the list of who's present.
 
 ## What's checked at run time
 The search only proposes an assignment. That it overfills no role, and only puts a process in a role that it answers to, is checked at every look, and the program would stop if it didn't.

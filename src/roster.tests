@@ -152,4 +152,5 @@ test "a damaged roster is read or refused, and never crashes" (position: u16, ne
 test "the example roster is accepted" {
   expect parse(example.utf8_lossy()).map(role => role.name)
     == ["logger", "north-writer", "reader", "south-writer"]
+  expect parse(example.utf8_lossy()).all(role => role.bans.size == 1)
 }
