@@ -53,4 +53,3 @@
 - A ban that covers a hidden process, or one whose open files can't be read, has one `unverified` line with no pids. Zombies, kernel threads and paths that don't exist raise no doubt. When the smallest mismatch is chosen, each ban that an unreadable member would leave in doubt counts as a condition.
 - Intruders come after the members and extras, by role, path and pid, and then the bans that are in doubt.
 - A roster is refused if a role whose count isn't 0 must open a path in a way that another role bans for it, and both spell it alike. The line given is the one that asks for the path to be open.
-- A roster with no bans reads only the processes that it names.

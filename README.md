@@ -70,10 +70,10 @@ The smallest mismatch has the fewest vacant places, extras and misplaced process
 The proofs begin with what was read from /proc and the roster, and end with what's printed and the exit code.
 
 - **Who's checked.** A process answers to a role exactly when it isn't a zombie and has the role's program and arguments. For a name of 15 bytes or more, the program is a guess from the command line, by the rule in NOTES.md. Each process is linked to its parent, and never to a younger one that has inherited the pid.
-- **When all is well.** A look is reported as ok exactly when the assignment that it found satisfies the roster. That is: each role has its count, and no process has two places. Each member is running (not stopped or a zombie), was seen in its folder with its files open, and has its parent in the right role. No other process answers to a role, and none is hidden or wholly unreadable. No process was seen breaking a ban, and no ban is in doubt. So a second copy of a member never passes unless it has a place of its own. Nor does a process that has a banned file in a banned way, or whose files can't be read, unless it's a member of that role or of one that it shares with.
+- **When all is well.** A look is reported as ok exactly when the assignment that it found satisfies the roster. That is: each role has its count, and no process has two places. Each member is running (not stopped or a zombie), was seen in its folder with its files open, and has its parent in the right role. No other process answers to a role, and none is hidden or wholly unreadable. No process was seen breaking a ban, and no ban is in doubt. So a second copy of a member never passes unless it has a place of its own. Nor does a process that has a banned file in a banned way, or whose files can't be read, unless it's a member of that role or of one that it shares with, or is a zombie or a kernel thread, or the file doesn't exist.
 - **What's wrong.** For that assignment, each empty place, extra, stopped or misplaced member, unreadable process, intruder and ban in doubt has a finding of the right kind, and there are no other findings. A member's or an extra's finding has exactly the bans that it breaks. A folder or a file that couldn't be read is unverified, and is never taken as right or as wrong. A process that's wholly unreadable is unverified and has no place, so its role may be reported as vacant and its children as misplaced.
 - **When it's due.** Over any history of looks, as many findings are due as there were at every look of the grace period. That's counted for each role's unfilled places, each role's unverified members, each program's extras, each ban's intruders, each ban's doubt and the wholly unreadable processes. A process that was stopped, misplaced or extra at all those looks is always due. Apart from such processes, if there's a grace period, no more are due until the roster has been unmet for twice that long. Once there has been a mismatch at every look for twice that long, one is due. Nothing is due if all the trouble began within the grace period, after a good look.
-- **A hiccup beside lasting trouble.** A process that was in the same one of those counts at every look of the grace period is due, and is part of that count. Only one that has moved from one count to another can come on top. Beside a lasting mismatch, that holds however long it has gone on. So a brief extra isn't due beside a lasting one of the same program, nor a brief vacancy beside a role's lasting fault, nor a brief intruder beside a lasting one. This assumes that the clock never goes backward, and that no look lists a process twice.
+- **A hiccup beside lasting trouble.** A process that was in the same one of those counts at every look of the grace period is due, and is part of that count. Only one that has moved from one count to another can come on top. Beside a lasting mismatch, that holds however long it has gone on. So a brief extra isn't due beside a lasting one of the same program, nor a brief vacancy beside a role's lasting fault, nor a brief intruder beside a lasting one. This assumes that the clock never goes backward, and that no look has the same process twice in one count.
 - **The report.** Each due finding has a line under the right word, with its pid, its number of empty places or its ban's path, and every line of trouble has such a finding. The headline says mismatch exactly when a line says vacant, extra, misplaced or intruder. No name can break a line in two.
 - **The commands.** `check` prints the first report and nothing else, and exits with the code of its headline. `watch` prints each report that differs from the last one that it printed, before it looks again, and never repeats one. Two reports of ok count as the same.
 
