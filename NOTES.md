@@ -1,9 +1,7 @@
 # Notes
 
 ## Open questions about the spec
-- **When does an intruder's line end `open for writing`?** Taken as whenever the process has the file open for writing, under either kind of ban. A member's or an extra's line always says `open, which is ROLE's`, as in the ticket, even where only its writing is banned.
-- **What of a banned path that can't be looked up?** Taken as a doubt, with the ban's usual `unverified` line, since any process might have it open.
-- **Does a ban reach a file that only one thread has, in a table of its own, or that's only mapped into memory?** Taken as no: open means what it does for `holds`. Reading every thread's table would multiply the cost of a look.
+- **What of trouble that outlasts the grace period, but comes and goes within a gap?** The ticket for `--gap` would never print it, which breaks rules 4 and 6. Taken as the rules winning: the gap stays quiet, and the first report after it lists that trouble on `earlier` lines, and is printed even if it otherwise says the same as the last one. So an ok can follow an ok.
 
 ## Rules that must always hold
 1. No process fills two places.
@@ -29,6 +27,7 @@
 - Of duplicates that fit alike, the newest is the extra. Where whole families are duplicated, either family may be named.
 - A process that a debugger has stopped counts as stopped. One whose first thread has ended counts as running while another thread is.
 - A forked copy, such as a script's subshell, is a process like any other, and is an extra if it lasts.
+- A file that only one thread has, in a table of its own, or that's only mapped into memory, isn't open, for `holds` or for a ban.
 - Files and folders are compared by device and inode, afresh at each look. A file that was deleted or replaced while it was open is no longer held.
 - Linux cuts a name to 15 bytes, unless it's a kernel thread's. The rest is taken from the command line, and if it isn't there, 15 bytes are enough. A title with the whole name, as in `NAME: idle` or `NAME[2]`, counts as that name. So does a file such as NAME.conf in the command line of a process that goes by an alias. NAME2, NAME-test and NAME.sh are other programs.
 - The command line is enough to tell long names apart, though it can be wrong both ways. A causeway-sign-watcher that calls itself `watcher: idle` can fill a causeway-sign-writer's place. A causeway-sign-writer that calls itself `/opt/north`, and names causeway-sign-writer.conf, is overlooked. Names of up to 14 bytes have neither problem.
@@ -51,5 +50,14 @@
 - A path that a role names in several settings is one condition and one ban, each the strictest that was given.
 - A member that breaks bans has one unmet condition for each path, however many roles ban it. An extra has none. Any other process is an intruder, once for each role and path.
 - A ban that covers a hidden process, or one whose open files can't be read, has one `unverified` line with no pids. Zombies, kernel threads and paths that don't exist raise no doubt. When the smallest mismatch is chosen, each ban that an unreadable member would leave in doubt counts as a condition.
+- A banned path that can't be looked up leaves its ban in doubt, with the usual `unverified` line.
+- An intruder's line ends `open for writing` whenever the process has the file open for writing, under either kind of ban. A member's or an extra's line always says `open, which is ROLE's`, even where only its writing is banned.
 - Intruders come after the members and extras, by role, path and pid, and then the bans that are in doubt.
 - A roster is refused if a role whose count isn't 0 must open a path in a way that another role bans for it, and both spell it alike. The line given is the one that asks for the path to be open.
+
+### Gaps
+- Once `watch` has printed a report of any kind, it prints nothing until `--gap` has passed (0s by default). The first report isn't delayed, and looks and grace periods go on meanwhile. `check` ignores the option.
+- After the gap, the first look that has a report prints it, with the time of printing, unless it says the same as the last one printed and has no `earlier` lines. Only printing starts a new gap.
+- A gap counts from when its report has been written. Setting the machine's clock doesn't change it, and time that the machine spends suspended doesn't count.
+- Trouble is new when a report has more of a role's places, a program's extras or a path's intruders at fault than the report of the look before it had, printed or not. What's unverified is counted in the same way, apart. So a fault that goes on under changing pids, or changes from vacant to misplaced, isn't new.
+- Trouble that's new in a gap, and over by the first report after it, gets `earlier` lines, worded as when it fell due. They're left out if that report or the last one printed has as many lines that are alike but for their pids. Trouble that comes back alike is listed once, at its largest.
