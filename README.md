@@ -6,7 +6,7 @@ Checks the processes on a Linux machine against a roster of roles, and explains 
     out/rollcall check causeway.roster    # waits out the grace period if it has to, reports and exits
     out/rollcall watch causeway.roster    # keeps looking, and prints each change with its time
 
-`--grace` is how long a mismatch may last before it's reported (10s), and `--interval` is the pause between looks (1s). `check` exits with 0 if the roster is met, 1 if it isn't, 2 if the check can't be made, and 3 if the only trouble is that something can't be read. Run it as root, or if the roster has no [bans](#bans), as the user who owns the processes. If even a member's name can't be read, as under `hidepid`, its place is vacant too, and that's a 1.
+`--grace` is how long a mismatch may last before it's reported (10s), and `--interval` is the pause between looks (1s). `--gap` is how long `watch` [keeps quiet](#gaps) after each report (0s). `check` exits with 0 if the roster is met, 1 if it isn't, 2 if the check can't be made, and 3 if the only trouble is that something can't be read. Run it as root, or if the roster has no [bans](#bans), as the user who owns the processes. If even a member's name can't be read, as under `hidepid`, its place is vacant too, and that's a 1.
 
 To try it:
 
@@ -65,6 +65,11 @@ A roster is refused if a role whose count isn't 0 must open a path in a way that
 | `unverified` | A process can't be read, so it isn't counted as filling a place, or it might be breaking this role's ban |
 
 The smallest mismatch has the fewest vacant places, extras and misplaced processes, and then the fewest unmet conditions. Each banned path that a member has open is one condition. If the search gives up on making it smaller, the report says so. It never gives up while the roster might be met. A look at a thousand members takes well under a second, or a second or two if each has a role of its own. But the search is exponential at worst, and nothing is printed while it runs. That can happen with dozens of parents in three or more roles, if nothing that can be read tells either the parents or their children apart.
+
+### Gaps
+To keep `watch` from flooding a pager, give it a gap, as in `--gap 5m`. It prints its first report at once, and after any report it keeps quiet until the gap has passed. Looks and grace periods go on meanwhile. Then the first look that has a report prints it, with the time of printing, unless it says the same as the last one. Only printing starts a new gap, and setting the machine's clock doesn't change one. `check` ignores the option.
+
+So a logger that keeps restarting without its log, and is reported at 10:00, is next reported at 10:05, with its pid of that moment. If it's mended at 10:07, the ok comes at 10:10. An ok starts a gap too, so a new fault can wait that long to be reported.
 
 ## What's proved
 The proofs begin with what was read from /proc and the roster, and end with what's printed and the exit code.

@@ -1,4 +1,4 @@
-// rollcall check|watch ROSTER [--grace DURATION] [--interval DURATION]
+// rollcall check|watch ROSTER [--grace DURATION] [--interval DURATION] [--gap DURATION]
 import cli
 import io
 import system
@@ -10,18 +10,20 @@ import ./roster { Role }
 // Checks the running processes against a roster. Exits with 0 if it's met, 1 if it isn't, 2 if the
 // check can't be made, and 3 if the only trouble is that something can't be read.
 data Options {
-  grace: Grace = 10s,       // how long a mismatch may last before it's reported
+  grace: Period = 10s,      // how long a mismatch may last before it's reported
   interval: Interval = 1s,  // the pause between two looks
+  gap: Period = 0s,         // how long watch keeps quiet after each report
   command: Command,
 }
 
 Options is cli.Cli {
   grace as "--grace DURATION"
   interval as "--interval DURATION"
+  gap as "--gap DURATION"
   command as "COMMAND"
 }
 
-type Grace = Duration where it >= 0s, "can't be negative"
+type Period = Duration where it >= 0s, "can't be negative"
 type Interval = Duration where it > 0s, "has to be more than 0s"
 
 type Command =
@@ -63,20 +65,30 @@ fn check(take lookout: Monitor) -> u8 {
   found.outcome.exit_code
 }
 
-fn announce(found: Report) {
+// Returns when the report was written, which is later than its look if the reader is slow.
+fn announce(found: Report) -> MonotonicTime {
   claim if succeeds {
     last Clock.now returned now
       and io.printed() == time.format_ms(now).bytes + " ".bytes + found.text().bytes
   }
 
+  claim before Clock.monotonic { print returned _ }
+  claim if succeeds { last Clock.monotonic returned written and result == written }
+
   print("{time.format_ms(Clock.now())} {found.text()}")
+  Clock.monotonic()
 }
 
-fn watch(take lookout: Monitor) -> u8 {
-  // By the time of the next look, what was printed last says what was found last.
+data Printed { report: Report, written: MonotonicTime }
+
+fn watch(take lookout: Monitor, gap: Duration) -> u8 {
+  // By the time of the next look, what was printed last says what was found last, unless its gap
+  // hadn't passed.
   claim before Monitor.next_report(_) {
     if last Monitor.next_report returned some(found) {
-      last announce(said) returned _ and report.says_the_same(found, said)
+      last announce(said) returned written
+        and (report.says_the_same(found, said)
+          or (gap > 0s and last Clock.monotonic returned now and now - written < gap))
     }
   }
 
@@ -87,20 +99,33 @@ fn watch(take lookout: Monitor) -> u8 {
       and not (last announce(earlier) returned _ and report.says_the_same(said, earlier))
   }
 
+  // However the site behaves, two reports are a whole gap apart.
+  claim before announce(_) {
+    if gap > 0s and last announce returned written {
+      last Clock.monotonic returned now and now - written >= gap
+    }
+  }
+
+  claim never uses Stdout except [announce]
+
   // It goes on for as long as there are reports.
   claim if succeeds { last Monitor.next_report returned none }
 
-  var shown: Report? = none
+  var shown: Printed? = none
   while next_report(edit lookout) is some(found) {
     invariant if shown is some(kept) {
-      last announce(said) returned _ and said == kept
+      last announce(said) returned written and said == kept.report and written == kept.written
     } else {
       announce never called
     }
 
-    if shown is some(earlier) and not found.is_news_after(earlier) { continue }
-    announce(found)
-    shown = found
+    if shown is some(earlier) {
+      if gap > 0s and Clock.monotonic() - earlier.written < gap { continue }
+      if not found.is_news_after(earlier.report) { continue }
+    }
+
+    written = announce(found)
+    shown = Printed { report: found, written }
   }
 
   0
@@ -109,7 +134,8 @@ fn watch(take lookout: Monitor) -> u8 {
 fn run(options: Options) -> u8 {
   match options.command {
     :check(file) => check(Monitor.new(load_roster(file), options.grace, options.interval))
-    :watch(file) => watch(Monitor.new(load_roster(file), options.grace, options.interval))
+    :watch(file) =>
+      watch(Monitor.new(load_roster(file), options.grace, options.interval), options.gap)
   }
 }
 

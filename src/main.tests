@@ -1,4 +1,5 @@
 // These tests run the real main on a fake /proc. The scripts in test/ use real processes.
+import clock { FakeClock }
 import random
 import shlex
 import sim
@@ -262,6 +263,11 @@ test "a grace period or an interval that makes no sense exits with 2" {
 fn watch_during(events: concurrent fn() fails io.Error, options: Str = "") -> Text {
   sim.set_max_delay(0ms)
   open_causeway()
+  watch_site_during(events, options)
+}
+
+// The same, for a site that has been laid out already.
+fn watch_site_during(events: concurrent fn() fails io.Error, options: Str) -> Text {
   today = time.format_ms(Clock.now()).cut('T').0
   ((_, output), _) = tasks.race(
     () => rollcall("watch /etc/roster {options}"),
@@ -367,4 +373,126 @@ test "a watch prints every change in a drawn history, at its time, and nothing e
   }
 
   expect output == expected
+}
+
+const logger_and_writers = """
+  role logger
+    program rc-no-logger
+    holds /no-such-site/tide.log
+  role writer
+    program rc-no-writer
+    count 2
+  """
+
+const no_terminal = "role terminal\nprogram rc-no-terminal\ncount 0"
+
+test "a check ignores the gap" {
+  sim.set_max_delay(0ms)
+  (options, duration) =
+    each(("--grace 0s --gap 5m", 0s), ("--gap 1h30m --grace 300ms --interval 100ms", 300ms))
+  boot()
+  write("/etc/roster", logger_and_writers)
+  expected = """
+    mismatch: the roster isn't met
+      vacant: logger: nobody fills 1 of 1 place
+      vacant: writer: nobody fills 2 of 2 places
+
+    """
+  began = Clock.monotonic()
+  expect rollcall("check /etc/roster {options}") == (1, expected)
+  expect Clock.monotonic() - began == duration
+}
+
+test "a gap may be 0s" {
+  boot()
+  write("/etc/roster", no_terminal)
+  expect rollcall("check /etc/roster --grace 0s --gap 0s") == (0, "ok: the roster is met\n")
+}
+
+test "a gap that's missing, negative or no length of time exits with 2" {
+  boot()
+  write("/etc/roster", no_terminal)
+  option = each("--gap -1s", "--gap=-1s", "--gap soon", "--gap")
+  expect rollcall("{each("check", "watch")} /etc/roster {option}") == (2, "")
+  expect Log.lines.size == 1 and Log.lines[0].starts_with("rollcall: --gap ")
+}
+
+test "a gap doesn't hold back a mistake in the roster" {
+  write("/etc/roster", "role writer\nprogram rc-no-writer\nparent gauge-reader")
+  expect rollcall("watch /etc/roster --gap 5m") == (2, "")
+  expect Log.lines == ["rollcall: /etc/roster:3: there's no role gauge-reader"]
+}
+
+fn start_logger_without_log() {
+  sim.set_max_delay(0ms)
+  boot()
+  write("/etc/roster", "role logger\nprogram logger\nholds /srv/log")
+  start(20, "logger")
+}
+
+test "a logger that keeps restarting without its log is reported once in each gap" {
+  start_logger_without_log()
+
+  // Every 20 seconds, one look finds its place vacant, and the next finds a new pid.
+  output = watch_site_during(() => {
+    wait(5s)
+    for pid in 20..41 {
+      end(pid)
+      wait(10s)
+      start(pid + 1, "logger")
+      wait(10s)
+    }
+
+    end(41)
+    start(42, "logger", holds: ["/srv/log"])
+    wait(10m)
+  }, "--gap 5m --grace 0s --interval 10s")
+
+  expect output == """
+    09:00:00.000Z mismatch: the roster isn't met
+      misplaced: logger: pid 20 doesn't hold /srv/log open
+    09:05:00.000Z mismatch: the roster isn't met
+      misplaced: logger: pid 35 doesn't hold /srv/log open
+    09:10:00.000Z ok: the roster is met
+      present: logger: pid 42
+
+    """
+}
+
+test "grace periods run during a gap, and only printing starts another" {
+  output = watch_during(() => {
+    wait(24.5s)
+    end(12)
+    wait(50s)
+    start(13, "sign", parent: 10)
+    wait(5s)
+  }, "--gap 30s")
+
+  expect output == """
+    09:00:00.000Z ok: the roster is met
+      present: reader: pid 10
+      present: writer: pids 11, 12
+    09:00:35.000Z mismatch: the roster isn't met
+      vacant: writer: nobody fills 1 of 2 places
+    09:01:15.000Z ok: the roster is met
+      present: reader: pid 10
+      present: writer: pids 11, 13
+
+    """
+}
+
+test "setting the clock doesn't lengthen or shorten a gap" with Clock = FakeClock.new() {
+  (jump, time_printed) = each((1h, "10:00:30"), (-1h, "08:00:30"))
+  Clock.jump_after(15s, jump)
+  output = watch_during(() => {
+    wait(500ms)
+    end(12)
+    wait(40s)
+  }, "--gap 30s")
+
+  expect output == """
+    09:00:00.000Z {all_present}{time_printed}.000Z mismatch: the roster isn't met
+      vacant: writer: nobody fills 1 of 2 places
+
+    """
 }

@@ -1,0 +1,42 @@
+#!/usr/bin/env python3
+"""Watches real processes with a gap between reports."""
+import subprocess
+from datetime import datetime, timedelta
+
+from live import HERE, PROGRAM, end, expect, named, program, start
+
+usage = subprocess.run([PROGRAM, "--help"], capture_output=True, text=True, check=True).stdout
+assert "--gap DURATION" in usage, usage
+
+(HERE / "log").touch()
+(HERE / "watched").write_text(f"role logger\nprogram {named('log')}\nholds '{HERE}/log'")
+logger = start(program("log"), "300")
+options = ["--grace", "0s", "--interval", "20ms", "--gap", "3s"]
+watch = start("timeout", "120", PROGRAM, "watch", "watched", *options, stdout=subprocess.PIPE, text=True)
+times = []
+
+
+def next_report(line_count):
+    time, headline = watch.stdout.readline().strip().split(" ", 1)
+    times.append(datetime.fromisoformat(time.removesuffix("Z")))
+    return [headline] + [watch.stdout.readline().strip() for _ in range(line_count)]
+
+
+def without_log():
+    return ["mismatch: the roster isn't met", f"misplaced: logger: pid {logger.pid} doesn't hold {HERE}/log open"]
+
+
+# The logger keeps restarting without its log, and is then mended.
+expect(next_report(1), without_log())
+for _ in range(30):
+    end(logger)
+    logger = start(program("log"), "300")
+expect(next_report(1), without_log())
+end(logger)
+with open(HERE / "log") as log:
+    logger = start(program("log"), "300", stdin=log)
+all_present = ["ok: the roster is met", f"present: logger: pid {logger.pid}"]
+expect(next_report(1), all_present)
+
+for earlier, later in zip(times, times[1:]):
+    assert later - earlier >= timedelta(seconds=3), times
