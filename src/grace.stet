@@ -5,18 +5,18 @@ part proofs/grace
 import ./audit { Finding }
 import ./fit
 import ./roster { BanId, Role }
-import ./snapshot { Identity, Snapshot }
+import ./snapshot { Identity, Process, Snapshot }
 
 pub type Verdict = met | waiting | due(List<Finding>)
 
 // What a finding is about. A process that keeps crashing has a new pid at every look, so the clocks
 // belong to the topic, and pass from one of its findings to the next. A surplus is of a program,
 // which goes by the first role that has it.
-type Topic = places(role: Size) | surplus(role: Size) | ban(BanId) | visibility
+pub type Topic = places(role: Size) | surplus(role: Size) | ban(BanId) | visibility
 
 // A doubt never hands its clock to a mismatch, or an unreadable member's quick restart would count
 // as a long vacancy.
-data Concern { topic: Topic, is_doubt: Bool }
+pub data Concern { topic: Topic, is_doubt: Bool }
 
 data Label { concern: Concern, process: Identity? }
 
@@ -740,16 +740,18 @@ fn concern_of(finding: Finding, roles: [Role], seen: Snapshot) -> Concern {
 
   topic: Topic = match finding {
     :vacancy(role) | :unfilled(role, _, _) => :places(role)
-    :extra(at, _) => {
-      role = roles.find_where(each_one => fit.runs_program(seen.processes[at], each_one.program))
-        else panic("an extra answers to some role")
-      :surplus(role)
-    }
+    :extra(at, _) => surplus_of(seen.processes[at], roles)
     :intruder(ban, _) | :ban_in_doubt(ban) => :ban(ban)
     :unreadable(_) | :hidden_processes => :visibility
   }
 
   Concern { topic, is_doubt: finding.is_doubt() }
+}
+
+pub fn surplus_of(extra: Process, roles: [Role]) -> Topic {
+  role = roles.find_where(each_one => fit.runs_program(extra, each_one.program))
+    else panic("an extra answers to some role")
+  :surplus(role)
 }
 
 // The process that's stopped, misplaced or extra, if the finding has one.

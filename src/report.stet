@@ -4,6 +4,7 @@ import printf
 import ./audit { Finding }
 import ./bans
 import ./fit { Flaw }
+import ./grace { Topic }
 import ./roster { BanId, Role }
 import ./snapshot { Process, Snapshot }
 
@@ -15,7 +16,12 @@ pub table Outcome | exit_code: u8 | headline: Str {
 
 pub type Word = present | vacant | extra | misplaced | intruder | unverified | note
 
-pub data Line { word: Word, detail: Text }
+pub data Line {
+  word: Word,
+  detail: Text,
+  topic: Topic? = none,  // what it's about, if it's a line of trouble
+  count: Int = 1,        // how many findings it tells of
+}
 
 // A process chooses its own name, which mustn't be able to forge a line.
 pub fn Line.text(self) -> Text {
@@ -45,8 +51,10 @@ pub fn Report.text(self) -> Text {
 pub fn Report.is_news_after(self, earlier: Report) -> Bool {
   claim result == not says_the_same(self, earlier)
 
-  if @outcome is :met { earlier.outcome is not :met } else { self != earlier }
+  @outcome != earlier.outcome or (@outcome is not :met and @wording() != earlier.wording())
 }
+
+fn Report.wording(self) -> List<(Word, Text)> { @lines.map(line => (line.word, line.detail)) }
 
 pub fn met(roles: [Role], seen: Snapshot, seats: [Size?]) -> Report {
   claim result.outcome is :met
@@ -112,12 +120,15 @@ fn troubles(roles: [Role], seen: Snapshot, findings: [Finding]) -> List<Line> {
       :intruder(ban, at) => details.push(intruder_line(roles, seen, ban, at))
       :ban_in_doubt(ban) => details.push(ban_doubt_line(roles, ban))
       :unreadable(pid) => unreadable_pids.push(pid)
-      :hidden_processes =>
-        details.push(Line { word: :unverified, detail: "/proc hides other users' processes" })
+      :hidden_processes => details.push(Line {
+        word: :unverified,
+        detail: "/proc hides other users' processes",
+        topic: :visibility,
+      })
     }
   }
 
-  var lines = vacancies.map((role, empty) => vacancy_line(roles[role], seen, empty))
+  var lines = vacancies.map((role, empty) => vacancy_line(roles[role], :places(role), seen, empty))
   prove every role, empty in vacancies {
     any line in lines {
       line.word is :vacant and counts_empty(line, roles[role], empty)
@@ -149,10 +160,15 @@ fn unreadable_line(pids: [Int]) -> Line {
   claim result.word is :unverified
   claim every pid in pids { mentions(result, pid) }
 
-  Line { word: :unverified, detail: "{pid_list(pids)} can't be read at all" }
+  Line {
+    word: :unverified,
+    detail: "{pid_list(pids)} can't be read at all",
+    topic: :visibility,
+    count: pids.size,
+  }
 }
 
-fn vacancy_line(role: Role, seen: Snapshot, empty: Int) -> Line {
+fn vacancy_line(role: Role, topic: Topic, seen: Snapshot, empty: Int) -> Line {
   claim result.word is :vacant and counts_empty(result, role, empty)
 
   var detail =
@@ -162,7 +178,7 @@ fn vacancy_line(role: Role, seen: Snapshot, empty: Int) -> Line {
   })
 
   if zombie is some(process) { detail.add(" (pid {process.id.pid} is a zombie)") }
-  Line { word: :vacant, detail }
+  Line { word: :vacant, detail, topic, count: empty }
 }
 
 fn unfilled_lines(
@@ -176,17 +192,23 @@ fn unfilled_lines(
   claim every line in result { has_cause(line, [:unfilled(role, at, flaws)], roles, seen) }
 
   var lines = List<Line>()
+  topic = Topic.places(role)
   faults = flaws.filter(flaw => not flaw.is_doubt())
   doubts = flaws.filter(flaw => flaw.is_doubt())
   if not faults.is_empty() {
     word: Word = if faults.has(:not_running) { :vacant } else { :misplaced }
-    lines.push(Line { word, detail: "{roles[role].name}: {explain(roles, seen, at, faults)}" })
+    lines.push(Line {
+      word,
+      detail: "{roles[role].name}: {explain(roles, seen, at, faults)}",
+      topic,
+    })
   }
 
   if not doubts.is_empty() {
     lines.push(Line {
       word: :unverified,
       detail: "{roles[role].name}: {explain(roles, seen, at, doubts)}",
+      topic,
     })
   }
 
@@ -198,6 +220,7 @@ fn extra_lines(roles: [Role], seen: Snapshot, at: Size, flaws: List<Flaw>) -> Li
   claim every line in result { has_cause(line, [:extra(at, flaws)], roles, seen) }
 
   process = seen.processes[at]
+  topic = grace.surplus_of(process, roles)
   names = roles.filter(role => fit.answers_to(process, role)).map(role => role.name).join(" or ")
   state = if process.state is :stopped { ", and is stopped" } else { "" }
   breaches = flaws
@@ -205,11 +228,19 @@ fn extra_lines(roles: [Role], seen: Snapshot, at: Size, flaws: List<Flaw>) -> Li
     .map(flaw => "; {reason(flaw, process, roles, seen)}")
     .join("")
   var lines: List<Line> = [
-    Line { word: :extra, detail: "{names}: pid {process.id.pid} has no place{state}{breaches}" },
+    Line {
+      word: :extra,
+      detail: "{names}: pid {process.id.pid} has no place{state}{breaches}",
+      topic,
+    },
   ]
   doubts = flaws.filter(flaw => flaw.is_doubt())
   if not doubts.is_empty() {
-    lines.push(Line { word: :unverified, detail: "{names}: {explain(roles, seen, at, doubts)}" })
+    lines.push(Line {
+      word: :unverified,
+      detail: "{names}: {explain(roles, seen, at, doubts)}",
+      topic,
+    })
   }
 
   lines
@@ -223,7 +254,11 @@ fn intruder_line(roles: [Role], seen: Snapshot, ban: BanId, at: Size) -> Line {
   is_writing = seen.target(path) is :found(file) and process.written_files.has(file)
   how = if is_writing { " for writing" } else { "" }
   who = "pid {process.id.pid} ({process.name.utf8_lossy()})"
-  Line { word: :intruder, detail: "{roles[ban.role].name}: {who} has {path} open{how}" }
+  Line {
+    word: :intruder,
+    detail: "{roles[ban.role].name}: {who} has {path} open{how}",
+    topic: :ban(ban),
+  }
 }
 
 // It has no pids, so that it stays the same as processes come and go.
@@ -234,6 +269,7 @@ fn ban_doubt_line(roles: [Role], ban: BanId) -> Line {
   Line {
     word: :unverified,
     detail: "{roles[ban.role].name}: {path} may be open in a process that can't be read",
+    topic: :ban(ban),
   }
 }
 
@@ -398,5 +434,8 @@ spec fn opening(outcome: Outcome) -> [u8] {
 }
 
 pub spec fn says_the_same(report: Report, earlier: Report) -> Bool {
-  report.outcome == earlier.outcome and (report.outcome is :met or report.lines == earlier.lines)
+  report.outcome == earlier.outcome
+    and (report.outcome is :met
+      or report.lines.map(line => (line.word, line.detail))
+        == earlier.lines.map(line => (line.word, line.detail)))
 }

@@ -102,3 +102,19 @@ test "a report says if a smaller mismatch may have been missed" {
       .last()
     == "note: the search was cut short, so less than this may be wrong"
 }
+
+test "a line of trouble knows what it's about, and how many findings it tells of" {
+  roles = roster.parse("{causeway}\nrole zone\nprogram old\ncount 0\nholds-alone /log")
+  seen = snapshot_of([locked(reader()), process(20, "old"), process(21, "cat", holds: ["/log"])])
+  findings = roll.call(roles, seen).findings + [:unreadable(4), :unreadable(7), :hidden_processes]
+  ban = Topic.ban(BanId { role: 2, at: 0 })
+  expect troubles(roles, seen, findings).map(line => (line.word, line.topic, line.count)) == [
+    (:vacant, :places(1), 2),
+    (:unverified, :places(0), 1),
+    (:extra, :surplus(2), 1),
+    (:intruder, ban, 1),
+    (:unverified, ban, 1),
+    (:unverified, :visibility, 1),
+    (:unverified, :visibility, 2),
+  ]
+}
