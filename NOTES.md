@@ -59,5 +59,5 @@
 - Once `watch` has printed a report of any kind, it prints nothing until `--gap` has passed (0s by default). The first report isn't delayed, and looks and grace periods go on meanwhile. `check` ignores the option.
 - After the gap, the first look that has a report prints it, with the time of printing, unless it says the same as the last one printed and has no `earlier` lines. Only printing starts a new gap.
 - A gap counts from when its report has been written. Setting the machine's clock doesn't change it, and time that the machine spends suspended doesn't count.
-- Trouble is new when a report has more of a role's places, a program's extras or a path's intruders at fault than the report of the look before it had, printed or not. What's unverified is counted in the same way, apart. So a fault that goes on under changing pids, or changes from vacant to misplaced, isn't new.
+- Trouble is new when a report has more of a role's places, a program's extras or a path's intruders at fault than the report before it had, printed or not. What's unverified is counted in the same way, apart. So a fault that goes on under changing pids, or changes from vacant to misplaced, isn't new.
 - Trouble that's new in a gap, and over by the first report after it, gets `earlier` lines, worded as when it fell due. They're left out if that report or the last one printed has as many lines that are alike but for their pids. Trouble that comes back alike is listed once, at its largest.

@@ -71,6 +71,14 @@ To keep `watch` from flooding a pager, give it a gap, as in `--gap 5m`. It print
 
 So a logger that keeps restarting without its log, and is reported at 10:00, is next reported at 10:05, with its pid of that moment. If it's mended at 10:07, the ok comes at 10:10. An ok starts a gap too, so a new fault can wait that long to be reported.
 
+Trouble that outlasts the grace period, but comes and goes within a gap, isn't lost. It's listed on `earlier` lines under the first report after the gap, which is then printed even if it says the same as the last one. The headline and the other lines say how the site stands.
+
+    2027-01-07T10:15:00.000Z ok: the roster is met
+      present: logger: pid 977
+      earlier: vacant: logger: nobody fills 1 of 1 place
+
+Trouble that comes back alike but for its pids is listed once, and not at all if that report or the one before tells of it. If `watch` is ended during a gap, what it was holding back is never printed.
+
 ## What's proved
 The proofs begin with what was read from /proc and the roster, and end with what's printed and the exit code.
 

@@ -3,8 +3,9 @@ import cli
 import io
 import system
 import time
+import ./backlog { Backlog }
 import ./monitor { Monitor }
-import ./report { Report }
+import ./report { Line, Report }
 import ./roster { Role }
 
 // Checks the running processes against a roster. Exits with 0 if it's met, 1 if it isn't, 2 if the
@@ -66,20 +67,24 @@ fn check(take lookout: Monitor) -> u8 {
 }
 
 // Returns when the report was written, which is later than its look if the reader is slow.
-fn announce(found: Report) -> MonotonicTime {
+fn announce(found: Report, missed: List<Line>) -> MonotonicTime {
   claim if succeeds {
     last Clock.now returned now
-      and io.printed() == time.format_ms(now).bytes + " ".bytes + found.text().bytes
+      and io.printed()
+        == time.format_ms(now).bytes
+          + " ".bytes
+          + found.text().bytes
+          + report.postscript(missed).bytes
   }
 
   claim before Clock.monotonic { print returned _ }
   claim if succeeds { last Clock.monotonic returned written and result == written }
 
-  print("{time.format_ms(Clock.now())} {found.text()}")
+  print("{time.format_ms(Clock.now())} {found.text()}{report.postscript(missed)}")
   Clock.monotonic()
 }
 
-data Printed { report: Report, written: MonotonicTime }
+data Printed { report: Report, written: MonotonicTime, backlog: Backlog }
 
 fn watch(take lookout: Monitor, gap: Duration) -> u8 {
   // By the time of the next look, what was printed last says what was found last, unless its gap
@@ -92,15 +97,19 @@ fn watch(take lookout: Monitor, gap: Duration) -> u8 {
     }
   }
 
-  // It only prints what it has just found, and never the same thing twice in a row.
-  claim before announce(said) {
+  // It only prints what it has just found, and never the same thing twice in a row, unless there's
+  // trouble that the gap would have hidden.
+  claim before announce(said, missed) {
     last Monitor.next_report returned some(found)
       and said == found
-      and not (last announce(earlier) returned _ and report.says_the_same(said, earlier))
+      and (gap > 0s or missed.is_empty())
+      and not (missed.is_empty()
+        and last announce(earlier) returned _
+        and report.says_the_same(said, earlier))
   }
 
   // However the site behaves, two reports are a whole gap apart.
-  claim before announce(_) {
+  claim before announce(_, _) {
     if gap > 0s and last announce returned written {
       last Clock.monotonic returned now and now - written >= gap
     }
@@ -114,18 +123,27 @@ fn watch(take lookout: Monitor, gap: Duration) -> u8 {
   var shown: Printed? = none
   while next_report(edit lookout) is some(found) {
     invariant if shown is some(kept) {
-      last announce(said) returned written and said == kept.report and written == kept.written
+      last announce(said) returned written
+        and said == kept.report
+        and written == kept.written
+        and (gap > 0s or kept.backlog.is_empty())
     } else {
       announce never called
     }
 
-    if shown is some(earlier) {
-      if gap > 0s and Clock.monotonic() - earlier.written < gap { continue }
-      if not found.is_news_after(earlier.report) { continue }
+    var missed = List<Line>()
+    if edit shown is some(earlier) {
+      if gap > 0s and Clock.monotonic() - earlier.written < gap {
+        earlier.backlog.hold(found)
+        continue
+      }
+
+      missed = earlier.backlog.release(found)
+      if missed.is_empty() and not found.is_news_after(earlier.report) { continue }
     }
 
-    written = announce(found)
-    shown = Printed { report: found, written }
+    written = announce(found, missed)
+    shown = Printed { report: found, written, backlog: Backlog.new(found) }
   }
 
   0

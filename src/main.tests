@@ -496,3 +496,25 @@ test "setting the clock doesn't lengthen or shorten a gap" with Clock = FakeCloc
 
     """
 }
+
+test "a mismatch that comes and goes within a gap is told after it, and a hiccup isn't" {
+  output = watch_during(() => {
+    wait(30.5s)
+    start(13, "tide", holds: ["/srv/tide"])
+    wait(5s)
+    end(13)
+    wait(30s)
+    end(12)
+    wait(2m)
+    start(14, "sign", parent: 10)
+    wait(10m)
+  }, "--gap 5m")
+
+  expect output == """
+    09:00:00.000Z {all_present}09:05:00.000Z ok: the roster is met
+      present: reader: pid 10
+      present: writer: pids 11, 14
+      earlier: vacant: writer: nobody fills 1 of 2 places
+
+    """
+}

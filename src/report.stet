@@ -47,6 +47,13 @@ pub fn Report.text(self) -> Text {
   "{@outcome.headline}\n" + @lines.map(line => "  {line.text()}\n").join("")
 }
 
+// Follows a report, to tell of trouble that came and went in the gap before it.
+pub fn postscript(missed: [Line]) -> Text {
+  claim result == missed.flat_map(line => "  earlier: {line.text()}\n".bytes)
+
+  missed.map(line => "  earlier: {line.text()}\n").join("")
+}
+
 // A member that restarts within the grace period changes the attendance, but that's no news.
 pub fn Report.is_news_after(self, earlier: Report) -> Bool {
   claim result == not says_the_same(self, earlier)

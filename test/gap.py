@@ -1,6 +1,9 @@
 #!/usr/bin/env python3
 """Watches real processes with a gap between reports."""
+import os
+import signal
 import subprocess
+import time
 from datetime import datetime, timedelta
 
 from live import HERE, PROGRAM, end, expect, named, program, start
@@ -17,8 +20,8 @@ times = []
 
 
 def next_report(line_count):
-    time, headline = watch.stdout.readline().strip().split(" ", 1)
-    times.append(datetime.fromisoformat(time.removesuffix("Z")))
+    printed, headline = watch.stdout.readline().strip().split(" ", 1)
+    times.append(datetime.fromisoformat(printed.removesuffix("Z")))
     return [headline] + [watch.stdout.readline().strip() for _ in range(line_count)]
 
 
@@ -37,6 +40,12 @@ with open(HERE / "log") as log:
     logger = start(program("log"), "300", stdin=log)
 all_present = ["ok: the roster is met", f"present: logger: pid {logger.pid}"]
 expect(next_report(1), all_present)
+
+# It's stopped and resumed within the next gap.
+os.kill(logger.pid, signal.SIGSTOP)
+time.sleep(1.5)
+os.kill(logger.pid, signal.SIGCONT)
+expect(next_report(2), all_present + [f"earlier: vacant: logger: pid {logger.pid} is stopped"])
 
 for earlier, later in zip(times, times[1:]):
     assert later - earlier >= timedelta(seconds=3), times
