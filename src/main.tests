@@ -349,21 +349,29 @@ fn status_after(writers: [Int]) -> Text? {
   "mismatch: the roster isn't met\n  {line}\n"
 }
 
-test "a watch prints every change in a drawn history, at its time, and nothing else" (
-  shifts: Shifts,
-) {
+fn writers_in(shifts: Shifts) -> List<Int> {
   var writers: List<Int> = [2]
   for (count, seconds) in shifts { writers.grow_by(seconds, count) }
+  writers
+}
 
-  // The writers change half a second before each look.
-  output = watch_during(() => {
+// The writers change half a second before each look.
+fn watch_writers(writers: [Int], options: Str) -> Text {
+  watch_during(() => {
     wait(500ms)
     for second in 1..writers.size {
       for at in writers[second]..writers[second - 1] { end(11 + at) }
       for at in writers[second - 1]..writers[second] { start(11 + at, "sign", parent: 10) }
       wait(1s)
     }
-  }, "--grace 3s")
+  }, options)
+}
+
+test "a watch prints every change in a drawn history, at its time, and nothing else" (
+  shifts: Shifts,
+) {
+  writers = writers_in(shifts)
+  output = watch_writers(writers, "--grace 3s")
 
   var expected = "", last_status = ""
   for second in 0..writers.size {
@@ -517,4 +525,60 @@ test "a mismatch that comes and goes within a gap is told after it, and a hiccup
       earlier: vacant: writer: nobody fills 1 of 2 places
 
     """
+}
+
+type GapSeconds = Int where 0 <= it <= 20
+
+// The `earlier` lines for the statuses from one that was printed to the first after its gap, in
+// the order that their kinds of trouble began.
+fn earlier_lines(statuses: [Text]) -> Text {
+  vacancies = statuses.map(status => {
+    if status.contains("fills 2") { 2 } else { Int(status.contains("fills 1")) }
+  })
+
+  extras = statuses.map(status => Int(status.contains("extra")))
+  var lines = List<(Int, Text)>()
+  for counts in [vacancies, extras] {
+    worst = counts.max() else panic("there are statuses")
+    if worst > counts[0] and worst > counts[counts.size - 1] {
+      var began = 1
+      while counts[began] <= counts[began - 1] { began += 1 }
+      status = statuses[counts.find(worst) else panic("it's the largest")]
+      lines.push((began, "  earlier: {status.lines()[1].trim()}\n"))
+    }
+  }
+
+  lines.sorted().map(((_, line)) => line).join("")
+}
+
+test "a watch with a gap prints what a drawn history calls for, and ends with how it stands" (
+  shifts: Shifts,
+  gap: GapSeconds,
+) {
+  // The site settles for long enough that the grace period and then a gap can pass.
+  var writers = writers_in(shifts)
+  writers.grow_by(4 + gap, writers[writers.size - 1])
+  output = watch_writers(writers, "--grace 3s --gap {gap}s")
+
+  var expected = "09:00:00.000Z {all_present}", printed_at = 0
+  var statuses: List<Text> = [all_present]
+  for second in 1..writers.size {
+    status = status_after(writers[..second + 1]) else continue
+    statuses.push(status)
+    if second - printed_at < gap { continue }
+
+    earlier = earlier_lines(statuses)
+    if status != statuses[0] or not earlier.is_empty() {
+      expected.add(
+        "09:{(second / 60).zero_pad(2)}:{(second % 60).zero_pad(2)}.000Z {status}{earlier}"
+      )
+      printed_at = second
+    }
+
+    statuses = [status]
+  }
+
+  expect output == expected
+  last_report = output.split_text("Z ").last() else panic("there's a report")
+  expect status_after(writers) == last_report.cut_text("  earlier: ").0
 }
