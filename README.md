@@ -63,6 +63,7 @@ A roster is refused if a role whose count isn't 0 must open a path in a way that
 | `extra` | A process answers to a role, and there's no place left for it. The line names any bans that it breaks |
 | `intruder` | A process answers to no role, and breaks this role's ban |
 | `unverified` | A process can't be read, so it isn't counted as filling a place, or it might be breaking this role's ban |
+| `earlier` | The line that follows this word was due during a [gap](#gaps), and that trouble has passed |
 
 The smallest mismatch has the fewest vacant places, extras and misplaced processes, and then the fewest unmet conditions. Each banned path that a member has open is one condition. If the search gives up on making it smaller, the report says so. It never gives up while the roster might be met. A look at a thousand members takes well under a second, or a second or two if each has a role of its own. But the search is exponential at worst, and nothing is printed while it runs. That can happen with dozens of parents in three or more roles, if nothing that can be read tells either the parents or their children apart.
 
@@ -88,7 +89,8 @@ The proofs begin with what was read from /proc and the roster, and end with what
 - **When it's due.** Over any history of looks, as many findings are due as there were at every look of the grace period. That's counted for each role's unfilled places, each role's unverified members, each program's extras, each ban's intruders, each ban's doubt and the wholly unreadable processes. A process that was stopped, misplaced or extra at all those looks is always due. Apart from such processes, if there's a grace period, no more are due until the roster has been unmet for twice that long. Once there has been a mismatch at every look for twice that long, one is due. Nothing is due if all the trouble began within the grace period, after a good look.
 - **A hiccup beside lasting trouble.** A process that was in the same one of those counts at every look of the grace period is due, and is part of that count. Only one that has moved from one count to another can come on top. Beside a lasting mismatch, that holds however long it has gone on. So a brief extra isn't due beside a lasting one of the same program, nor a brief vacancy beside a role's lasting fault, nor a brief intruder beside a lasting one. This assumes that the clock never goes backward, and that no look has the same process twice in one count.
 - **The report.** Each due finding has a line under the right word, with its pid, its number of empty places or its ban's path, and every line of trouble has such a finding. The headline says mismatch exactly when a line says vacant, extra, misplaced or intruder. No name can break a line in two.
-- **The commands.** `check` prints the first report and nothing else, and exits with the code of its headline. `watch` prints each report that differs from the last one that it printed, before it looks again, and never repeats one. Two reports of ok count as the same.
+- **The commands.** `check` prints the first report and nothing else, and exits with the code of its headline. Unless a gap is running, `watch` prints each report that differs from the last one that it printed, before it looks again. It never repeats one, except to add `earlier` lines. Two reports of ok count as the same.
+- **Gaps.** Whatever the site does, a whole gap passes between writing one report and the next, on the clock that can't be set. The first report isn't delayed. After any look that has a report and ends after the gap, the last one printed says the same. What's printed is always the latest look's report, and with no gap it has no `earlier` lines. Choosing those lines is only tested.
 
 ## What's only tested
 - That an assignment is found whenever there is one, and that the mismatch is the smallest. These are compared with trying every assignment, on small random cases, with the roles and pids in any order. So is the rule that unreadable folders and files alone never make a mismatch. The random sites have bans too, but that a banned path weighs one condition is only tried on examples.
@@ -96,7 +98,8 @@ The proofs begin with what was read from /proc and the roster, and end with what
 - Reading /proc, which includes telling which files are open for writing, and which processes are kernel threads. Random sites are laid out on a fake /proc and run through `check`, and the scripts in test/ use real processes.
 - That a look never opens a file that it's asked about. A script watches real files for that. The compiler checks that the functions which look paths up only ask for metadata.
 - Which of a role's other findings are the due ones, when only some are. Random histories compare that with a model that keeps every look.
-- That the looks go on at the given interval, with the given grace period. Random histories are run through `watch`.
+- That trouble which comes and goes within a gap gets its `earlier` lines, and that a fault which goes on gets none. Random histories of vacancies and extras are compared with a model. With other faults and bans, they only check that the amount of trouble is told, and that no line is made up.
+- That the looks go on at the given interval, with the given grace period and gap. Random histories are run through `watch`.
 - Reading the roster and the options, refusing a clash, exit code 2, the reasons within a line, that each intruder comes once and in order, the roles that an extra is listed under, and the list of who's present.
 
 ## What's checked at run time

@@ -108,6 +108,17 @@ fn watch(take lookout: Monitor, gap: Duration) -> u8 {
         and report.says_the_same(said, earlier))
   }
 
+  // The earlier lines are the backlog's, and none of those is dropped.
+  claim before announce(_, missed) {
+    missed.is_empty() or last Backlog.release returned lines and missed == lines
+  }
+
+  claim before Monitor.next_report(_) {
+    if last Backlog.release returned lines and not lines.is_empty() {
+      last announce(_, missed) returned _ and missed == lines
+    }
+  }
+
   // However the site behaves, two reports are a whole gap apart.
   claim before announce(_, _) {
     if gap > 0s and last announce returned written {
