@@ -411,6 +411,8 @@ fn Clocks.carry_over(
     spec positions = positions_of(concerns[at], concerns, order)
     prove order.has(at)
     spec rank = positions.find(at) else 0
+
+    // A finding gets the clock of its rank, or a new one if there are too few.
     prove times[at] == (clocks_of(old @running, concerns[at]).get(rank) else now)
     if earliest(old @held, labels[at]) is some(time) {
       rank_is_early(clocks_of(old @running, concerns[at]), now, rank, time)
