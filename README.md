@@ -81,16 +81,28 @@ Trouble that outlasts the grace period, but comes and goes within a gap, isn't l
 Trouble that comes back alike but for its pids is listed once, and not at all if that report or the one before tells of it. If `watch` is ended during a gap, what it was holding back is never printed.
 
 ## What's proved
-The proofs begin with what was read from /proc and the roster, and end with what's printed and the exit code.
+The proofs begin with what was read from /proc and the roster, and end with what's printed and the exit code. Each look assigns processes to roles, lists what's wrong with that assignment (its *findings*), and reports those that have lasted long enough (are *due*).
+
+Two things are left out of all these rules. They hold for the assignment that the search found, so they rule out a false ok but not a false alarm. And they say what a report holds, but not that one ever comes: that a look ends, and that the program doesn't stop early, is only tested.
 
 - **Who's checked.** A process answers to a role exactly when it isn't a zombie and has the role's program and arguments. For a name of 15 bytes or more, the program is a guess from the command line, by the rule in NOTES.md. Each process is linked to its parent, and never to a younger one that has inherited the pid.
-- **When all is well.** A look is reported as ok exactly when the assignment that it found satisfies the roster. That is: each role has its count, and no process has two places. Each member is running (not stopped or a zombie), was seen in its folder with its files open, and has its parent in the right role. No other process answers to a role, and none is hidden or wholly unreadable. No process was seen breaking a ban, and no ban is in doubt. So a second copy of a member never passes unless it has a place of its own. Nor does a process that has a banned file in a banned way, or whose files can't be read, unless it's a member of that role or of one that it shares with, or is a zombie or a kernel thread, or the file doesn't exist.
-- **What's wrong.** For that assignment, each empty place, extra, stopped or misplaced member, unreadable process, intruder and ban in doubt has a finding of the right kind, and there are no other findings. A member's or an extra's finding has exactly the bans that it breaks. A folder or a file that couldn't be read is unverified, and is never taken as right or as wrong. A process that's wholly unreadable is unverified and has no place, so its role may be reported as vacant and its children as misplaced.
-- **When it's due.** Over any history of looks, as many findings are due as there were at every look of the grace period. That's counted for each role's unfilled places, each role's unverified members, each program's extras, each ban's intruders, each ban's doubt and the wholly unreadable processes. A process that was stopped, misplaced or extra at all those looks is always due. Apart from such processes, if there's a grace period, no more are due until the roster has been unmet for twice that long. Once there has been a mismatch at every look for twice that long, one is due. Nothing is due if all the trouble began within the grace period, after a good look.
-- **A hiccup beside lasting trouble.** A process that was in the same one of those counts at every look of the grace period is due, and is part of that count. Only one that has moved from one count to another can come on top. Beside a lasting mismatch, that holds however long it has gone on. So a brief extra isn't due beside a lasting one of the same program, nor a brief vacancy beside a role's lasting fault, nor a brief intruder beside a lasting one. This assumes that the clock never goes backward, and that no look has the same process twice in one count.
-- **The report.** Each due finding has a line under the right word, with its pid, its number of empty places or its ban's path, and every line of trouble has such a finding. The headline says mismatch exactly when a line says vacant, extra, misplaced or intruder. No name can break a line in two.
-- **The commands.** `check` prints the first report and nothing else, and exits with the code of its headline. Unless a gap is running, `watch` prints each report that differs from the last one that it printed, before it looks again. It never repeats one, except to add `earlier` lines. Two reports of ok count as the same.
-- **Gaps.** Whatever the site does, a whole gap passes between writing one report and the next, on the clock that can't be set. The first report isn't delayed. After any look that has a report and ends after the gap, the last one printed says the same. What's printed is always the latest look's report, and with no gap it has no `earlier` lines. Choosing those lines is only tested.
+- **When all is well.** A report says ok exactly when all of these hold:
+  - Each role has its count, and no process has two places.
+  - Each member is running (not stopped or a zombie), was seen in its folder with its files open, and has its parent in the right role.
+  - No other process answers to a role, so a second copy of a member needs a place of its own. No process is hidden or wholly unreadable.
+  - No process that a ban covers was seen breaking it, or has files that can't be read, and each banned path could be looked up. Zombies, kernel threads and paths that don't exist don't count.
+- **What's wrong.** Each empty place, extra, stopped or misplaced member, unreadable process, intruder and ban in doubt has a finding of the right kind, and there are no other findings. A member's or an extra's finding has exactly the bans that it breaks. A folder or a file that couldn't be read is unverified, and is never taken as right or as wrong. A process that's wholly unreadable is unverified and has no place, so its role may be reported as vacant and its children as misplaced.
+- **Lasting trouble is due.** Findings are counted in groups: a role's unfilled places, a role's unverified members, a program's extras, a ban's intruders, a ban's doubt, and the wholly unreadable processes.
+  - If a group had N findings or more at every look of the grace period, at least N are due.
+  - A process that was stopped, misplaced or extra at all those looks is due. So is any that was in one group at all of them.
+  - If every look for twice the grace period had some mismatch, a mismatch is due.
+- **A hiccup isn't due.** Nothing is due if all the trouble began within the grace period, after a look that found nothing wrong.
+  - Beside other trouble, no more of a group are due than lasted, apart from a process that was at fault all along but changed groups. So a brief extra isn't due beside a lasting one, nor a brief vacancy beside a role's lasting fault, nor a brief intruder beside a lasting one.
+  - That's proved for the first two grace periods of trouble, and for as long as a lasting mismatch is due. Beside something that only stays unverified for longer, as a ban can, it's only tested.
+  - This and the rule above assume that the clock never goes backward, and that no look has a process twice in one group.
+- **The report.** Each due finding has a line under the right word, with its pid, its number of empty places or its ban's path. Leaving `earlier` lines aside, every line of trouble has such a finding, and the headline says mismatch exactly when a line says vacant, extra, misplaced or intruder. No name can break a line in two.
+- **The commands.** `check` prints the first report and nothing else, and exits with the code of its headline. Unless a gap is running, `watch` prints each report that differs from the last one that it printed, before it looks again. It never repeats one, except to add `earlier` lines. Two reports of ok count as the same, even if their pids differ.
+- **Gaps.** Whatever the site does, a whole gap passes between writing one report and the next, on the clock that can't be set. The first report isn't delayed. Once the gap has passed, each look that has a report prints it, unless the last one printed says the same. What's printed is always the latest look's report, and with no gap it has no `earlier` lines. It isn't proved that trouble which comes and goes within a gap is ever printed.
 
 ## What's only tested
 - That an assignment is found whenever there is one, and that the mismatch is the smallest. These are compared with trying every assignment, on small random cases, with the roles and pids in any order. So is the rule that unreadable folders and files alone never make a mismatch. The random sites have bans too, but that a banned path weighs one condition is only tried on examples.
@@ -98,8 +110,8 @@ The proofs begin with what was read from /proc and the roster, and end with what
 - Reading /proc, which includes telling which files are open for writing, and which processes are kernel threads. Random sites are laid out on a fake /proc and run through `check`, and the scripts in test/ use real processes.
 - That a look never opens a file that it's asked about. A script watches real files for that. The compiler checks that the functions which look paths up only ask for metadata.
 - Which of a role's other findings are the due ones, when only some are. Random histories compare that with a model that keeps every look.
-- That trouble which comes and goes within a gap gets its `earlier` lines, and that a fault which goes on gets none. Random histories of vacancies and extras are compared with a model. With other faults and bans, they only check that the amount of trouble is told, and that no line is made up.
-- That the looks go on at the given interval, with the given grace period and gap. Random histories are run through `watch`.
+- That trouble which comes and goes within a gap gets its `earlier` lines, and that a fault which goes on gets none. Random histories of vacancies and extras are compared with a model. With other faults and bans, they only check that the amount of trouble is told, and that no line is made up. So they miss trouble that takes over from other trouble in its group, which can go unprinted ([REVIEWS.md](REVIEWS.md)).
+- That the looks go on at the given interval, with the given grace period and gap, and that the grace periods carry on from one look to the next. Random histories are run through `watch`.
 - Reading the roster and the options, refusing a clash, exit code 2, the reasons within a line, that each intruder comes once and in order, the roles that an extra is listed under, and the list of who's present.
 
 ## What's checked at run time
