@@ -45,3 +45,57 @@ Two more, which neither page mentions:
 - A log that's rotated and a roster that's overwritten under `watch`, constant forking under a ban, an unreadable member, output that's full or closed, and a reader that stalls for 70 s.
 
 Not tried: `hidepid`, frozen control groups, a dead network disk, a second device node and setting the clock. One process on the review's machine can't be read even by root, so a ban on a file that exists was always unverified there, and never ok.
+
+## 2027-01-07, second review, of 2e71106
+Two more bugs were found, both where processes are replaced while a look is under way. All of this was seen with the built program and real processes, at the default grace and interval unless it says otherwise. The first review's bugs weren't tried again, since no code has changed.
+
+On this machine even root can't read pid 1's files. So that a ban could get an ok, the rosters with one also gave pid 1 a role, and the ban a `shares-with` for it.
+
+### Bugs
+**1. If the roster has a ban, a member and its replacement are both counted, so an empty place gets an ok.**
+
+    role logger
+      program logger
+      writes-alone /srv/log
+    role sign
+      program sign-writer
+      count 2
+
+Start the logger with its log, and just one sign-writer. Then start 1,000 unrelated processes with 100 open files each, which is README's example of a look that takes 0.3 s. Run `check`. After 0.1 s, kill and reap the sign-writer, and 20 ms later start another.
+- *Right:* `vacant: sign: nobody fills 1 of 2 places`, and exit 1. There were never two, and rule 5 rules out an ok while a place is empty.
+- *Got:* ok and exit 0, three times out of three, with `present: sign: pids 30039, 31042`. The first had ended before the second began.
+- *It can go on for good.* A supervisor keeps 200 workers with 100 open files each. Every 50 ms it kills and reaps the oldest, and then starts a new one, so each lives 10 s and there are never more than 200. With that logger and `count 201`, three checks of three said ok, and so did `watch` for all of 30 s.
+- *And it raises false alarms.* With the true `count 200`, two checks of three exited with 1 and `extra: … has no place`. `watch` printed 19 such reports in 30 s, and no ok.
+- With `holds` in place of `writes-alone`, that pool got the right answer under both counts.
+
+**2. A duplicate that keeps being replaced gets an ok, though one is there at every moment.** The roster has no ban:
+
+    role sign
+      program sign-writer
+    role worker
+      program worker
+      count 200
+      holds /dev/null
+
+Start a sign-writer, and 200 workers with 100 open files each. Then keep a second sign-writer running: every 100 ms start a new one, and only then kill the one before it.
+- *Right:* `extra: sign: …`, and exit 1. There are always two or more, so rules 5 and 6 apply, and NOTES.md says that a mismatch persists though its process keeps being replaced. With no workers, that's the answer.
+- *Got:* ok and exit 0 from ten checks of ten, within about 3 s. In 40 s, `watch` printed one ok and nothing else.
+- With only the `sign` role, and 1,000 idle processes that the roster doesn't name, four checks of ten said ok. With 1,000 workers, a duplicate that was replaced once a second was missed by 9 single looks of 30.
+- *The other way around:* of 1,000 such workers, a random one is killed and at once replaced every 30 ms. Of 2,000 samples, 1,994 had 1,000 workers and the rest had 999, so these are hiccups. Five checks of five exited with 1 and `nobody fills 2 of 1,000 places`, or 3.
+- README does say that "a look isn't taken in one instant", but only as a limit of bans.
+
+### For the owner to decide
+- **`count 0` doesn't forbid a process that another role can take.** With `count 2` of `sign-writer`, and a role with `arguments --test` and `count 0`, a sign-writer run with `--test` filled one of the two places and got an ok. README says that with 0 "the program is forbidden". But the same rule lets a roster say "no python3 but the logger".
+- **A folder's name can make one program pass for another.** `causeway-sign-writer@1.2/causeway-sign-watcher` filled a causeway-sign-writer's place, and so it did from `causeway-sign-writer (old)/`. From `causeway-sign-writer-1.2/` it didn't.
+- **`holds` on a Unix socket isn't met by the server that listens on it,** which is reported as misplaced. README offers only files, devices and folders, but nothing warns of this.
+- **A search is cut short on smaller sites than the first review found,** if masters and workers run one program and only the masters have a `holds`, which the workers inherit. With 20 masters of 4 workers each and one worker missing, the report had 21 lines of trouble, and called the wrong role vacant. Ten masters of 8 were right.
+- **Two large inputs are costly.** With 1,000 roles that each have a `holds-alone`, and each member also holding the files of all those before it, a look took 19 s. Ten roles with the largest count took 4 GB.
+
+### What else was tried, and was right
+- Up to 40 families of a master and its workers, all one program, with a `holds` on both roles: healthy, a worker short, duplicated, orphaned, and with a new master under the old one.
+- A thousand duplicate families, and a thousand roles with half their members gone, with duplicates, or with every path missing. Each took under a second.
+- The newest duplicate was the extra on 450 random sites, where the duplicates differed in ways that only another role cares about.
+- Three watches at once, at a 1 ms interval for 90 s, under constant replacement. Memory and descriptors stayed level, and a gap of 2 s gave 47 reports.
+- Signals, very few descriptors, durations of centuries, and rosters with empty words, escapes, bare CRs and a path cut short.
+
+Not tried: all that the first review left untried, apart from an ok under a ban.
