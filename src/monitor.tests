@@ -73,3 +73,35 @@ test "a member and its replacement aren't both counted" {
 
   expect found == "mismatch: the roster isn't met\n  vacant: sign: nobody fills 1 of 2 places\n"
 }
+
+test "a duplicate that keeps being replaced is an extra" {
+  boot()
+  start(10, "sign")
+  start(200, "sign")
+  start_strangers(50)
+  found = report_during("role sign\nprogram sign", 300ms, () => {
+    _ = wait(500us)
+    for pid in 200..300 {
+      if not wait(40ms) { return }
+      start(pid + 1, "sign")
+      end(pid)
+    }
+  })
+
+  expect found.lines().size == 2 and found.lines()[1].starts_with("  extra: sign: pid 2")
+}
+
+test "a pool whose members are replaced at once is never short" {
+  boot()
+  for pid in 200..220 { start(pid, "work", holds: ["/srv/log"]) }
+  found = report_during("role worker\nprogram work\ncount 20\nholds /srv/log", 0s, () => {
+    _ = wait(500us)
+    for pid in 219..300 {
+      if not wait(40ms) { return }
+      end(pid)
+      start(pid + 1, "work", holds: ["/srv/log"])
+    }
+  })
+
+  expect found.starts_with("ok: ")
+}
