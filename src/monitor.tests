@@ -1,9 +1,10 @@
 // These tests change a fake /proc while it's being read.
 import io
+import random
 import sim
 import system { At, FakeDisk }
 import tasks
-import ./fake_proc { boot, end, start }
+import ./fake_proc { boot, end, start, status_line, write }
 import ./roster
 
 with Fs, Disk, FileInfo, FileControl = FakeDisk.new()
@@ -104,4 +105,110 @@ test "a pool whose members are replaced at once is never short" {
   })
 
   expect found.starts_with("ok: ")
+}
+
+// The rest draws pools whose members keep being replaced.
+
+data Turnover {
+  size: Int,
+  starts_first: Bool,    // the pool is briefly one too large, and not one too small
+  is_hectic: Bool,       // several members are replaced within each look
+  leaves_zombies: Bool,  // each is reaped when the next one ends
+  has_launcher: Bool,    // each begins as a shell, which becomes the worker
+}
+
+// Gives out each pid once. They wrap around, as Linux's do.
+fn pid_for(turn: Int) -> Int { 1000 + (turn + 990) % 1000 }
+
+fn run_worker(pid: Int) {
+  write("/proc/{pid}/stat", status_line(pid, "work", started: pid))
+  write("/proc/{pid}/cmdline", "work\0")
+}
+
+fn keep_replacing(seed: u32, turnover: Turnover) {
+  var rng = random.new(seed), zombie: Int? = none
+  var members = List.filled_by(turnover.size, turn => pid_for(turn))
+  for turn in turnover.size..1000 {
+    pause = if turnover.is_hectic { 8ms + 1ms * rng.below(8) } else { 150ms + 1ms * rng.below(150) }
+    newcomer = pid_for(turn)
+    if turnover.has_launcher { start(newcomer, "sh") }
+    if not wait(pause) { return }
+
+    for is_start in [turnover.starts_first, not turnover.starts_first] {
+      if is_start {
+        if turnover.has_launcher { run_worker(newcomer) } else { start(newcomer, "work") }
+      } else {
+        if zombie.take() is some(pid) { end(pid) }
+        pid = members.remove(rng.below(members.size))
+        if turnover.leaves_zombies {
+          write("/proc/{pid}/stat", status_line(pid, "work", "Z", started: pid))
+          zombie = pid
+        } else {
+          end(pid)
+        }
+      }
+
+      if not wait(1ms * rng.below(3)) { return }
+    }
+
+    members.push(newcomer)
+  }
+}
+
+// Most of these are gone before they can be read, and no two listings are the same.
+fn keep_passing_by() {
+  for pid in 2000..4000 {
+    io.make_folders("/proc/{pid}/fd")
+    Fs.files["/proc/{pid}/stat"] = status_line(pid, "cron", started: pid).bytes
+    if not wait(1ms) { return }
+    end(pid)
+  }
+}
+
+test "however a pool's members are replaced, the report says what was so all along" (seed: u32) {
+  var rng = random.new(seed)
+  surplus = rng.below(3) - 1
+  turnover = Turnover {
+    size: 1 + rng.below(4),
+    starts_first: if surplus == 0 { rng.below(2) == 0 } else { surplus > 0 },
+    is_hectic: rng.below(2) == 0,
+    leaves_zombies: rng.below(2) == 0,
+    has_launcher: rng.below(2) == 0,
+  }
+
+  has_logger = rng.below(4) > 0
+  has_passers_by = rng.below(3) == 0
+  text = """
+    role logger
+      program log
+      {if rng.below(2) == 0 { "holds" } else { "writes-alone" }} /srv/log
+    role worker
+      program work
+      count {turnover.size - surplus}
+    """
+  boot()
+  if has_logger { start(10, "log", writes: ["/srv/log"]) }
+  for turn in 0..turnover.size { start(pid_for(turn), "work") }
+  start_strangers(rng.below(10))
+  found = report_during(text, 600ms, () => {
+    _ = wait(500us)
+    _ = tasks.all(
+      () => keep_replacing(seed, turnover),
+      () => if has_passers_by { keep_passing_by() },
+    )
+  })
+
+  // Whatever the pace, there's no false ok, no false alarm, and other trouble is still told.
+  is_short = found.contains("vacant: worker: nobody fills 1 of")
+  has_extra = found.contains("extra: worker")
+  expect not found.starts_with("ok") or (surplus == 0 and has_logger)
+  expect found.contains("vacant: worker") == is_short and not found.contains("misplaced")
+  expect (surplus < 0 or not is_short) and (surplus > 0 or not has_extra)
+  expect found.contains("vacant: logger") == not has_logger
+
+  // At a pace that a look can keep up with, the answer is exact.
+  if not turnover.is_hectic {
+    expect is_short == (surplus < 0) and has_extra == (surplus > 0)
+    expect found.starts_with("ok") == (surplus == 0 and has_logger)
+  }
 }
