@@ -14,13 +14,14 @@ pub type Finding =
   | ban_in_doubt(BanId)
   | unreadable(pid: Int)
   | hidden_processes
+  | unsettled  // some process is fleeting
 
 // Whether this only says that something couldn't be checked, and not that it's wrong.
 pub fn Finding.is_doubt(self) -> Bool {
   match self {
     :vacancy(_) | :extra(_, _) | :intruder(_, _) => false
     :unfilled(_, _, flaws) => flaws.all(flaw => flaw.is_doubt())
-    :ban_in_doubt(_) | :unreadable(_) | :hidden_processes => true
+    :ban_in_doubt(_) | :unreadable(_) | :hidden_processes | :unsettled => true
   }
 }
 
@@ -29,9 +30,14 @@ pub spec fn satisfies(roles: [Role], seen: Snapshot, seats: [Size?]) -> Bool {
   seats.size == seen.processes.size
     and seen.unreadable_pids.is_empty()
     and not seen.is_partial
+    and not is_unsettled(seen)
     and (every role in 0..roles.size { seats.count(seat => seat == role) == roles[role].count })
     and (every at in 0..seats.size { is_in_order(roles, seen, seats, at) })
     and are_bans_clear(roles, seen, seats)
+}
+
+spec fn is_unsettled(seen: Snapshot) -> Bool {
+  any process in seen.processes { process.is_fleeting }
 }
 
 // No ban has an intruder or is in doubt. A member that breaks one isn't in order.
@@ -40,11 +46,11 @@ spec fn are_bans_clear(roles: [Role], seen: Snapshot, seats: [Size?]) -> Bool {
     and every ban: BanId { not bans.may_be_broken(ban, roles, seen, seats) }
 }
 
-// The process fills its place, or else has none and is no business of the roster's.
+// The process fills its place, or else has none and is fleeting or no business of the roster's.
 pub spec fn is_in_order(roles: [Role], seen: Snapshot, seats: [Size?], at: Int) -> Bool {
   process = seen.processes.get(at) else return false
   seat = seats.get(at) else return false
-  position = seat else return every role in roles { not fit.is_candidate(process, role) }
+  position = seat else return not is_extra(roles, seen, seats, at)
   wanted = roles.get(position) else return false
   fit.is_candidate(process, wanted)
     and fit.is_seen_at_work(process, wanted, seen)
@@ -92,6 +98,7 @@ pub fn findings(roles: [Role], seen: Snapshot, seats: [Size?]) -> List<Finding> 
   }
 
   if seen.is_partial { found.push(:hidden_processes) }
+  if seen.processes.any(process => process.is_fleeting) { found.push(:unsettled) }
   found
 }
 
@@ -153,7 +160,7 @@ fn judge(roles: [Role], seen: Snapshot, seats: [Size?], ban_ids: [BanId], at: Si
 
   process = seen.processes[at]
   position = seats[at] else {
-    if not roles.any(role => fit.answers_to(process, role)) { return none }
+    if process.is_fleeting or not roles.any(role => fit.answers_to(process, role)) { return none }
     return :extra(
       at,
       breaches(process, none, ban_ids, roles, seen) + doubts_about(process, roles, seen),
@@ -298,7 +305,9 @@ spec fn is_intruder(ban: BanId, roles: [Role], seen: Snapshot, seats: [Size?], a
 
 spec fn is_extra(roles: [Role], seen: Snapshot, seats: [Size?], at: Int) -> Bool {
   process = seen.processes.get(at) else return false
-  seats.get(at) is some(none) and any role in roles { fit.is_candidate(process, role) }
+  seats.get(at) is some(none)
+    and not process.is_fleeting
+    and any role in roles { fit.is_candidate(process, role) }
 }
 
 // The process has a place, but is stopped or misplaced.
@@ -360,7 +369,8 @@ spec fn describes(
       and flaws.any(flaw => not flaw.is_doubt()) == is_unfit(roles, seen, seats, at)
       and flaws.any(flaw => flaw.is_doubt()) == fit.is_unread(process, roles[role], seen)
       and has_breaches(flaws, process, role, roles, seen)
-    :vacancy(_) | :intruder(_, _) | :ban_in_doubt(_) | :unreadable(_) | :hidden_processes => false
+    :vacancy(_) | :intruder(_, _) | :ban_in_doubt(_) | :unreadable(_) => false
+    :hidden_processes | :unsettled => false
   }
 }
 
@@ -372,6 +382,7 @@ pub spec fn is_true(finding: Finding, roles: [Role], seen: Snapshot, seats: [Siz
     :ban_in_doubt(ban) => bans.may_be_broken(ban, roles, seen, seats)
     :unreadable(pid) => seen.unreadable_pids.has(pid)
     :hidden_processes => seen.is_partial
+    :unsettled => is_unsettled(seen)
   }
 }
 
@@ -388,6 +399,7 @@ pub spec fn is_complete(found: [Finding], roles: [Role], seen: Snapshot, seats: 
     and has_ban_findings(found, roles, seen, seats)
     and (every pid in seen.unreadable_pids { found.has(:unreadable(pid)) })
     and (not seen.is_partial or found.has(:hidden_processes))
+    and (not is_unsettled(seen) or found.has(:unsettled))
 }
 
 spec fn has_ban_findings(found: [Finding], roles: [Role], seen: Snapshot, seats: [Size?]) -> Bool {

@@ -744,7 +744,7 @@ fn concern_of(finding: Finding, roles: [Role], seen: Snapshot) -> Concern {
     :vacancy(role) | :unfilled(role, _, _) => :places(role)
     :extra(at, _) => surplus_of(seen.processes[at], roles)
     :intruder(ban, _) | :ban_in_doubt(ban) => :ban(ban)
-    :unreadable(_) | :hidden_processes => :visibility
+    :unreadable(_) | :hidden_processes | :unsettled => :visibility
   }
 
   Concern { topic, is_doubt: finding.is_doubt() }
@@ -770,7 +770,7 @@ fn label_of(finding: Finding, concern: Concern, seen: Snapshot) -> Label {
   process: Identity? = match finding {
     :unfilled(_, at, _) | :extra(at, _) | :intruder(_, at) => seen.processes[at].id
     :unreadable(pid) => Identity { started: 0, pid }
-    :vacancy(_) | :ban_in_doubt(_) | :hidden_processes => none
+    :vacancy(_) | :ban_in_doubt(_) | :hidden_processes | :unsettled => none
   }
 
   Label { concern, process }
@@ -888,7 +888,7 @@ spec fn label_for(finding: Finding, concern: Concern, seen: Snapshot) -> Label {
   process: Identity? = match finding {
     :unfilled(_, at, _) | :extra(at, _) | :intruder(_, at) => seen.processes.get(at)?.id
     :unreadable(pid) => Identity { started: 0, pid }
-    :vacancy(_) | :ban_in_doubt(_) | :hidden_processes => none
+    :vacancy(_) | :ban_in_doubt(_) | :hidden_processes | :unsettled => none
   }
 
   Label { concern, process }
@@ -957,7 +957,7 @@ spec fn concern_for(finding: Finding, roles: [Role], seen: Snapshot) -> Concern 
     :vacancy(role) | :unfilled(role, _, _) => :places(role)
     :extra(at, _) => :surplus(program_of(at, roles, seen))
     :intruder(ban, _) | :ban_in_doubt(ban) => :ban(ban)
-    :unreadable(_) | :hidden_processes => :visibility
+    :unreadable(_) | :hidden_processes | :unsettled => :visibility
   }
 
   Concern { topic, is_doubt: finding.is_doubt() }

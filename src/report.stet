@@ -132,6 +132,7 @@ fn troubles(roles: [Role], seen: Snapshot, findings: [Finding]) -> List<Line> {
         detail: "/proc hides other users' processes",
         topic: :visibility,
       })
+      :unsettled => details.push(unsettled_line(roles, seen))
     }
   }
 
@@ -172,6 +173,23 @@ fn unreadable_line(pids: [Int]) -> Line {
     detail: "{pid_list(pids)} can't be read at all",
     topic: :visibility,
     count: pids.size,
+  }
+}
+
+// It has no pids, so that it stays the same as processes come and go.
+fn unsettled_line(roles: [Role], seen: Snapshot) -> Line {
+  claim result.word is :unverified and result.detail.starts_with("processes change")
+
+  fleeting = seen.processes.filter(process => process.is_fleeting)
+  var programs = List<Text>()
+  for role in roles {
+    if fleeting.any(process => fit.answers_to(process, role)) { programs.push_unique(role.program) }
+  }
+
+  Line {
+    word: :unverified,
+    detail: "processes change too quickly to be counted: {programs.join(", ")}",
+    topic: :visibility,
   }
 }
 
@@ -361,7 +379,7 @@ spec fn calls_for(finding: Finding, word: Word) -> Bool {
     :extra(_, flaws) =>
       word is :extra or (word is :unverified and flaws.any(flaw => flaw.is_doubt()))
     :intruder(_, _) => word is :intruder
-    :ban_in_doubt(_) | :unreadable(_) | :hidden_processes => word is :unverified
+    :ban_in_doubt(_) | :unreadable(_) | :hidden_processes | :unsettled => word is :unverified
   }
 }
 
@@ -382,6 +400,7 @@ spec fn is_about(
     :ban_in_doubt(ban) => doubts_ban(line, ban, roles)
     :unreadable(pid) => mentions(line, pid)
     :hidden_processes => line.detail.starts_with("/proc hides")
+    :unsettled => line.detail.starts_with("processes change")
   }
 }
 

@@ -96,6 +96,16 @@ test "what can't be seen at all is unverified" {
     ]
 }
 
+test "a fleeting process is neither missed nor an extra, and hides no other trouble" {
+  doubt = "unverified: processes change too quickly to be counted: sign"
+  fleeting = Process { ..process(each(10, 13), "sign", parent: 9), is_fleeting: true }
+  others = [Process { ..reader(), id: snapshot.Identity { started: 9, pid: 9 } }, fleeting]
+  signs = [11, 12, 14].map(pid => process(pid, "sign", parent: 9))
+  expect lines_for(others) == ["vacant: writer: nobody fills 1 of 2 places", doubt]
+  expect lines_for(others + signs[..each(1, 2)]) == [doubt]
+  expect lines_for(others + signs) == ["extra: writer: pid 14 has no place", doubt]
+}
+
 test "a report says if a smaller mismatch may have been missed" {
   expect unmet([], snapshot_of([]), [:unreadable(4)], is_smallest: false).lines
       .map(line => line.text())

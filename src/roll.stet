@@ -29,6 +29,9 @@ pub fn call(roles: [Role], seen: Snapshot) -> Roll {
     }
   }
 
+  // Nor does an ok rest on a process that may not have been there with the others.
+  claim if result.findings.is_empty() { seen.processes.all(process => not process.is_fleeting) }
+
   // Nor does a second copy of a member pass unnoticed: it has to have a place of its own.
   claim if result.findings.is_empty() {
     every first, member in seen.processes {
@@ -105,9 +108,11 @@ fn choices_of(
     // Its seat decides which bans an unreadable process leaves in doubt, if any.
     doubt_count = if bans.hides_files(process) { ban_counts[position] } else { 0 }
     is_wrong = not paths.is_empty() or flaws.any(flaw => not flaw.is_doubt())
+
+    // A fleeting process can't be an extra, so it gives way to one that can.
     choices.push(Choice {
       role: position,
-      flaw_count: flaws.size + paths.size + doubt_count,
+      flaw_count: flaws.size + paths.size + doubt_count + Int(process.is_fleeting),
       is_wrong,
     })
   }

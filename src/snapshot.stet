@@ -24,6 +24,9 @@ pub data Process {
   open_files: Set<FileId> = Set(),
   written_files: Set<FileId> = Set(),  // those open for writing, of the files that have a ban
   has_unread_files: Bool = true,
+  // It answers to a role, but ended or changed as the look was closing, so it may not have been
+  // there with the others.
+  is_fleeting: Bool = false,
 }
 
 // What a path in the roster leads to.
