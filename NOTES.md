@@ -13,6 +13,7 @@
 7. The checker only looks. It never changes a file or signals a process.
 8. I'm never told that all is well while a process breaks a ban, or can't be read and might be breaking one.
 9. The checker never opens a file that it's asked about, since that can reset a device.
+10. An ok never rests on processes that weren't running together, and replacing healthy members raises no alarm.
 
 ## Other rules
 - A stopped duplicate is an extra, since it still holds its files and may wake up. A zombie is never an extra.
@@ -37,6 +38,10 @@
 - A process that was stopped, misplaced or extra at every look of the grace period is reported too, even if it changed from one to another. An intruder's time isn't carried from one path to another.
 - Trouble that keeps moving between roles is reported as it stands, however young, once there has been a mismatch at every look for twice the grace period. That's only if no lasting mismatch is being reported.
 - Being unverified has a grace period too. If the roster has been unmet at every look for twice that long and nothing else is due, whatever is unverified is reported, however young.
+- A look counts the processes that were there at one moment near its end. It tries ten times to find one at which none that answers to a role is in doubt.
+- If it can't, those in doubt keep a place from being called vacant, are never extras, and give one `unverified` line that names their programs.
+- A process that's gone before its name is read is taken to be unrelated, unless the same look has seen one that answers to a role come and go about as quickly.
+- An intruder that ends during a look still counts, unless another is breaking that ban.
 - Nothing is known of the time between two looks, so a mismatch that's there at both is taken to have lasted.
 - `check` ends at the first look that finds the roster met or a finding due, and leaves out younger findings.
 - `watch` reads the roster once. It says ok again only when a look finds nothing at all.

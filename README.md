@@ -41,12 +41,12 @@ To try it:
 A roster is refused if a role whose count isn't 0 must open a path in a way that another role bans for it. That's only noticed when both spell the path alike. Other names for one file show up at the look.
 
 **Limits.**
-- A ban is checked and not enforced. A process that opens the file and closes it between two looks isn't seen, and a look isn't taken in one instant.
+- A ban is checked and not enforced. A process that opens the file and closes it between two looks isn't seen, and a look reads open files one process at a time.
 - A single process whose open files can't be read leaves each ban that covers it unverified. So it takes root to get an ok, and on a machine that keeps some process even from root, the best answer is 3. A banned path that can't be looked up is unverified too. Zombies, kernel threads and paths that don't exist raise no doubt.
 - Files are compared by device and inode, so a link makes no difference. But a second device node for the same port is another file, as is one that was deleted or replaced while it was open. A ban on a folder doesn't reach the files in it.
 - Only a process's own table of open files is read. That leaves out a file that's mapped into memory and then closed, one that a thread keeps in a table of its own, and one that the kernel holds. Processes on other machines, or outside the checker's container, aren't seen.
 
-**What a look costs.** While a banned file exists, each look asks about every open file of every process, though it opens none of them. That takes about 3 seconds for each million: 0.3 s for a thousand processes with a hundred files each, against 0.01 s with no ban. On a busy machine, give `watch` a longer `--interval`. Any process's file on a dead network disk can hold a look up. A roster with no bans only reads the files of the processes that it names.
+**What a look costs.** While a banned file exists, each look asks about every open file of every process, though it opens none of them. That takes about 3 seconds for each million: 0.3 s for a thousand processes with a hundred files each, against 0.03 s with no ban. On a busy machine, give `watch` a longer `--interval`. Any process's file on a dead network disk can hold a look up. A roster with no bans only reads the files of the processes that it names.
 
 ## The report
     mismatch: the roster isn't met
@@ -62,10 +62,19 @@ A roster is refused if a role whose count isn't 0 must open a path in a way that
 | `misplaced` | A process answers for a place, but has the wrong parent, folder or files, or breaks a ban |
 | `extra` | A process answers to a role, and there's no place left for it. The line names any bans that it breaks |
 | `intruder` | A process answers to no role, and breaks this role's ban |
-| `unverified` | A process can't be read, so it isn't counted as filling a place, or it might be breaking this role's ban |
+| `unverified` | A process can't be read, so it isn't counted as filling a place, or it might be breaking this role's ban. Or processes [change too quickly](#processes-that-keep-being-replaced) to be counted |
 | `earlier` | The line that follows this word was due during a [gap](#gaps), and that trouble has passed |
 
 The smallest mismatch has the fewest vacant places, extras and misplaced processes, and then the fewest unmet conditions. Each banned path that a member has open is one condition. If the search gives up on making it smaller, the report says so. It never gives up while the roster might be met. A look at a thousand members takes well under a second, or a second or two if each has a role of its own. But the search is exponential at worst, and nothing is printed while it runs. That can happen with dozens of parents in three or more roles, if nothing that can be read tells either the parents or their children apart.
+
+### Processes that keep being replaced
+A look counts the processes that were running together at one moment. It reads them all, lists them again until it has caught up with the newcomers, and then checks that each is still as it was. If one that answers to a role has ended or changed meanwhile, it tries again. Unrelated processes that come and go cause no further try.
+
+**The limit.** That last check takes about 20 ms for a thousand members, so a look can keep up with a replacement every 10 ms or so in a pool of that size, and with far quicker ones in a small pool. After ten tries, it says this in place of an ok:
+
+    unverified: processes change too quickly to be counted: sign-writer
+
+The processes in doubt are then neither missed nor called extras, and all other trouble is reported as usual. A process that lives for less than about a millisecond can be gone before its name is read. If a look never catches one of its kind, in up to 40 listings, it's taken to be unrelated. Nor is it noticed if a member is stopped and resumed between two readings.
 
 ### Gaps
 To keep `watch` from flooding a pager, give it a gap, as in `--gap 5m`. It prints its first report at once, and after any report it keeps quiet until the gap has passed. Looks and grace periods go on meanwhile. Then the first look that has a report prints it, with the time of printing, unless it says the same as the last one. Only printing starts a new gap, and setting the machine's clock doesn't change one. `check` ignores the option.
@@ -89,10 +98,10 @@ Two things are left out of all these rules. They hold for the assignment that th
 - **When all is well.** A report says ok exactly when all of these hold:
   - Each role has its count, and no process has two places.
   - Each member is running (not stopped or a zombie), was seen in its folder with its files open, and has its parent in the right role.
-  - No other process answers to a role, so a second copy of a member needs a place of its own. No process is hidden or wholly unreadable.
+  - No other process answers to a role, so a second copy of a member needs a place of its own. No process is hidden or wholly unreadable, or is marked as *fleeting*, which means that it may not have been there with the others.
   - No process that a ban covers was seen breaking it, or has files that can't be read, and each banned path could be looked up. Zombies, kernel threads and paths that don't exist don't count.
-- **What's wrong.** Each empty place, extra, stopped or misplaced member, unreadable process, intruder and ban in doubt has a finding of the right kind, and there are no other findings. A member's or an extra's finding has exactly the bans that it breaks. A folder or a file that couldn't be read is unverified, and is never taken as right or as wrong. A process that's wholly unreadable is unverified and has no place, so its role may be reported as vacant and its children as misplaced.
-- **Lasting trouble is due.** Findings are counted in groups: a role's unfilled places, a role's unverified members, a program's extras, a ban's intruders, a ban's doubt, and the wholly unreadable processes.
+- **What's wrong.** Each empty place, extra, stopped or misplaced member, unreadable process, intruder and ban in doubt has a finding of the right kind, and so does a look with a fleeting process. There are no other findings, and a fleeting process is never an extra. A member's or an extra's finding has exactly the bans that it breaks. A folder or a file that couldn't be read is unverified, and is never taken as right or as wrong. A process that's wholly unreadable is unverified and has no place, so its role may be reported as vacant and its children as misplaced.
+- **Lasting trouble is due.** Findings are counted in groups: a role's unfilled places, a role's unverified members, a program's extras, a ban's intruders, a ban's doubt, and what can't be seen or counted at all.
   - If a group had N findings or more at every look of the grace period, at least N are due.
   - A process that was stopped, misplaced or extra at all those looks is due. So is any that was in one group at all of them.
   - If every look for twice the grace period had some mismatch, a mismatch is due.
@@ -108,6 +117,7 @@ Two things are left out of all these rules. They hold for the assignment that th
 - That an assignment is found whenever there is one, and that the mismatch is the smallest. These are compared with trying every assignment, on small random cases, with the roles and pids in any order. So is the rule that unreadable folders and files alone never make a mismatch. The random sites have bans too, but that a banned path weighs one condition is only tried on examples.
 - That the guess at a long name is right. It's tried on random titles, aliases and scripts.
 - Reading /proc, which includes telling which files are open for writing, and which processes are kernel threads. Random sites are laid out on a fake /proc and run through `check`, and the scripts in test/ use real processes.
+- That the processes of a look were running together, that none is missed, and that the rest are marked as fleeting. Random pools are replaced on a fake /proc while it's being read, and a script replaces real processes.
 - That a look never opens a file that it's asked about. A script watches real files for that. The compiler checks that the functions which look paths up only ask for metadata.
 - Which of a role's other findings are the due ones, when only some are. Random histories compare that with a model that keeps every look.
 - That trouble which comes and goes within a gap gets its `earlier` lines, and that a fault which goes on gets none. Random histories of vacancies and extras are compared with a model. With other faults and bans, they only check that the amount of trouble is told, and that no line is made up. So they miss trouble that takes over from other trouble in its group, which can go unprinted ([REVIEWS.md](REVIEWS.md)).

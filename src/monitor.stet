@@ -1,8 +1,8 @@
 // Looks at the machine again and again, until there's something to say.
 import tasks
 import ./audit
+import ./census
 import ./grace { Timers }
-import ./procfs
 import ./report { Report }
 import ./roll
 import ./roster { Role }
@@ -19,14 +19,14 @@ pub fn Monitor.next_report(edit self) -> Report? {
   claim @roles == old @roles
 
   // Each step works on what the one before it has just returned.
-  claim before procfs.take_snapshot(roles) { roles == old @roles }
+  claim before census.take_snapshot(roles) { roles == old @roles }
   claim before roll.call(roles, seen) {
-    roles == old @roles and last procfs.take_snapshot returned latest and identical(latest, seen)
+    roles == old @roles and last census.take_snapshot returned latest and identical(latest, seen)
   }
 
   claim before Timers.observe(_, roles, seen, findings, now) {
     roles == old @roles
-      and last procfs.take_snapshot returned latest
+      and last census.take_snapshot returned latest
       and identical(latest, seen)
       and last roll.call returned taken
       and findings == taken.findings
@@ -39,13 +39,13 @@ pub fn Monitor.next_report(edit self) -> Report? {
   }
 
   // It never looks again when there's something to say.
-  claim before procfs.take_snapshot(_) {
+  claim before census.take_snapshot(_) {
     every Timers.observe returned verdict { verdict is :waiting }
   }
 
   // It says ok only of a look that satisfies the roster, and otherwise tells all that's due.
   claim if succeeds and result is some(found) {
-    last procfs.take_snapshot returned seen
+    last census.take_snapshot returned seen
       and last roll.call returned taken
       and last Timers.observe returned verdict
       and (found.outcome is :met) == audit.satisfies(@roles, seen, taken.seats)
@@ -57,7 +57,7 @@ pub fn Monitor.next_report(edit self) -> Report? {
     if @has_looked and tasks.sleep(@interval) is not :woke { return none }
     @has_looked = true
 
-    seen = procfs.take_snapshot(@roles)
+    seen = census.take_snapshot(@roles)
     if tasks.is_canceled() { return none }  // That makes every process seem unreadable.
     taken = roll.call(@roles, seen)
     match @timers.observe(@roles, seen, taken.findings, Clock.monotonic()) {

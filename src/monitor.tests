@@ -107,6 +107,61 @@ test "a pool whose members are replaced at once is never short" {
   expect found.starts_with("ok: ")
 }
 
+test "an intruder that keeps being replaced is named once, though each opens the file late" {
+  lag = each(0ms, 10ms, 25ms)
+  boot()
+  start(10, "log", writes: ["/srv/log"])
+  start(200, "tee", writes: ["/srv/log"])
+  start_strangers(20)
+  found = report_during("role logger\nprogram log\nwrites-alone /srv/log", 1s, () => {
+    _ = wait(500us)
+    for pid in 200..300 {
+      start(pid + 1, "tee")
+      if not wait(lag) { return }
+      fake_proc.open(pid + 1, 0, "/srv/log", "01")
+      end(pid)
+      if not wait(30ms) { return }
+    }
+  })
+
+  expect found.lines().size == 2 and found.lines()[1].starts_with("  intruder: logger: pid 2")
+}
+
+test "a newcomer isn't blamed for having been read before it opened its files" {
+  boot()
+  start(10, "log", holds: ["/srv/log"])
+  start_strangers(20)
+  found = report_during("role logger\nprogram log\nholds /srv/log", 0s, () => {
+    _ = wait(20.5ms)
+    end(10)
+    start(200, "log")
+    _ = wait(25ms)
+    fake_proc.open(200, 0, "/srv/log", "0")
+  })
+
+  expect found == "ok: the roster is met\n  present: logger: pid 200\n"
+}
+
+test "a pool that changes faster than it can be read is unverified, beside any other trouble" {
+  boot()
+  for pid in 200..203 { start(pid, "sign") }
+  found = report_during("role logger\nprogram log\nrole sign\nprogram sign\ncount 3", 0s, () => {
+    _ = wait(500us)
+    for pid in 200..9000 {
+      if not wait(3ms) { return }
+      end(pid)
+      start(pid + 3, "sign")
+    }
+  })
+
+  expect found == """
+    mismatch: the roster isn't met
+      vacant: logger: nobody fills 1 of 1 place
+      unverified: processes change too quickly to be counted: sign
+
+    """
+}
+
 // The rest draws pools whose members keep being replaced.
 
 data Turnover {

@@ -1,11 +1,11 @@
-// Takes a snapshot from /proc. Processes come and go while it's being read, so any file there may
+// Reads processes from /proc. They come and go while it's being read, so any file there may
 // vanish, and a pid may pass to another process.
 import file_details
 import io
 import system
 import ./fit
 import ./roster { Role }
-import ./snapshot { FileId, Identity, Process, Snapshot, State, Target }
+import ./snapshot { FileId, Identity, Process, State, Target }
 
 pub data NotMounted {}
 
@@ -26,35 +26,26 @@ data Status {
 // PF_KTHREAD, in a process's flags.
 const kernel_thread_flag = 0x20_0000
 
-pub fn take_snapshot(roles: [Role]) -> Snapshot {
-  var pids = list_numbers("/proc")
-  if pids.is_empty() { fail NotMounted {} }
-  is_partial = not pids.has(1)  // There's always a pid 1, so it's only left out when others are.
+// Reads no more than the roster asks about. That's quicker, and unless a file is banned, it keeps
+// an unrelated process that's stuck on a dead disk from holding up the checker.
+pub type Reader {
+  pub readonly roles: [Role],
+  pub readonly targets: Map<Text, Target>,
+  banned: Set<FileId>,
+}
 
+// A process without its folder and its files, which take far longer to read.
+pub type Outline { pub readonly process: Process, thread: Path, has_first_thread: Bool }
+
+pub fn Reader.new(roles: [Role]) -> Reader {
   targets = look_up_paths(roles)
-  banned = banned_files(roles, targets)
-  var processes = List<Process>(), unreadable_pids = List<Int>(), listed = Set<Int>()
-  loop {
-    for pid in pids {
-      process = read_process(pid, roles, banned) catch _ {
-        if not has_gone(pid) { unreadable_pids.push(pid) }
-        continue
-      }
+  Reader { roles, banned: banned_files(roles, targets), targets }
+}
 
-      processes.push(process)
-    }
-
-    // Reading everyone's files takes a while, and an intruder that's replaced sooner than that
-    // would never be seen. So those who have started since are read too, for as long as that
-    // catches up.
-    if banned.is_empty() { break }
-    listed.extend(pids)
-    newcomers = list_numbers("/proc").filter(pid => not listed.has(pid))
-    if newcomers.is_empty() or newcomers.size >= pids.size { break }
-    pids = newcomers
-  }
-
-  Snapshot { processes: snapshot.family_tree(processes), targets, unreadable_pids, is_partial }
+pub fn list_pids() -> List<Int> {
+  pids = list_numbers("/proc")
+  if pids.is_empty() { fail NotMounted {} }
+  pids
 }
 
 fn list_numbers(folder: Path) -> List<Int> {
@@ -62,7 +53,7 @@ fn list_numbers(folder: Path) -> List<Int> {
 }
 
 // Reading a process as it ends fails in several ways, so the error itself can't settle this.
-fn has_gone(pid: Int) -> Bool {
+pub fn has_gone(pid: Int) -> Bool {
   not (io.exists("/proc/{pid}") catch _ { true })
 }
 
@@ -100,39 +91,55 @@ fn look_up(path: Path) -> Target {
   :found(FileId { device: metadata.device, inode: metadata.inode })
 }
 
-// Reads no more than the roster asks about. That's quicker, and unless a file is banned, it keeps
-// an unrelated process that's stuck on a dead disk from holding up the checker.
-fn read_process(pid: Int, roles: [Role], banned: Set<FileId>) -> Process {
-  home: Path = "/proc/{pid}"
-  Status { name, state, is_kernel_thread, parent_pid, thread_count, started } = read_status(home)
+fn Reader.searches(self, process: Process) -> Bool {
+  not @banned.is_empty() and not process.is_kernel_thread
+}
+
+pub fn Reader.read_outline(self, pid: Int) -> Outline {
+  var thread: Path = "/proc/{pid}"
+  Status { name, state, is_kernel_thread, parent_pid, thread_count, started } = read_status(thread)
   var process = Process { id: Identity { started, pid }, parent_pid, state, is_kernel_thread, name }
-  is_named = roles.any(role => fit.may_run(process.name, role.program))
-  is_searched = not banned.is_empty() and not is_kernel_thread
-  if not is_named and not is_searched { return process }
+  is_named = @roles.any(role => fit.may_run(process.name, role.program))
 
   // If only its first thread has ended, a process looks like a zombie but is still at work.
-  thread = if state is :zombie and thread_count > 1 { live_thread(home) else home } else { home }
-  process.state = read_status(thread).state
+  if state is :zombie
+      and thread_count > 1
+      and (is_named or @searches(process))
+      and live_thread(thread) is some(other) {
+    thread = other
+    process.state = read_status(thread).state
+  }
+
   if is_named {
     process.command_line = split_command_line(io.read("{thread}/cmdline"))
   }
 
-  claimed = roles.filter(role => fit.answers_to(process, role))
+  Outline { process, thread, has_first_thread: state is not :zombie }
+}
+
+pub fn Reader.read_details(self, outline: Outline) -> Process {
+  var process = outline.process
+  claimed = @roles.filter(role => fit.answers_to(process, role))
+  is_searched = @searches(process)
+  if claimed.is_empty() and not is_searched { return process }
+
+  thread = outline.thread
   if claimed.any(role => role.folder is not none) and look_up("{thread}/cwd") is :found(folder) {
     process.folder = folder
   }
 
   if is_searched or claimed.any(role => not role.holds.is_empty() or not role.writes.is_empty()) {
-    read_open_files(thread, banned, edit process)
+    read_open_files(thread, @banned, edit process)
   }
 
   // If the pid has passed on, some of those details belong to another process.
+  home: Path = "/proc/{process.id.pid}"
   latest = read_status(home)
-  if latest.started != started { fail io.error(home, :changed) }
+  if latest.started != process.id.started { fail io.error(home, :changed) }
 
   // A thread that ended meanwhile showed no files, though another thread may still have them.
-  if is_searched and latest.state is :zombie and state is not :zombie {
-    return read_process(pid, roles, banned)
+  if is_searched and latest.state is :zombie and outline.has_first_thread {
+    return @read_details(@read_outline(process.id.pid))
   }
 
   process

@@ -1,5 +1,6 @@
 import random
 import system { FakeDisk }
+import ./census { take_snapshot }
 import ./fake_proc { boot, link, start, status_line, write }
 import ./roll
 import ./samples
@@ -221,7 +222,9 @@ test "without a ban on a file that exists, only a stranger's status is read" {
   start(20, "tee", writes: ["/srv/log"])
   io.remove("/srv/log")
   _ = take_snapshot([each(reader, logger())])
-  expect Fs.read.calls.size == 2 and Fs.list.calls.size == 1
+
+  // There are two processes, and each is read before and after the second listing.
+  expect Fs.read.calls.size == 4 and Fs.list.calls.size == 2
 }
 
 test "a stranger whose files are denied isn't wholly unreadable" {
@@ -254,7 +257,9 @@ test "a stranger's files are found though its first thread has ended, even durin
     Fs.read.answer_next(:ok(status_line(20, "tee", threads: 2).bytes))
   }
 
-  stranger = read_process(20, [logger()], Set.of([log_file()]))
+  roles = [logger()]
+  files = Reader.new(roles)
+  stranger = files.read_details(files.read_outline(20))
   expect stranger.state == :running and stranger.written_files.keys() == [log_file()]
 }
 
