@@ -582,3 +582,93 @@ test "a watch with a gap prints what a drawn history calls for, and ends with ho
   last_report = output.split_text("Z ").last() else panic("there's a report")
   expect status_after(writers) == last_report.cut_text("  earlier: ").0
 }
+
+const shared_program = """
+  role logger
+    program script
+    arguments 1
+    holds-alone /srv/log
+  role sign
+    program script
+    arguments 2
+    count 2
+    folder /srv
+  """
+
+fn open_shared_site() {
+  sim.set_max_delay(0ms)
+  boot()
+  write("/etc/roster", shared_program)
+  start(10, "script 1", holds: ["/srv/log"])
+  for pid in [11, 12] { start(pid, "script 2", folder: "/srv") }
+}
+
+fn set_state(pid: Int, letter: Str) {
+  write("/proc/{pid}/stat", fake_proc.status_line(pid, "script", letter, started: pid))
+}
+
+// The `earlier` lines of a watch whose first gap outlasts `events`. Those begin after its first
+// report, and just after a look.
+fn earlier_after(events: concurrent fn() fails io.Error) -> List<Text> {
+  output = watch_site_during(
+    () => {
+      wait(1.01s)
+      events()
+      wait(10s)
+    },
+    "--grace 300ms --interval 50ms --gap 5s",
+  )
+  output.lines().filter_map(line => copy try line.strip_prefix("  earlier: "))
+}
+
+test "a duplicate that takes over from another of its program is told after the gap" {
+  open_shared_site()
+  start(20, "script 1")
+  expect earlier_after(() => {
+    start(21, "script 2", folder: "/srv")
+    wait(100ms)
+    end(20)
+    wait(each(3s, 250ms))
+    end(21)
+  }) == ["extra: sign: pid 21 has no place"]
+}
+
+test "an intruder that takes over from another is told after the gap" {
+  open_shared_site()
+  expect earlier_after(() => {
+    start(20, "cat", holds: ["/srv/log"])
+    wait(900ms)
+    start(21, "minicom", writes: ["/srv/log"])
+    wait(100ms)
+    end(20)
+    wait(2.4s)
+    end(21)
+  })
+    == [
+      "intruder: logger: pid 20 (cat) has /srv/log open",
+      "intruder: logger: pid 21 (minicom) has /srv/log open for writing",
+    ]
+}
+
+test "a member that dies as a stopped one is resumed is told of after the gap" {
+  open_shared_site()
+  set_state(11, "T")
+  expect earlier_after(() => {
+    end(12)
+    wait(100ms)
+    set_state(11, "S")
+    wait(3s)
+    start(20, "script 2", folder: "/srv")
+  }) == ["vacant: sign: nobody fills 1 of 2 places"]
+}
+
+test "a misplaced member that dies is told of after the gap, unless it's back within the grace period" {
+  (dead_for, expected) = each((3s, 1), (200ms, 0))
+  open_shared_site()
+  io.remove("/proc/10/fd/0")
+  expect earlier_after(() => {
+    end(10)
+    wait(dead_for)
+    start(20, "script 1", holds: ["/srv/log"])
+  }) == List<Text>.filled(expected, "vacant: logger: nobody fills 1 of 1 place")
+}
