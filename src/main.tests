@@ -672,3 +672,76 @@ test "a misplaced member that dies is told of after the gap, unless it's back wi
     start(20, "script 1", holds: ["/srv/log"])
   }) == List<Text>.filled(expected, "vacant: logger: nobody fills 1 of 1 place")
 }
+
+fn start_newcomer(edit rng: random.Rng, pid: Int) {
+  match rng.below(7) {
+    0 => start(pid, "script 1", holds: ["/srv/log"])
+    1 => start(pid, "script 1")
+    2 => start(pid, "script 2")
+    3 => start(pid, "cat", holds: ["/srv/log"])
+    4 => start(pid, "minicom", writes: ["/srv/log"])
+    else => start(pid, "script 2", folder: "/srv", state: if rng.below(3) == 0 { "T" } else { "S" })
+  }
+}
+
+fn without_pid(line: Str) -> Text {
+  (before, after) = line.cut_text("pid ")
+  before + (after else "").trim_chars(ascii_set("0123456789"))
+}
+
+// What a check with no grace period says is wrong just now.
+fn trouble_now() -> List<Text> {
+  var lookout = Monitor.new(roster.parse(shared_program), 0s, 1s) catch _ { panic("it's a roster") }
+  found = (lookout.next_report() catch _ { none }) else panic("the fake /proc can be read")
+  found.lines.filter(line => line.word is not :present).map(line => without_pid(line.text()))
+}
+
+// Starts and ends processes at random. Returns what's wrong at first, and after each change.
+fn play_history(seed: u32, pause: Duration) -> List<List<Text>> {
+  var rng = random.new(seed), pids: List<Int> = [10, 11, 12], looks: List<List<Text>> = [[]]
+  for pid in 20..44 {
+    if rng.below(2) == 0 and not pids.is_empty() { end(pids.remove(rng.below(pids.size))) }
+    if rng.below(2) == 0 {
+      start_newcomer(edit rng, pid)
+      pids.push(pid)
+    }
+
+    looks.push(trouble_now())
+    wait(pause)
+  }
+
+  looks
+}
+
+test "any line that stands for the grace period is in the report before or the one after" (
+  seed: u32,
+  gap: GapSeconds,
+) {
+  open_shared_site()
+  looks = play_history(seed, 0s)
+
+  // It's played again under a watch, with each change half a second before a look.
+  io.remove_tree("/proc")
+  open_shared_site()
+  output = watch_site_during(() => {
+    wait(500ms)
+    _ = play_history(seed, 1s)
+    wait(30s)
+  }, "--grace 2s --gap {gap}s")
+
+  // Each report begins with its time, as in 09:00:07.000Z.
+  reports = output.split_text("09:00:").list()[1..].map(text => {
+    lines = text.lines()[1..].map(line => without_pid(line.trim().trim_prefix("earlier: ")))
+    (text[..2].to_int() else panic("it's the seconds"), lines)
+  })
+
+  for second in 2..looks.size {
+    before = reports.last_where(((time, _)) => time < second) else panic("the first is at once")
+    after = reports.first_where(((time, _)) => time >= second) else before
+    for line in looks[second] {
+      if looks[second - 2..second].all(earlier => earlier.has(line)) {
+        expect before.1.has(line) or after.1.has(line)
+      }
+    }
+  }
+}
