@@ -1,7 +1,7 @@
 # Notes
 
 ## Open questions about the spec
-- **What of trouble that outlasts the grace period, but comes and goes within a gap?** The ticket for `--gap` would never print it, which breaks rules 4 and 6. Taken as the rules winning: the gap stays quiet, and the first report after it lists that trouble on `earlier` lines, and is printed even if it otherwise says the same as the last one. So an ok can follow an ok.
+None.
 
 ## Rules that must always hold
 1. No process fills two places.
@@ -14,6 +14,7 @@
 8. I'm never told that all is well while a process breaks a ban, or can't be read and might be breaking one.
 9. The checker never opens a file that it's asked about, since that can reset a device.
 10. An ok never rests on processes that weren't running together, and replacing healthy members raises no alarm.
+11. A gap delays lasting trouble, and never hides it from a `watch` that keeps running.
 
 ## Other rules
 - A stopped duplicate is an extra, since it still holds its files and may wake up. A zombie is never an extra.
@@ -64,5 +65,8 @@
 - Once `watch` has printed a report of any kind, it prints nothing until `--gap` has passed (0s by default). The first report isn't delayed, and looks and grace periods go on meanwhile. `check` ignores the option.
 - After the gap, the first look that has a report prints it, with the time of printing, unless it says the same as the last one printed and has no `earlier` lines. Only printing starts a new gap.
 - A gap counts from when its report has been written. Setting the machine's clock doesn't change it, and time that the machine spends suspended doesn't count.
-- Trouble is new when a report has more of a role's places, a program's extras or a path's intruders at fault than the report before it had, printed or not. What's unverified is counted in the same way, apart. So a fault that goes on under changing pids, or changes from vacant to misplaced, isn't new.
-- Trouble that's new in a gap, and over by the first report after it, gets `earlier` lines, worded as when it fell due. They're left out if that report or the last one printed has as many lines that are alike but for their pids. Trouble that comes back alike is listed once, at its largest.
+- Trouble that comes and goes within a gap is listed on `earlier` lines under the first report after it. So an ok can follow an ok.
+- Any line that stands for the grace period, alike but for its pids, gets an `earlier` line, unless that report or the last one printed has as many like it. Its time counts from the first look that finds it, due or not, so with a grace period of 0s one look is enough.
+- Another number of empty places makes another line. A zombie that a vacancy points to doesn't.
+- Trouble that's new gets `earlier` lines too, however briefly it was due, and those come first. It's new when a report has more of a role's places, a program's extras or a path's intruders at fault than the report before it had, printed or not. What's unverified is counted in the same way, apart. So a fault that goes on under changing pids, or changes from vacant to misplaced, isn't new.
+- New trouble is listed if it's over by the first report after the gap, worded as when it fell due. It's left out if that report or the last one printed has as many lines that are alike but for their pids, or as many empty places. If it comes back alike it's listed once, at its largest.

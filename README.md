@@ -87,7 +87,7 @@ Trouble that outlasts the grace period, but comes and goes within a gap, isn't l
       present: logger: pid 977
       earlier: vacant: logger: nobody fills 1 of 1 place
 
-Trouble that comes back alike but for its pids is listed once, and not at all if that report or the one before tells of it. If `watch` is ended during a gap, what it was holding back is never printed.
+That goes for any line that stands for the grace period, even if it took over from other trouble. Trouble that comes back alike but for its pids is listed once, and not at all if that report or the one before tells of it. If `watch` is ended during a gap, what it was holding back is never printed.
 
 ## What's proved
 The proofs begin with what was read from /proc and the roster, and end with what's printed and the exit code. Each look assigns processes to roles, lists what's wrong with that assignment (its *findings*), and reports those that have lasted long enough (are *due*).
@@ -120,7 +120,7 @@ Two things are left out of all these rules. They hold for the assignment that th
 - That the processes of a look were running together, that none is missed, and that the rest are marked as fleeting. Random pools are replaced on a fake /proc while it's being read, and a script replaces real processes.
 - That a look never opens a file that it's asked about. A script watches real files for that. The compiler checks that the functions which look paths up only ask for metadata.
 - Which of a role's other findings are the due ones, when only some are. Random histories compare that with a model that keeps every look.
-- That trouble which comes and goes within a gap gets its `earlier` lines, and that a fault which goes on gets none. Random histories of vacancies and extras are compared with a model. With other faults and bans, they only check that the amount of trouble is told, and that no line is made up. So they miss trouble that takes over from other trouble in its group, which can go unprinted ([REVIEWS.md](REVIEWS.md)).
+- That trouble which comes and goes within a gap gets its `earlier` lines, and that a fault which goes on alike gets none. Random histories of vacancies and extras are compared with a model. With other faults and bans, they check that each line which stands for the grace period is told, that the amount of trouble is too, and that no line is made up.
 - That the looks go on at the given interval, with the given grace period and gap, and that the grace periods carry on from one look to the next. Random histories are run through `watch`.
 - Reading the roster and the options, refusing a clash, exit code 2, the reasons within a line, that each intruder comes once and in order, the roles that an extra is listed under, and the list of who's present.
 

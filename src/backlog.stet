@@ -2,8 +2,15 @@
 // ended before the gap did.
 import ./grace { Concern }
 import ./report { Line, Report }
+import ./standing
 
-pub type Backlog { printed: Tally, latest: Tally, held: Map<Kind, Held> = Map() }
+pub type Backlog {
+  printed: Report,
+  latest: Tally,
+  held: Map<Kind, Held> = Map(),  // the trouble that was new
+  // The lines that have stood for the grace period, by likeness, when there were the most of them.
+  lasting: Map<Text, List<Line>> = Map(),
+}
 
 // Lines of one kind are alike but for their pids, or their number of empty places.
 data Kind { concern: Concern, wording: Text }
@@ -23,15 +30,19 @@ data Tally { levels: Map<Concern, Int> = Map(), troubles: Map<Kind, Trouble> = M
 pub fn Backlog.new(printed: Report) -> Backlog {
   claim result.is_empty()
 
-  tally = tally_of(printed)
-  Backlog { printed: tally, latest: tally }
+  Backlog { printed, latest: tally_of(printed) }
 }
 
-pub fn Backlog.is_empty(self) -> Bool { @held.is_empty() }
+pub fn Backlog.is_empty(self) -> Bool { @held.is_empty() and @lasting.is_empty() }
 
-// Takes note of a report that falls within the gap. A fault may change its pid and its wording as
-// it goes on, so trouble is only new when its concern has more findings than before.
-pub fn Backlog.hold(edit self, found: Report) {
+// Takes note of a report that falls within the gap, and of that look's lasting lines.
+pub fn Backlog.hold(edit self, found: Report, lasting: Map<Text, List<Line>>) {
+  for likeness, lines in lasting {
+    if lines.size > count_in(@lasting, likeness) { @lasting[likeness] = lines }
+  }
+
+  // A fault may change its pid and its wording as it goes on, so a line that hasn't lasted is only
+  // kept when its concern has more findings than before.
   now = tally_of(found)
   for kind, edit held in @held { held.is_over = held.is_over_in(now, kind) }
   for kind, trouble in now.troubles {
@@ -54,20 +65,26 @@ pub fn Backlog.release(edit self, found: Report) -> List<Line> {
 
   if @is_empty() { return [] }
 
+  before = tally_of(@printed)
   now = tally_of(found)
   var missed = List<Line>()
   for kind, held in replace(edit @held, Map()) {
-    before = @printed.trouble(kind)
-    after = now.trouble(kind)
-    if not held.is_over_in(now, kind) or held.trouble.count <= max(before.count, after.count) {
-      continue
+    told_count = max(before.trouble(kind).count, now.trouble(kind).count)
+    if held.is_over_in(now, kind) and held.trouble.count > told_count {
+      missed += held.trouble.lines
     }
-
-    told = Set.of(before.lines + after.lines)
-    missed += held.trouble.lines.filter(line => not told.has(line))
   }
 
-  missed
+  tellings = [@printed.lines, found.lines, missed].map(lines => standing.by_likeness(lines))
+  for likeness, lines in replace(edit @lasting, Map()) {
+    if tellings.all(telling => count_in(telling, likeness) < lines.size) { missed += lines }
+  }
+
+  Set.of(missed).difference(Set.of(@printed.lines + found.lines)).keys()
+}
+
+fn count_in(groups: Map<Text, List<Line>>, likeness: Str) -> Int {
+  groups.get(likeness)?.size else 0
 }
 
 fn Held.is_over_in(self, now: Tally, kind: Kind) -> Bool {
@@ -96,7 +113,7 @@ fn tally_of(found: Report) -> Tally {
 
 // Digits that are part of a name or a path stay.
 fn without_numbers(text: Str) -> Text {
-  text.words().filter(word => not word.bytes.all(byte => byte.is_digit() or byte == ',')).join(" ")
+  text.words().filter(word => not standing.is_number(word)).join(" ")
 }
 
 expect without_numbers("pids 4, 17 (python3) hold /dev/ttyUSB0")

@@ -33,10 +33,11 @@ fn report_on(processes: [Process]) -> Report {
   report.unmet(roles, seen, taken.findings, taken.is_smallest)
 }
 
-// The first report is printed, the last comes after the gap, and the others fall within it.
+// The first report is printed, the last comes after the gap, and the others fall within it. No
+// line stands for a grace period of its own.
 fn missed_among(reports: [Report]) -> List<Line> {
   var backlog = Backlog.new(reports[0])
-  for found in reports[1..reports.size - 1] { backlog.hold(found) }
+  for found in reports[1..reports.size - 1] { backlog.hold(found, Map()) }
   backlog.release(reports[reports.size - 1])
 }
 

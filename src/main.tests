@@ -340,13 +340,12 @@ fn status_after(writers: [Int]) -> Text? {
     return none
   }
 
-  line = if lasting == 3 {
-    "extra: writer: pid 13 has no place"
-  } else {
-    "vacant: writer: nobody fills {2 - lasting} of 2 places"
-  }
+  "mismatch: the roster isn't met\n  {line_for(lasting)}\n"
+}
 
-  "mismatch: the roster isn't met\n  {line}\n"
+fn line_for(writer_count: Int) -> Text {
+  if writer_count == 3 { return "extra: writer: pid 13 has no place" }
+  "vacant: writer: nobody fills {2 - writer_count} of 2 places"
 }
 
 fn writers_in(shifts: Shifts) -> List<Int> {
@@ -438,31 +437,49 @@ fn start_logger_without_log() {
   start(20, "logger")
 }
 
-test "a logger that keeps restarting without its log is reported once in each gap" {
+// Every 20 seconds, one look finds its place vacant, and the next finds a new pid.
+fn watch_logger_restart(grace: Duration) -> Text {
   start_logger_without_log()
+  watch_site_during(
+    () => {
+      wait(5s)
+      for pid in 20..41 {
+        end(pid)
+        wait(10s)
+        start(pid + 1, "logger")
+        wait(10s)
+      }
 
-  // Every 20 seconds, one look finds its place vacant, and the next finds a new pid.
-  output = watch_site_during(() => {
-    wait(5s)
-    for pid in 20..41 {
-      end(pid)
-      wait(10s)
-      start(pid + 1, "logger")
-      wait(10s)
-    }
+      end(41)
+      start(42, "logger", holds: ["/srv/log"])
+      wait(10m)
+    },
+    "--gap 5m --grace {grace} --interval 10s",
+  )
+}
 
-    end(41)
-    start(42, "logger", holds: ["/srv/log"])
-    wait(10m)
-  }, "--gap 5m --grace 0s --interval 10s")
+test "a logger that keeps restarting without its log is reported once in each gap" {
+  expect watch_logger_restart(15s) == """
+    09:00:20.000Z mismatch: the roster isn't met
+      misplaced: logger: pid 21 doesn't hold /srv/log open
+    09:05:20.000Z mismatch: the roster isn't met
+      misplaced: logger: pid 36 doesn't hold /srv/log open
+    09:10:20.000Z ok: the roster is met
+      present: logger: pid 42
 
-  expect output == """
+    """
+}
+
+test "if each restart outlasts the grace period, that's told too, in the same reports" {
+  expect watch_logger_restart(0s) == """
     09:00:00.000Z mismatch: the roster isn't met
       misplaced: logger: pid 20 doesn't hold /srv/log open
     09:05:00.000Z mismatch: the roster isn't met
       misplaced: logger: pid 35 doesn't hold /srv/log open
+      earlier: vacant: logger: nobody fills 1 of 1 place
     09:10:00.000Z ok: the roster is met
       present: logger: pid 42
+      earlier: vacant: logger: nobody fills 1 of 1 place
 
     """
 }
@@ -551,6 +568,18 @@ fn earlier_lines(statuses: [Text]) -> Text {
   lines.sorted().map(((_, line)) => line).join("")
 }
 
+// The lines that were true, or were reported, at each of the last four seconds.
+fn lasting_lines(writers: [Int]) -> List<Text> {
+  [0, 1, 3]
+    .filter(count => {
+      [0, 1, 2, 3].all(age => {
+        so_far = writers[..max(writers.size - age, 1)]
+        so_far.last() == count or (status_after(so_far) else "").contains(line_for(count))
+      })
+    })
+    .map(count => line_for(count))
+}
+
 test "a watch with a gap prints what a drawn history calls for, and ends with how it stands" (
   shifts: Shifts,
   gap: GapSeconds,
@@ -561,13 +590,20 @@ test "a watch with a gap prints what a drawn history calls for, and ends with ho
   output = watch_writers(writers, "--grace 3s --gap {gap}s")
 
   var expected = "09:00:00.000Z {all_present}", printed_at = 0
-  var statuses: List<Text> = [all_present]
+  var statuses: List<Text> = [all_present], lasting = List<Text>()
   for second in 1..writers.size {
     status = status_after(writers[..second + 1]) else continue
     statuses.push(status)
-    if second - printed_at < gap { continue }
+    if second - printed_at < gap {
+      lasting += lasting_lines(writers[..second + 1])
+      continue
+    }
 
-    earlier = earlier_lines(statuses)
+    var earlier = earlier_lines(statuses)
+    for line in replace(edit lasting, []) {
+      if not "{statuses[0]}{status}{earlier}".contains(line) { earlier.add("  earlier: {line}\n") }
+    }
+
     if status != statuses[0] or not earlier.is_empty() {
       expected.add(
         "09:{(second / 60).zero_pad(2)}:{(second % 60).zero_pad(2)}.000Z {status}{earlier}"

@@ -6,11 +6,23 @@ import ./grace { Timers }
 import ./report { Report }
 import ./roll
 import ./roster { Role }
+import ./standing { Standing }
 
-pub type Monitor { roles: List<Role>, timers: Timers, interval: Duration, has_looked: Bool = false }
+pub type Monitor {
+  roles: List<Role>,
+  timers: Timers,
+  pub readonly standing: Standing,
+  interval: Duration,
+  has_looked: Bool = false,
+}
 
 pub fn Monitor.new(take roles: List<Role>, grace_period: Duration, interval: Duration) -> Monitor {
-  Monitor { roles, timers: Timers.new(grace_period), interval }
+  Monitor {
+    roles,
+    timers: Timers.new(grace_period),
+    standing: Standing.new(grace_period),
+    interval,
+  }
 }
 
 // Returns at the next look that finds the roster met, or a finding that has outlasted the grace
@@ -60,10 +72,18 @@ pub fn Monitor.next_report(edit self) -> Report? {
     seen = census.take_snapshot(@roles)
     if tasks.is_canceled() { return none }  // That makes every process seem unreadable.
     taken = roll.call(@roles, seen)
-    match @timers.observe(@roles, seen, taken.findings, Clock.monotonic()) {
-      :met => return report.met(@roles, seen, taken.seats)
-      :due(findings) => return report.unmet(@roles, seen, findings, taken.is_smallest)
-      :waiting => {}
+    lines = report.troubles(@roles, seen, taken.findings)
+    now = Clock.monotonic()
+    found = match @timers.observe(@roles, seen, taken.findings, now) {
+      :met => report.met(@roles, seen, taken.seats)
+      :due(findings) => report.unmet(@roles, seen, findings, taken.is_smallest)
+      :waiting => {
+        @standing.observe([], lines, now)
+        continue
+      }
     }
+
+    @standing.observe(found.lines, lines, now)
+    return found
   }
 }

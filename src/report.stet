@@ -104,7 +104,7 @@ fn attendance(roles: [Role], seen: Snapshot, seats: [Size?]) -> List<Line> {
   lines
 }
 
-fn troubles(roles: [Role], seen: Snapshot, findings: [Finding]) -> List<Line> {
+pub fn troubles(roles: [Role], seen: Snapshot, findings: [Finding]) -> List<Line> {
   claim every finding in findings { is_told(finding, result, findings, roles, seen) }
   claim every line in result { has_cause(line, findings, roles, seen) }
 

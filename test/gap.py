@@ -14,7 +14,7 @@ assert "--gap DURATION" in usage, usage
 (HERE / "log").touch()
 (HERE / "watched").write_text(f"role logger\nprogram {named('log')}\nholds '{HERE}/log'")
 logger = start(program("log"), "300")
-options = ["--grace", "0s", "--interval", "20ms", "--gap", "3s"]
+options = ["--grace", "500ms", "--interval", "20ms", "--gap", "3s"]
 watch = start("timeout", "120", PROGRAM, "watch", "watched", *options, stdout=subprocess.PIPE, text=True)
 times = []
 
