@@ -1,4 +1,5 @@
 import random
+import ./dynasties { Layout }
 import ./puzzle { Member, Post }
 
 fn member(roles: [Size], parent: Size? = none) -> Member {
@@ -28,7 +29,8 @@ test "with no members, there's nothing to seat" {
 
 // The mismatches and the flaws of a seating, or none if it overfills a role.
 fn score(given: Puzzle, seats: [Size?]) -> (Int, Int)? {
-  var mismatches = seats.count(seat => seat is none), flaws = 0
+  bystanders = given.members.count(sitter => sitter.choices.is_empty())
+  var mismatches = seats.count(seat => seat is none) - bystanders, flaws = 0
   for role, post in given.posts {
     taken = seats.count(seat => seat == role)
     if taken > post.count { return none }
@@ -214,4 +216,20 @@ test "two pools of forty parents are filled promptly, however unevenly they were
   rng.shuffle(edit broods)
   add_pools(edit given, pools, broods)
   expect score(given, search(given).seats) == (0, 0)
+}
+
+test "one missing child is one vacancy, in its own family" {
+  (layout, family_count) = each(
+    (Layout { counts: [1, 1], marked: [0] }, 40),
+    (Layout { counts: [1, 4], marked: [0], is_one_program: true }, 20),
+  )
+  var rng = random.new(1)
+  var people = dynasties.staff(edit rng, layout, family_count)
+  last_child = people.find_last_where(person => person.family == 3) else panic("it's staffed")
+  people[last_child].is_gone = true
+
+  given = dynasties.puzzle_of(layout, family_count, people)
+  found = search(given)
+  expect score(given, found.seats) == (1, 0) and found.is_best
+  expect found.seats.count(seat => seat == 7) == layout.counts[1] - 1
 }
