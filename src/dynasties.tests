@@ -66,3 +66,50 @@ fn member_of(person: Person, layout: Layout, role_count: Int) -> Member {
 
   Member { parent: person.parent, choices }
 }
+
+// Spoils one thing.
+pub fn spoil(edit rng: random.Rng, layout: Layout, edit people: List<Person>) {
+  at = rng.below(people.size)
+  victim = people[at]
+  match rng.below(7) {
+    0 => people[at].is_gone = true
+    1 => people[at].is_stopped = true
+    2 => people.push(victim)
+    3 => people[at].parent = none
+    4 => if victim.parent is not none {
+      other = rng.below(people.size)
+      if people[other].generation == victim.generation - 1 { people[at].parent = other }
+    }
+    5 => for edit person in people {
+      if person.family == victim.family { person.is_gone = true }
+    }
+    else => add_family(edit people, layout, victim.family)
+  }
+}
+
+// Seats each person in the role that they were started for, while it has room.
+pub fn own_seats(layout: Layout, people: [Person]) -> List<Size?> {
+  var taken = Map<Int, Int>(), seats = List<Size?>()
+  for person in people {
+    role = person.family * layout.counts.size + person.generation
+    is_seated = not person.is_gone and (taken.get(role) else 0) < layout.counts[person.generation]
+    if is_seated { taken.increment(role) }
+    seats.push(if is_seated { Size(role) } else { none })
+  }
+
+  seats
+}
+
+pub const layouts: List<Layout> = [
+  Layout { counts: [1, 1], marked: [0] },
+  Layout { counts: [1, 1], marked: [1] },
+  Layout { counts: [1, 1], marked: [0, 1] },
+  Layout { counts: [1, 4], marked: [0] },
+  Layout { counts: [1, 3], marked: [1] },
+  Layout { counts: [1, 4], marked: [0], is_one_program: true },
+  Layout { counts: [2, 3], marked: [0] },
+  Layout { counts: [1, 1, 2], marked: [0] },
+  Layout { counts: [1, 1, 2], marked: [2] },
+  Layout { counts: [1, 2, 2], marked: [0, 1] },
+  Layout { counts: [1, 1, 2], marked: [0], is_one_program: true },
+]

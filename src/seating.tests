@@ -233,3 +233,19 @@ test "one missing child is one vacancy, in its own family" {
   expect score(given, found.seats) == (1, 0) and found.is_best
   expect found.seats.count(seat => seat == 7) == layout.counts[1] - 1
 }
+
+test "where families can be told apart, the search ends, and blames no more than went wrong" (
+  seed: u32,
+) {
+  var rng = random.new(seed)
+  layout = dynasties.layouts[rng.below(dynasties.layouts.size)]
+  family_count = 20 + rng.below(10)
+  var people = dynasties.staff(edit rng, layout, family_count)
+  for _ in 0..rng.below(3) { dynasties.spoil(edit rng, layout, edit people) }
+
+  given = dynasties.puzzle_of(layout, family_count, people)
+  found = search(given)
+  as_started = score(given, dynasties.own_seats(layout, people)) else panic("there's room")
+  expect score(given, found.seats) is some(least) and least <= as_started
+  expect found.is_best
+}
