@@ -15,6 +15,7 @@ None.
 9. The checker never opens a file that it's asked about, since that can reset a device.
 10. An ok never rests on processes that weren't running together, and replacing healthy members raises no alarm.
 11. A gap delays lasting trouble, and never hides it from a `watch` that keeps running.
+12. Where each parent can be told apart, I get the smallest mismatch promptly.
 
 ## Other rules
 - A stopped duplicate is an extra, since it still holds its files and may wake up. A zombie is never an extra.

@@ -65,7 +65,7 @@ A roster is refused if a role whose count isn't 0 must open a path in a way that
 | `unverified` | A process can't be read, so it isn't counted as filling a place, or it might be breaking this role's ban. Or processes [change too quickly](#processes-that-keep-being-replaced) to be counted |
 | `earlier` | The line that follows this word was due during a [gap](#gaps), and that trouble has passed |
 
-The smallest mismatch has the fewest vacant places, extras and misplaced processes, and then the fewest unmet conditions. Each banned path that a member has open is one condition. If the search gives up on making it smaller, the report says so. It never gives up while the roster might be met. A look at a thousand members takes well under a second, or a second or two if each has a role of its own. But the search is exponential at worst, and nothing is printed while it runs. That can happen with dozens of parents in three or more roles, if nothing that can be read tells either the parents or their children apart.
+The smallest mismatch has the fewest vacant places, extras and misplaced processes, and then the fewest unmet conditions. Each banned path that a member has open is one condition. If the search gives up on making it smaller, the report says so. It never gives up while the roster might be met. A look at a thousand members takes well under a second, or a second or two if each has a role of its own. That holds in any order, and with members missing, where each parent is told apart by its own settings or its children's. With several faults at once, among three generations or parents that share a role, it may be unable to show that its mismatch is the smallest, and then says that it gave up. The search is exponential at worst, and nothing is printed while it runs. That can happen with dozens of parents in three or more roles, if nothing that can be read tells either the parents or their children apart.
 
 ### Processes that keep being replaced
 A look counts the processes that were running together at one moment. It reads them all, lists them again until it has caught up with the newcomers, and then checks that each is still as it was. If one that answers to a role has ended or changed meanwhile, it tries again. Unrelated processes that come and go cause no further try.
@@ -114,7 +114,7 @@ Two things are left out of all these rules. They hold for the assignment that th
 - **Gaps.** Whatever the site does, a whole gap passes between writing one report and the next, on the clock that can't be set. The first report isn't delayed. Once the gap has passed, each look that has a report prints it, unless the last one printed says the same. What's printed is always the latest look's report, and with no gap it has no `earlier` lines. It isn't proved that trouble which comes and goes within a gap is ever printed.
 
 ## What's only tested
-- That an assignment is found whenever there is one, and that the mismatch is the smallest. These are compared with trying every assignment, on small random cases, with the roles and pids in any order. So is the rule that unreadable folders and files alone never make a mismatch. The random sites have bans too, but that a banned path weighs one condition is only tried on examples.
+- That an assignment is found whenever there is one, and that the mismatch is the smallest. These are compared with trying every assignment, on small random cases, with the roles and pids in any order. So is the rule that unreadable folders and files alone never make a mismatch. Larger random sites, of families that can be told apart, are compared with seating everyone where they were started, and a script times a thousand members. The random sites have bans too, but that a banned path weighs one condition is only tried on examples.
 - That the guess at a long name is right. It's tried on random titles, aliases and scripts.
 - Reading /proc, which includes telling which files are open for writing, and which processes are kernel threads. Random sites are laid out on a fake /proc and run through `check`, and the scripts in test/ use real processes.
 - That the processes of a look were running together, that none is missed, and that the rest are marked as fleeting. Random pools are replaced on a fake /proc while it's being read, and a script replaces real processes.

@@ -16,6 +16,8 @@ pub data Puzzle { posts: List<Post>, members: List<Member> }
 
 pub fn Puzzle.place_count(self) -> Int { @posts.sum(post => Int(post.count)) }
 
+pub fn Puzzle.choice_count(self) -> Int { @members.sum(member => member.choices.size) }
+
 // Whether the member has the parent that this role asks for, going by `sits_in(member, role)`.
 pub fn Puzzle.has_parent(self, member: Size, role: Size, sits_in: fn(Size, Size) -> Bool) -> Bool {
   parent_role = @posts[role].parent else return true

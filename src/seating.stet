@@ -3,7 +3,11 @@
 // Without parents this would be one matching. With them, what a process costs in a role depends on
 // where its parent sits. So the search makes a matching that assumes the best of every parent,
 // which no real seating can beat. If it leaned on a parent that ended up elsewhere, the search
-// tries again with that parent held in the role, and then with it kept out.
+// tries again with that parent held in the role, and then with it kept out. That's slow for
+// many parents, so families.stet first seats those that can be told apart.
+part families
+
+import graph
 import ./matching
 import ./puzzle { Choice, Puzzle }
 import ./twins
@@ -48,8 +52,10 @@ type Search {
   // A flaw costs 1, and a mismatch costs more than all the flaws that there could be.
   mismatch_cost: Int,
   effort_left: Int,
-  // The first descent always goes to the end, so that there's a fair seating to fall back on.
-  has_backed_up: Bool = false,
+  matchings_left: Int = 0,  // for seating families
+  // The first descent has an effort of its own, so that there's a fair seating to fall back on.
+  descent_left: Int = 10 * usual_effort,
+  floor: Int = 0,  // no seating costs less
   best: List<Size?> = [],
   best_cost: Int = Int.max_value(),
   ceiling: Int = 0,  // the highest estimate that this round follows
@@ -69,6 +75,11 @@ fn Search.new(puzzle: Puzzle, effort: Int) -> Search {
 // that the effort isn't all spent below one bad guess. Returns whether the best was found for
 // certain.
 fn Search.run(edit self) -> Bool {
+  first = @estimate(Limits {}) else panic("everyone may stay outside")
+  @floor = first.cost
+  if @consider(first.seats) > @floor { @seat_families() }
+  if @best_cost <= @floor { return true }
+
   loop {
     @explore(Limits {})
     if @least_skipped >= @best_cost { return true }
@@ -79,23 +90,17 @@ fn Search.run(edit self) -> Bool {
 
 fn Search.explore(edit self, take limits: Limits) {
   loop {
-    if @ceiling > 0 {
-      @effort_left -= @puzzle.members.sum(member => member.choices.size)
-    }
+    @descent_left -= @puzzle.choice_count()
+    if @ceiling > 0 { @effort_left -= @puzzle.choice_count() }
 
     estimate = @estimate(limits) else return
-    cost = @cost(estimate.seats)
-    if cost < @best_cost {
-      @best = estimate.seats
-      @best_cost = cost
-    }
-
+    _ = @consider(estimate.seats)
     if not @goes_on_with(estimate) { return }
     (member, role) = estimate.lean else panic("the seats cost more than was assumed")
     var holding = limits
     holding.held[member] = role
     @explore(holding)
-    @has_backed_up = true
+    @descent_left = 0
 
     if not @goes_on_with(estimate) { return }
     for twin in @twins_of(member, limits) { limits.barred.add((twin, role)) }
@@ -110,7 +115,7 @@ fn Search.goes_on_with(edit self, estimate: Estimate) -> Bool {
   claim if estimate.cost < @mismatch_cost <= @best_cost { result }
 
   if estimate.cost >= @best_cost { return false }
-  if estimate.cost == 0 or not @has_backed_up { return true }
+  if estimate.cost == 0 or @descent_left > 0 { return true }
   if estimate.cost < @mismatch_cost <= @best_cost { return true }
   if estimate.cost <= @ceiling and @effort_left > 0 { return true }
   @least_skipped = min(@least_skipped, estimate.cost)
@@ -130,44 +135,40 @@ fn Search.twins_of(self, member: Size, limits: Limits) -> List<Size> {
 // Returns none if no seating keeps to the limits.
 fn Search.estimate(self, limits: Limits) -> Estimate? {
   open = @open_choices(limits)
+  open_roles = @open_roles(open)
   outside = @puzzle.posts.size
   var bidders = List<List<matching.Bid>>()
   for member, choices in open {
     var bids = choices.map(choice => {
-      has_parent = @puzzle.has_parent(member, choice.role, (parent, role) => {
-        open[parent].any(other => other.role == role)
-      })
+      has_parent =
+        @puzzle.has_parent(member, choice.role, (parent, role) => open_roles[parent].has(role))
 
       matching.Bid { slot: choice.role, cost: u32(@price(choice, has_parent)) }
     })
 
-    // One that stays outside is an extra, and leaves one more place empty than if it had sat down.
     if not limits.held.has(member) {
-      bids.push(matching.Bid { slot: outside, cost: u32(2 * @mismatch_cost) })
+      bids.push(matching.Bid { slot: outside, cost: u32(@outside_price()) })
     }
 
     bidders.push(bids)
   }
 
-  capacities = @puzzle.posts.map(post => Size(post.count)) + [open.size]
-  won = try matching.cheapest(capacities, bidders)
-  seats: List<Size?> = won.map(bid => if bid.slot == outside { none } else { bid.slot })
-  cost = won.sum(bid => Int(bid.cost)) + (@puzzle.place_count() - open.size) * @mismatch_cost
-  least_cost = max(cost, @shortfall(open, limits) * @mismatch_cost)
+  won = try matching.cheapest(@capacities(), bidders)
+  seats = @seats_of(won.map(bid => bid.slot))
+  cost = won.sum(bid => Int(bid.cost)) + @spare_place_cost()
+  least_cost = max(max(cost, @floor), @shortfall(open, open_roles, limits) * @mismatch_cost)
   Estimate { cost: least_cost, lean: @find_lean(seats, open, limits), seats }
 }
 
 // How many places can't be filled under the right parent, even if each role's room goes to the
 // parents with the most children. The matching can't see this, since it leans on them all at once.
-fn Search.shortfall(self, open: [List<Choice>], limits: Limits) -> Int {
+fn Search.shortfall(self, open: [List<Choice>], open_roles: [Set<Size>], limits: Limits) -> Int {
   var broods = List.filled(@puzzle.posts.size, Map<Size, Int>())
   for member, choices in open {
     parent = @puzzle.members[member].parent else continue
     for choice in choices {
       parent_role = @puzzle.posts[choice.role].parent else continue
-      if open[parent].any(other => other.role == parent_role) {
-        broods[choice.role].increment(parent)
-      }
+      if open_roles[parent].has(parent_role) { broods[choice.role].increment(parent) }
     }
   }
 
@@ -186,9 +187,14 @@ fn Search.shortfall(self, open: [List<Choice>], limits: Limits) -> Int {
   short
 }
 
-// How many of each role's places aren't held.
+// Each role's places, and then room outside for everyone.
+fn Search.capacities(self) -> List<Size> {
+  @puzzle.posts.map(post => Size(post.count)) + [@puzzle.members.size]
+}
+
+// How many of those aren't held.
 fn Search.room(self, limits: Limits) -> List<Int> {
-  var room = @puzzle.posts.map(post => Int(post.count))
+  var room = @capacities().map(places => Int(places))
   for _, role in limits.held { room[role] -= 1 }
   room
 }
@@ -202,6 +208,16 @@ fn Search.open_choices(self, limits: Limits) -> List<List<Choice>> {
       none => room[choice.role] > 0 and not limits.barred.has((member, choice.role))
     })
   })
+}
+
+// The roles among each parent's open choices.
+fn Search.open_roles(self, open: [List<Choice>]) -> List<Set<Size>> {
+  var roles = List.filled(open.size, Set<Size>())
+  for parent in Set.of(@puzzle.members.filter_map(member => member.parent)) {
+    roles[parent] = Set.of(open[parent].map(choice => choice.role))
+  }
+
+  roles
 }
 
 // Picks the role with the least room, or of those the one that needs the most children, and for it
@@ -233,19 +249,28 @@ fn Search.price(self, choice: Choice, has_parent: Bool) -> Int {
   if choice.is_wrong { @mismatch_cost + choice.flaw_count } else { choice.flaw_count }
 }
 
-fn Search.cost(self, seats: [Size?]) -> Int {
-  vacancies = @puzzle.place_count() - seats.count(seat => seat is not none)
-  var cost = vacancies * @mismatch_cost
-  for member, seat in seats {
-    role = seat else {
-      cost += @mismatch_cost
-      continue
-    }
+// One that stays outside is an extra, and leaves one more place empty than if it had sat down.
+fn Search.outside_price(self) -> Int { 2 * @mismatch_cost }
 
-    choice = @puzzle.members[member].choices.first_where(each_one => each_one.role == role)
-      else panic("a member only bids for its choices")
-    has_parent = @puzzle.has_parent(member, role, (parent, wanted) => seats[parent] == wanted)
-    cost += @price(choice, has_parent)
+// What the empty places would cost if everyone sat down.
+fn Search.spare_place_cost(self) -> Int {
+  (@puzzle.place_count() - @puzzle.members.size) * @mismatch_cost
+}
+
+fn Search.paid(self, member: Size, seats: [Size?]) -> Int {
+  role = seats[member] else return @outside_price()
+  choice = @puzzle.members[member].choices.first_where(each_one => each_one.role == role)
+    else panic("a member only bids for its choices")
+  @price(choice, @puzzle.has_parent(member, role, (parent, wanted) => seats[parent] == wanted))
+}
+
+// Keeps the seating if it's the best so far, and returns its cost.
+fn Search.consider(edit self, seats: [Size?]) -> Int {
+  var cost = @spare_place_cost()
+  for member in 0..seats.size { cost += @paid(member, seats) }
+  if cost < @best_cost {
+    @best = seats
+    @best_cost = cost
   }
 
   cost

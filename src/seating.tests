@@ -139,9 +139,17 @@ test "with no effort to spare, a flawless seating is still found" (seed: u32) {
   }
 }
 
-test "the search says when it has given up on a smaller mismatch" {
+test "of too many parents, those with the most children are seated" {
   var given = Puzzle { posts: [], members: [] }
   add_pools(edit given, [(10, 1000)], List.filled_by(40, at => at))
+  found = search(given)
+  expect score(given, found.seats) == (685, 435) and found.is_best
+}
+
+// Each pool has an odd number of places, and each brood is even, which no estimate can see.
+test "the search says when it has given up on a smaller mismatch" {
+  var given = Puzzle { posts: [], members: [] }
+  add_pools(edit given, [(7, 127), (7, 127), (7, 167)], List.filled_by(21, at => 2 * at))
   expect not search(given).is_best
 }
 
@@ -234,18 +242,30 @@ test "one missing child is one vacancy, in its own family" {
   expect found.seats.count(seat => seat == 7) == layout.counts[1] - 1
 }
 
-test "where families can be told apart, the search ends, and blames no more than went wrong" (
-  seed: u32,
-) {
+test "where families can be told apart, the search blames no more than went wrong" (seed: u32) {
   var rng = random.new(seed)
   layout = dynasties.layouts[rng.below(dynasties.layouts.size)]
   family_count = 20 + rng.below(10)
   var people = dynasties.staff(edit rng, layout, family_count)
-  for _ in 0..rng.below(3) { dynasties.spoil(edit rng, layout, edit people) }
+  fault_count = rng.below(3)
+  for _ in 0..fault_count { dynasties.spoil(edit rng, layout, edit people) }
 
   given = dynasties.puzzle_of(layout, family_count, people)
   found = search(given)
   as_started = score(given, dynasties.own_seats(layout, people)) else panic("there's room")
   expect score(given, found.seats) is some(least) and least <= as_started
-  expect found.is_best
+
+  // With several faults, it may stop short of showing that nothing is smaller, where parents share
+  // a role or only their own parents tell them apart.
+  is_plain = layout.counts.size == 2 and layout.counts[0] == 1
+  expect found.is_best or (fault_count > 1 and not is_plain)
+}
+
+test "in any family, the newest duplicate is the extra" (seed: u32) {
+  var rng = random.new(seed)
+  layout = dynasties.layouts[rng.below(dynasties.layouts.size)]
+  var people = dynasties.staff(edit rng, layout, 4)
+  people.push(people[rng.below(people.size)])
+  seats = search(dynasties.puzzle_of(layout, 4, people)).seats
+  expect seats.find(none) == people.size - 1
 }

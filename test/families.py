@@ -48,7 +48,10 @@ def expect_promptly(roster, code, *lines):
     began = time.monotonic()
     found_code, found = check(roster)
     assert time.monotonic() - began < MAX_SECONDS, time.monotonic() - began
-    expect((found_code, [line for line in found if not line.startswith("present: ")]), (code, [*lines]))
+
+    # A child that was ended may not have been reaped yet.
+    trouble = [line.split(" (pid ")[0] for line in found if not line.startswith("present: ")]
+    expect((found_code, trouble), (code, [*lines]))
 
 
 def pairs(reader_setting, writer_setting):

@@ -1,0 +1,266 @@
+// Seats parents by what their children stand to gain.
+//
+// The plain estimate lets every child assume the best of its parent, so it can't see that a parent
+// belongs in just one role, and has to try them in turn. Here a child pays as if it were astray,
+// and its parent gets a rebate in each role for the children that it could save there. No real
+// seating beats that matching either, and where parents can be told apart, it seats them all at
+// once.
+part of seating
+
+// How many matchings one search of the families may take. More seldom helps.
+const max_matchings = 40
+
+type Tree { parents: List<Size?>, children: List<List<Size>>, parents_first: List<Size> }
+
+// Each member's term in a matching. No seating within its limits costs less than `cost`.
+type Guess { won: List<Term>, cost: Int }
+
+fn Guess.slots(self) -> List<Size> { @won.map(term => term.slot) }
+
+// What a member pays in a slot, which is a role, or the one after the last for no place. The price
+// includes any stake, and the rebate is for its own children's.
+data Term { slot: Size, price: Int, stake: Int? = none, rebate: Int = 0, is_wrong: Bool = false }
+
+// What a child pays in a role on top of its price, and its parent may get back.
+data Stake { role: Size, amount: Int }
+
+// Improves on the best seating, and raises the floor.
+fn Search.seat_families(edit self) {
+  tree = @tree() else return
+  first = @guess(tree, Limits {}, []) else panic("everyone may stay outside")
+  @floor = max(@floor, first.cost)
+  _ = @follow(first, tree, Limits {}, [])
+
+  // Showing that there's some mismatch comes first, since the plain search never gives up on that.
+  for goal in [@mismatch_cost, Int.max_value()] {
+    if @floor >= min(goal, @best_cost) { continue }
+    @matchings_left = max_matchings
+    least_open = @explore_families(tree, Limits {}, goal)
+    @floor = max(@floor, min(least_open, @best_cost))
+    if @floor < goal { return }
+  }
+}
+
+// Leaves out each child whose price doesn't depend on its parent.
+fn Search.tree(self) -> Tree? {
+  parents = @puzzle.members.map(member => {
+    if member.choices.any(choice => @puzzle.posts[choice.role].parent is not none) {
+      member.parent
+    } else {
+      none
+    }
+  })
+
+  var children = List.filled(parents.size, List<Size>())
+  for child, parent in parents {
+    if parent is some(at) { children[at].push(child) }
+  }
+
+  // A snapshot isn't taken in one instant, so a reused pid could make a loop.
+  lines = graph.Graph.of(children, (edges, brood) => for child in brood { edges.add(child) })
+  children_first = lines.reverse_toposort() catch _ { return none }
+  Tree { parents, children, parents_first: children_first.reversed().map(at => Size(at)) }
+}
+
+// The parents that aren't held, each before its children.
+fn Tree.free_parents(self, limits: Limits) -> List<Size> {
+  @parents_first.filter(at => not @children[at].is_empty() and not limits.held.has(at))
+}
+
+fn Tree.is_next(self, member: Size, limits: Limits) -> Bool {
+  limits.held.has(@parents[member] else return true)
+}
+
+// Follows the branches whose guess is below `goal`. Returns the least guess of one that's left
+// open.
+fn Search.explore_families(edit self, tree: Tree, take limits: Limits, goal: Int) -> Int {
+  var least_open = Int.max_value()
+  loop {
+    @matchings_left -= 1
+    near = @best
+    guess = @guess(tree, limits, near) else return least_open
+    if guess.cost >= min(goal, @best_cost) { return min(least_open, guess.cost) }
+
+    slots = @follow(guess, tree, limits, near)
+    if max(guess.cost, @floor) >= @best_cost { return least_open }
+    if @matchings_left <= 0 { return min(least_open, guess.cost) }
+
+    (member, slot) = @find_flaw(guess, slots, tree, limits) else return min(least_open, guess.cost)
+    var holding = limits
+    holding.held[member] = slot
+    least_open = min(least_open, @explore_families(tree, holding, goal))
+    limits.barred.add((member, slot))
+  }
+}
+
+// Makes a real seating of a guess, and keeps it if it's the best. A child that pays as if it were
+// astray sits anywhere, so the parents are held a generation at a time, and the rest matched again.
+fn Search.follow(
+  edit self,
+  take guess: Guess,
+  tree: Tree,
+  take limits: Limits,
+  near: [Size?],
+) -> List<Size> {
+  loop {
+    seats = @seats_of(guess.slots())
+    if @consider(seats) <= guess.cost { return guess.slots() }
+
+    free = tree.free_parents(limits)
+    if free.is_empty() { return guess.slots() }
+
+    next = free.filter(at => tree.is_next(at, limits))
+    held_count = limits.held.size
+    for member in free {
+      seat = seats[member] else continue
+      is_at_home = @puzzle.has_parent(member, seat, (parent, role) => seats[parent] == role)
+      if is_at_home and tree.is_next(member, limits) {
+        limits.held[member] = guess.won[member].slot
+      }
+    }
+
+    // Those that are astray come last, to take the places that the other families leave over.
+    if limits.held.size == held_count {
+      for member in next { limits.held[member] = guess.won[member].slot }
+    }
+
+    @matchings_left -= 1
+    guess = @guess(tree, limits, near) else panic("they're held where they sat")
+  }
+}
+
+// Picks a member, and a slot to hold it in or keep it out of. That's a child whose parent gets back
+// a stake that it never paid, or else the parent whose children were most misjudged.
+fn Search.find_flaw(
+  self,
+  guess: Guess,
+  slots: [Size],
+  tree: Tree,
+  limits: Limits,
+) -> (Size, Size)? {
+  free = tree.free_parents(limits)
+  for parent in free {
+    brood = tree.children[parent]
+    if guess.won[parent].rebate <= brood.sum(child => guess.won[child].stake else 0) { continue }
+    if brood.first_where(one => guess.won[one].stake is none and not limits.held.has(one))
+        is some(child) {
+      return (child, guess.won[child].slot)
+    }
+  }
+
+  seats = @seats_of(slots)
+  parent = try free.max_by(at => {
+    error = tree.children[at].sum(child => @paid(child, seats) - guess.won[child].price)
+    (error + guess.won[at].rebate).abs()
+  })
+
+  (parent, slots[parent])
+}
+
+// Returns none if no seating keeps to the limits. Of matchings that cost the same, it takes the one
+// that moves the fewest from the seating `near`, so that each move points to a flaw in the guess.
+// If that's empty, it takes the one with the fewest parents out of place.
+fn Search.guess(self, tree: Tree, limits: Limits, near: [Size?]) -> Guess? {
+  terms = @terms(tree, limits)
+  scale = terms.size + 1  // More than all the tie-breaks together.
+  least = terms.map(own => own.map(term => term.price - term.rebate).min() else 0)
+  bidders = List.filled_by(terms.size, member => {
+    terms[member].map(term => {
+      is_unlikely = match near.get(member) {
+        some(seat) => term.slot != (seat else @puzzle.posts.size)
+        none => term.is_wrong and not tree.children[member].is_empty()
+      }
+
+      cost = (term.price - term.rebate - least[member]) * scale + Int(is_unlikely)
+
+      // An estimate may always be too low, so a bid that doesn't fit is lowered.
+      matching.Bid { slot: term.slot, cost: u32.of(cost) else u32.max_value() }
+    })
+  })
+
+  won = try matching.cheapest(@capacities(), bidders)
+  cost = won.sum(bid => Int(bid.cost)) / scale + least.sum() + @spare_place_cost()
+  chosen = List.filled_by(won.size, member => {
+    terms[member].first_where(one => one.slot == won[member].slot) else panic("it bid for its slot")
+  })
+
+  Guess { won: chosen, cost }
+}
+
+// What each member would pay in each slot that's open to it, and get back.
+fn Search.terms(self, tree: Tree, limits: Limits) -> List<List<Term>> {
+  open = @open_choices(limits)
+  open_roles = @open_roles(open)
+  var terms = List.filled(open.size, List<Term>()), stakes = List.filled(open.size, List<Stake>())
+  for _, member in reverse tree.parents_first {
+    rebates = @rebates(tree.children[member], stakes)
+    best_rebate = open[member].filter_map(choice => rebates.get(choice.role)).max() else 0
+    for choice in open[member] {
+      has_parent =
+        @puzzle.has_parent(member, choice.role, (parent, role) => open_roles[parent].has(role))
+      rebate = rebates.get(choice.role) else 0
+      var price = @price(choice, has_parent), stake: Int? = none
+
+      // Any stake up to the cost of being astray is safe. It's less where the member's own children
+      // would do worse, so that they can tell their grandparents apart.
+      if has_parent
+          and @puzzle.posts[choice.role].parent is not none
+          and tree.parents[member] is some(parent)
+          and not limits.held.has(parent) {
+        amount = max(@price(choice, false) - price - (best_rebate - rebate), 0)
+        stakes[member].push(Stake { role: choice.role, amount })
+        price += amount
+        stake = amount
+      }
+
+      terms[member].push(Term {
+        slot: choice.role,
+        price,
+        stake,
+        rebate,
+        is_wrong: choice.is_wrong,
+      })
+    }
+
+    outside = @puzzle.posts.size
+    if (limits.held.get(member) else outside) == outside
+        and not limits.barred.has((member, outside)) {
+      terms[member].push(Term { slot: outside, price: @outside_price() })
+    }
+  }
+
+  terms
+}
+
+// For each role, the most that these children could get back with their parent in it. Each child
+// has one place, and each of their roles only so many.
+fn Search.rebates(self, children: [Size], stakes: [List<Stake>]) -> Map<Size, Int> {
+  var by_child = Map<Size, Int>()
+  for child in children {
+    var largest = Map<Size, Int>()
+    for stake in stakes[child] {
+      edit amount = largest.get_or_insert(@parent_role(stake), 0)
+      amount = max(amount, stake.amount)
+    }
+
+    for role, amount in largest { by_child.get_or_insert(role, 0) += amount }
+  }
+
+  var by_place = Map<Size, Int>()
+  all = children.flat_map(child => stakes[child]).sorted_by(stake => (stake.role, -stake.amount))
+  for rivals in all.chunks_by(stake => stake.role) {
+    winners = rivals.first_items(@puzzle.posts[rivals[0].role].count)
+    by_place.get_or_insert(@parent_role(rivals[0]), 0) += winners.sum(stake => stake.amount)
+  }
+
+  for role, edit amount in by_place { amount = min(amount, by_child[role]) }
+  by_place
+}
+
+fn Search.parent_role(self, stake: Stake) -> Size {
+  @puzzle.posts[stake.role].parent else panic("a stake is in a role that asks for a parent")
+}
+
+fn Search.seats_of(self, slots: [Size]) -> List<Size?> {
+  slots.map(slot => if slot == @puzzle.posts.size { none } else { slot })
+}
