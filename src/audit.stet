@@ -78,7 +78,7 @@ pub fn findings(roles: [Role], seen: Snapshot, seats: [Size?]) -> List<Finding> 
   claim result.any(finding => not finding.is_doubt()) == is_known_wrong(roles, seen, seats)
 
   ban_ids = bans.listed(roles)
-  var found = vacancies(roles, seats)
+  found = vacancies(roles, seats)
     + judge_all(roles, seen, seats, ban_ids)
     + judge_bans(roles, seen, seats, ban_ids)
 
@@ -88,15 +88,26 @@ pub fn findings(roles: [Role], seen: Snapshot, seats: [Size?]) -> List<Finding> 
   }
 
   prove found.any(finding => not finding.is_doubt()) == is_known_wrong(roles, seen, seats)
-  for done, pid in seen.unreadable_pids {
-    invariant every earlier in seen.unreadable_pids[..done] { found.has(:unreadable(earlier)) }
-    invariant every role in 0..roles.size {
-      vacancy_count(found, role) == empty_places(roles, seats, role)
-    }
+  prove has_ban_findings(found, roles, seen, seats)
+  prove every finding in found { is_true(finding, roles, seen, seats) }
+  found + blind_spots(seen)
+}
 
-    found.push(:unreadable(pid))
+// What the look couldn't read or count at all.
+fn blind_spots(seen: Snapshot) -> List<Finding> {
+  claim result.is_empty()
+    == (seen.unreadable_pids.is_empty() and not seen.is_partial and not is_unsettled(seen))
+  claim every finding in result {
+    (finding is :unreadable(pid) and seen.unreadable_pids.has(pid))
+      or (finding is :hidden_processes and seen.is_partial)
+      or (finding is :unsettled and is_unsettled(seen))
   }
 
+  claim every pid in seen.unreadable_pids { result.has(:unreadable(pid)) }
+  claim if seen.is_partial { result.has(:hidden_processes) }
+  claim if is_unsettled(seen) { result.has(:unsettled) }
+
+  var found = seen.unreadable_pids.map(pid => Finding.unreadable(pid))
   if seen.is_partial { found.push(:hidden_processes) }
   if seen.processes.any(process => process.is_fleeting) { found.push(:unsettled) }
   found
