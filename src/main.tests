@@ -225,6 +225,56 @@ test "two names for one file show up at the look" {
     )
 }
 
+test "every place of an empty site is vacant, under a ban or in a large pool" {
+  (text, lines) = each(
+    (
+      "role logger\nprogram log\nwrites-alone /no/tide.log\nrole sign\nprogram sign\ncount 2",
+      ["logger: nobody fills 1 of 1 place", "sign: nobody fills 2 of 2 places"],
+    ),
+    (
+      "role sign\nprogram sign\nrole worker\nprogram work\ncount 1000\nholds /dev/null",
+      ["sign: nobody fills 1 of 1 place", "worker: nobody fills 1,000 of 1,000 places"],
+    ),
+    (
+      "role sign\nprogram script\narguments 2\nrole logger\nprogram script\narguments 1",
+      ["logger: nobody fills 1 of 1 place", "sign: nobody fills 1 of 1 place"],
+    ),
+  )
+  boot()
+  write("/etc/roster", text)
+  expect rollcall("check /etc/roster --grace 300ms --interval 50ms {each("", "--gap 5s")}")
+    == (1, "mismatch: the roster isn't met\n  vacant: {lines[0]}\n  vacant: {lines[1]}\n")
+}
+
+test "families that are all missing are vacant in order of name" {
+  (family_count, setting, child_program, brood) =
+    each((40, "folder", "sign", 1), (20, "holds", "tide", 4))
+  numbers = List.filled_by(family_count, at => (at + 1).zero_pad(2))
+  places = brood.with_noun("place", "places")
+  (exit_code, output) = check_now([
+    numbers.reversed()
+      .map(number => """
+        role reader-{number}
+          program tide
+          {setting} /no/{number}
+        role writer-{number}
+          program {child_program}
+          count {brood}
+          parent reader-{number}
+        """)
+      .join("\n"),
+  ])
+  expect exit_code == 1
+  expect output.lines()[1..].map(line => copy line)
+    == numbers.map(number => "  vacant: reader-{number}: nobody fills 1 of 1 place")
+      + numbers.map(number => "  vacant: writer-{number}: nobody fills {brood} of {places}")
+}
+
+test "a retired role whose banned path doesn't exist is met" {
+  expect check_now(["role terminal\nprogram terminal\ncount 0\nholds-alone /no/port"])
+    == (0, "ok: the roster is met\n")
+}
+
 test "a check waits no longer than it has to" {
   sim.set_max_delay(0ms)
   (options, is_met, expected) = each(
