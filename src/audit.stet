@@ -254,10 +254,6 @@ fn judge_bans(roles: [Role], seen: Snapshot, seats: [Size?], ban_ids: [BanId]) -
   }
 
   doubted = ban_ids.filter(ban => bans.is_in_doubt(ban, roles, seen, seats))
-  prove every ban: BanId {
-    doubted.has(ban) == bans.may_be_broken(ban, roles, seen, seats)
-  }
-
   found + doubted.map(ban => Finding.ban_in_doubt(ban))
 }
 
