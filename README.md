@@ -68,13 +68,13 @@ A roster is refused if a role whose count isn't 0 must open a path in a way that
 The smallest mismatch has the fewest vacant places, extras and misplaced processes, and then the fewest unmet conditions. Each banned path that a member has open is one condition. If the search gives up on making it smaller, the report says so. It never gives up while the roster might be met. A look at a thousand members takes well under a second, or a second or two if each has a role of its own. That holds in any order, and with members missing, where each parent is told apart by its own settings or its children's. With several faults at once, among three generations or parents that share a role, it may be unable to show that its mismatch is the smallest, and then says that it gave up. The search is exponential at worst, and nothing is printed while it runs. That can happen with dozens of parents in three or more roles, if nothing that can be read tells either the parents or their children apart.
 
 ### Processes that keep being replaced
-A look counts the processes that were running together at one moment. It reads them all, lists them again until it has caught up with the newcomers, and then checks that each is still as it was. If one that answers to a role has ended or changed meanwhile, it tries again. Unrelated processes that come and go cause no further try.
+A look counts the processes that were running together at one moment. It reads them all, lists them again until it has caught up with the newcomers, and then checks that each is still as it was. If one that answers to a role has ended or changed meanwhile, it tries again. Unrelated processes that come and go cause no further try, unless a member is seen to live as briefly as they do.
 
 **The limit.** That last check takes about 20 ms for a thousand members, so a look can keep up with a replacement every 10 ms or so in a pool of that size, and with far quicker ones in a small pool. After ten tries, it says this in place of an ok:
 
     unverified: processes change too quickly to be counted: sign-writer
 
-The processes in doubt are then neither missed nor called extras, and all other trouble is reported as usual. A process that lives for less than about a millisecond can be gone before its name is read. If a look never catches one of its kind, in up to 40 listings, it's taken to be unrelated. Nor is it noticed if a member is stopped and resumed between two readings.
+The processes in doubt are then neither missed nor called extras, and all other trouble is reported as usual. So a pool that's out by fewer than are in doubt may only get this line. A process that lives for less than about a millisecond can be gone before its name is read. If a look never catches one of its kind, in up to 40 listings, it's taken to be unrelated. Nor is it noticed if a member is stopped and resumed between two readings.
 
 ### Gaps
 To keep `watch` from flooding a pager, give it a gap, as in `--gap 5m`. It prints its first report at once, and after any report it keeps quiet until the gap has passed. Looks and grace periods go on meanwhile. Then the first look that has a report prints it, with the time of printing, unless it says the same as the last one. Only printing starts a new gap, and setting the machine's clock doesn't change one. `check` ignores the option.
