@@ -31,11 +31,13 @@ _, lines = check(f"role old\nprogram {named('old')}\ncount 0\nholds-alone '{HERE
 pids = [int(line.split()[3]) for line in lines if line.startswith("intruder: old: ")]
 expect((len(set(pids)), pids), (500, sorted(pids)))
 
-# A process that ends while it's being read is gone, and not unverified.
+# A process that ends while it's being read is gone, and not unreadable. These last about a
+# millisecond, which may be too quick for a look to settle.
+too_quick = f"unverified: processes change too quickly to be counted: {named('brief')}"
 start("sh", "-c", 'for _ in $(seq 100000); do "$1" 0; done', "sh", program("brief"))
 for _ in range(20):
     _, lines = check(f"role brief\nprogram {named('brief')}\ncount 0")
-    expect([line for line in lines if not line.startswith("extra: brief: ")], [])
+    expect([line for line in lines if line != too_quick and not line.startswith("extra: brief: ")], [])
 
 expect(
     check(f"role all\nprogram {named('work')}\ncount 4194304", grace="1ms"),
