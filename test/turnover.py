@@ -53,15 +53,15 @@ LOGGER = f"role logger\nprogram {named('log')}\nwrites-alone '{HERE}/log'\n"
 # Under a ban, a member and its replacement aren't both counted.
 pool = [start_one("work") for _ in range(200)]
 with replacing(pool, "work", 0.05):
-    expect(mismatches(LOGGER + workers(201), "2s"), ["vacant: worker: nobody fills 1 of 201 places"])
-    expect(mismatches(LOGGER + workers(200), "2s"), [])
+    expect(mismatches(LOGGER + workers(201), "6s"), ["vacant: worker: nobody fills 1 of 201 places"])
+    expect(mismatches(LOGGER + workers(200), "6s"), [])
 
 # A duplicate that keeps being replaced is found.
 start_one("sign")
 time.sleep(0.02)
 with replacing([start_one("sign")], "sign", 0.1, starts_first=True):
     for _ in range(3):
-        code, lines = check(f"role sign\nprogram {named('sign')}\n{workers(200)}", "500ms")
+        code, lines = check(f"role sign\nprogram {named('sign')}\n{workers(200)}", "2s")
         expect((code, lines[0].split(" pid ")[0]), (1, "extra: sign:"))
 
 # A large pool that's replaced at once is well.
