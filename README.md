@@ -74,7 +74,7 @@ A look counts the processes that were running together at one moment. It reads t
 
     unverified: processes change too quickly to be counted: sign-writer
 
-The processes in doubt are then neither missed nor called extras, and all other trouble is reported as usual. So a pool that's out by fewer than are in doubt may only get this line. A process that lives for less than about a millisecond can be gone before its name is read. If a look never catches one of its kind, in up to 40 listings, it's taken to be unrelated. Nor is it noticed if a member is stopped and resumed between two readings.
+The processes in doubt are then neither missed nor called extras, and all other trouble is reported as usual. So a pool that's out by no more than are in doubt may only get this line. A process that lives for less than about a millisecond can be gone before its name is read. If a look never catches one of its kind, in up to 40 listings, it's taken to be unrelated. Nor is it noticed if a member is stopped and resumed between two readings.
 
 ### Gaps
 To keep `watch` from flooding a pager, give it a gap, as in `--gap 5m`. It prints its first report at once, and after any report it keeps quiet until the gap has passed. Looks and grace periods go on meanwhile. Then the first look that has a report prints it, with the time of printing, unless it says the same as the last one. Only printing starts a new gap, and setting the machine's clock doesn't change one. `check` ignores the option.
