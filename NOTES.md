@@ -43,6 +43,7 @@ Rules 5, 6, 8 and 10 leave out a process that's too brief for a look to catch, a
 
 ### The grace period
 - Nothing is known of the time between two looks, so a mismatch that's there at both is taken to have lasted. It lasts though its process keeps being replaced. Being unverified has a grace period too.
+- Findings are timed in groups: a role's unfilled places, a role's unverified members, a program's extras, a ban's intruders, a ban's doubt, and what can't be seen or counted at all.
 - When only some of a group's findings are due, those that have been at fault longest are named, and a replacement counts from when the one it replaced did. An intruder's time isn't carried from one path to another.
 - Trouble that keeps moving is reported as it stands, however young, once there has been a mismatch at every look for twice the grace period, unless a lasting mismatch is being reported. Likewise, if the roster has been unmet for that long and nothing else is due, whatever is unverified is reported.
 - `check` ends at the first look that finds the roster met or a finding due, and leaves out younger findings. `watch` says ok again only when a look finds nothing at all.
@@ -54,5 +55,5 @@ Rules 5, 6, 8 and 10 leave out a process that's too brief for a look to catch, a
 ### Gaps
 - A gap counts from when its report has been written. Time that the machine spends suspended doesn't count.
 - Two kinds of trouble in a gap get `earlier` lines, in this order. Either is left out if the report after the gap, or the last one printed, tells of as much like it. Trouble that comes back alike but for its pids is listed once, at its largest.
-  - **Trouble that was new, and is over,** however briefly it was due, worded as when it fell due. It's new when a report has more findings in one of README.md's groups than the report before it had, printed or not. So a fault that goes on under changing pids, or changes from vacant to misplaced, isn't new. Here a role's vacancies are alike whatever their number, unless only one of them points to a zombie.
+  - **Trouble that was new, and is over,** however briefly it was due, worded as when it fell due. It's new when a report has more findings in some group than the report before it had, printed or not. So a fault that goes on under changing pids, or changes from vacant to misplaced, isn't new. Here a role's vacancies are alike whatever their number, unless only one of them points to a zombie.
   - **Any other line that stood for the grace period,** counted from the first look that found it, due or not, so with a grace period of 0s one look is enough. Here another number of empty places makes another line, and a zombie doesn't.
