@@ -1,8 +1,8 @@
 // Keeps the trouble that falls due while `watch` is quiet, so that none goes unreported for having
 // ended before the gap did.
-import ./grace { Concern }
 import ./report { Line, Report }
 import ./standing
+import ./topics { Concern }
 
 pub type Backlog {
   printed: Report,

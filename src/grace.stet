@@ -3,20 +3,11 @@
 part proofs/grace
 
 import ./audit { Finding }
-import ./fit
-import ./roster { BanId, Role }
-import ./snapshot { Identity, Process, Snapshot }
+import ./roster { Role }
+import ./snapshot { Identity, Snapshot }
+import ./topics { Concern, concern_for, concern_of }
 
 pub type Verdict = met | waiting | due(List<Finding>)
-
-// What a finding is about. A process that keeps crashing has a new pid at every look, so the clocks
-// belong to the topic, and pass from one of its findings to the next. A surplus is of a program,
-// which goes by the first role that has it.
-pub type Topic = places(role: Size) | surplus(role: Size) | ban(BanId) | visibility
-
-// A doubt never hands its clock to a mismatch, or an unreadable member's quick restart would count
-// as a long vacancy.
-pub data Concern { topic: Topic, is_doubt: Bool }
 
 data Label { concern: Concern, process: Identity? }
 
@@ -737,25 +728,6 @@ fn in_order_of_time(began: Map<Label, Deque<MonotonicTime>>) -> List<(MonotonicT
   entries.sorted_by(entry => entry.0)
 }
 
-fn concern_of(finding: Finding, roles: [Role], seen: Snapshot) -> Concern {
-  claim result == concern_for(finding, roles, seen)
-
-  topic: Topic = match finding {
-    :vacancy(role) | :unfilled(role, _, _) => :places(role)
-    :extra(at, _) => surplus_of(seen.processes[at], roles)
-    :intruder(ban, _) | :ban_in_doubt(ban) => :ban(ban)
-    :unreadable(_) | :hidden_processes | :unsettled => :visibility
-  }
-
-  Concern { topic, is_doubt: finding.is_doubt() }
-}
-
-pub fn surplus_of(extra: Process, roles: [Role]) -> Topic {
-  role = roles.find_where(each_one => fit.runs_program(extra, each_one.program))
-    else panic("an extra answers to some role")
-  :surplus(role)
-}
-
 // The process that's stopped, misplaced or extra, if the finding has one.
 fn culprit_of(finding: Finding, seen: Snapshot) -> Identity? {
   claim result == culprit_for(finding, seen)
@@ -951,23 +923,6 @@ spec fn is_constant(
 }
 
 spec fn shortage(role: Size) -> Concern { Concern { topic: :places(role), is_doubt: false } }
-
-spec fn concern_for(finding: Finding, roles: [Role], seen: Snapshot) -> Concern {
-  topic: Topic = match finding {
-    :vacancy(role) | :unfilled(role, _, _) => :places(role)
-    :extra(at, _) => :surplus(program_of(at, roles, seen))
-    :intruder(ban, _) | :ban_in_doubt(ban) => :ban(ban)
-    :unreadable(_) | :hidden_processes | :unsettled => :visibility
-  }
-
-  Concern { topic, is_doubt: finding.is_doubt() }
-}
-
-spec fn program_of(at: Int, roles: [Role], seen: Snapshot) -> Size {
-  process = seen.processes.get(at) else return 0
-  first = roles.find_where(role => fit.is_called(process, role.program)) else return 0
-  Size.of(first) else 0
-}
 
 spec fn count_about(concern: Concern, findings: [Finding], roles: [Role], seen: Snapshot) -> Int {
   findings.count(finding => concern_for(finding, roles, seen) == concern)

@@ -4,9 +4,9 @@ import printf
 import ./audit { Finding }
 import ./bans
 import ./fit { Flaw }
-import ./grace { Topic }
 import ./roster { BanId, Role }
 import ./snapshot { Process, Snapshot }
+import ./topics { Topic }
 
 pub table Outcome | exit_code: u8 | headline: Str {
   met             | 0             | "ok: the roster is met"
@@ -245,7 +245,7 @@ fn extra_lines(roles: [Role], seen: Snapshot, at: Size, flaws: List<Flaw>) -> Li
   claim every line in result { has_cause(line, [:extra(at, flaws)], roles, seen) }
 
   process = seen.processes[at]
-  topic = grace.surplus_of(process, roles)
+  topic = topics.surplus_of(process, roles)
   names = roles.filter(role => fit.answers_to(process, role)).map(role => role.name).join(" or ")
   state = if process.state is :stopped { ", and is stopped" } else { "" }
   breaches = flaws
