@@ -237,8 +237,8 @@ pub fn flaws(process: Process, role: Role, seen: Snapshot) -> List<Flaw> {
   }
 
   found
-    + role.holds.filter_map(path => file_flaw(process, path, seen))
-    + role.writes.filter_map(path => writing_flaw(process, path, seen))
+    + role.holds.filter_map(path => file_flaw(process, path, seen, must_write: false))
+    + role.writes.filter_map(path => file_flaw(process, path, seen, must_write: true))
 }
 
 fn folder_flaw(process: Process, path: Str, seen: Snapshot) -> Flaw? {
@@ -250,20 +250,13 @@ fn folder_flaw(process: Process, path: Str, seen: Snapshot) -> Flaw? {
   }
 }
 
-fn file_flaw(process: Process, path: Str, seen: Snapshot) -> Flaw? {
+fn file_flaw(process: Process, path: Str, seen: Snapshot, must_write: Bool) -> Flaw? {
+  held = if must_write { process.written_files } else { process.open_files }
   match seen.target(path) {
     :missing => :missing_path(path)
     :unreadable => :unread_path(path)
-    :found(file) if process.open_files.has(file) => none
-    :found(_) => if process.has_unread_files { :unread_files(path) } else { :not_holding(path) }
-  }
-}
-
-fn writing_flaw(process: Process, path: Str, seen: Snapshot) -> Flaw? {
-  match seen.target(path) {
-    :missing => :missing_path(path)
-    :unreadable => :unread_path(path)
-    :found(file) if process.written_files.has(file) => none
-    :found(_) => if process.has_unread_files { :unread_files(path) } else { :not_writing(path) }
+    :found(file) if held.has(file) => none
+    :found(_) if process.has_unread_files => :unread_files(path)
+    :found(_) => if must_write { :not_writing(path) } else { :not_holding(path) }
   }
 }
