@@ -127,11 +127,7 @@ pub fn troubles(roles: [Role], seen: Snapshot, findings: [Finding]) -> List<Line
       :intruder(ban, at) => details.push(intruder_line(roles, seen, ban, at))
       :ban_in_doubt(ban) => details.push(ban_doubt_line(roles, ban))
       :unreadable(pid) => unreadable_pids.push(pid)
-      :hidden_processes => details.push(Line {
-        word: :unverified,
-        detail: "/proc hides other users' processes",
-        topic: :visibility,
-      })
+      :hidden_processes => details.push(hidden_line())
       :unsettled => details.push(unsettled_line(roles, seen))
     }
   }
@@ -174,6 +170,12 @@ fn unreadable_line(pids: [Int]) -> Line {
     topic: :visibility,
     count: pids.size,
   }
+}
+
+fn hidden_line() -> Line {
+  claim result.word is :unverified and result.detail.starts_with("/proc hides")
+
+  Line { word: :unverified, detail: "/proc hides other users' processes", topic: :visibility }
 }
 
 // It has no pids, so that it stays the same as processes come and go.
@@ -219,7 +221,6 @@ fn unfilled_lines(
   var lines = List<Line>()
   topic = Topic.places(role)
   faults = flaws.filter(flaw => not flaw.is_doubt())
-  doubts = flaws.filter(flaw => flaw.is_doubt())
   if not faults.is_empty() {
     word: Word = if faults.has(:not_running) { :vacant } else { :misplaced }
     lines.push(Line {
@@ -229,14 +230,7 @@ fn unfilled_lines(
     })
   }
 
-  if not doubts.is_empty() {
-    lines.push(Line {
-      word: :unverified,
-      detail: "{roles[role].name}: {explain(roles, seen, at, doubts)}",
-      topic,
-    })
-  }
-
+  if doubt_line(roles[role].name, topic, roles, seen, at, flaws) is some(line) { lines.push(line) }
   lines
 }
 
@@ -259,16 +253,29 @@ fn extra_lines(roles: [Role], seen: Snapshot, at: Size, flaws: List<Flaw>) -> Li
       topic,
     },
   ]
-  doubts = flaws.filter(flaw => flaw.is_doubt())
-  if not doubts.is_empty() {
-    lines.push(Line {
-      word: :unverified,
-      detail: "{names}: {explain(roles, seen, at, doubts)}",
-      topic,
-    })
+  if doubt_line(names, topic, roles, seen, at, flaws) is some(line) { lines.push(line) }
+  lines
+}
+
+// Says what couldn't be checked about a member or an extra, under the names of its roles.
+fn doubt_line(
+  names: Str,
+  topic: Topic,
+  roles: [Role],
+  seen: Snapshot,
+  at: Size,
+  flaws: [Flaw],
+) -> Line? {
+  claim (result is not none) == flaws.any(flaw => flaw.is_doubt())
+  claim if result is some(line) {
+    line.word is :unverified
+      and (names.bytes + ": ".bytes + pid_of(at, seen)).is_prefix_of(line.detail.bytes)
+      and line.detail.bytes.contains(pid_of(at, seen))
   }
 
-  lines
+  doubts = flaws.filter(flaw => flaw.is_doubt())
+  if doubts.is_empty() { return none }
+  Line { word: :unverified, detail: "{names}: {explain(roles, seen, at, doubts)}", topic }
 }
 
 fn intruder_line(roles: [Role], seen: Snapshot, ban: BanId, at: Size) -> Line {
