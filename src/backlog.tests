@@ -2,7 +2,7 @@ import random
 import ./roll
 import ./roster
 import ./samples { locked, process, snapshot_of }
-import ./snapshot { Process }
+import ./snapshot { Process, Snapshot }
 
 const causeway = """
   role logger
@@ -25,9 +25,9 @@ fn writers() -> List<Process> { [writer(11), writer(12)] }
 fn healthy() -> List<Process> { [logger()] + writers() }
 
 // What a look reports if there's no grace period.
-fn report_on(processes: [Process]) -> Report {
+fn report_on(processes: [Process], unreadable_pids: [Int] = []) -> Report {
   roles = roster.parse(causeway)
-  seen = snapshot_of(processes)
+  seen = Snapshot { ..snapshot_of(processes), unreadable_pids }
   taken = roll.call(roles, seen)
   if taken.findings.is_empty() { return report.met(roles, seen, taken.seats) }
   report.unmet(roles, seen, taken.findings, taken.is_smallest)
@@ -37,7 +37,7 @@ fn report_on(processes: [Process]) -> Report {
 // line stands for a grace period of its own.
 fn missed_among(reports: [Report]) -> List<Line> {
   var backlog = Backlog.new(reports[0])
-  for found in reports[1..reports.size - 1] { backlog.hold(found, Map()) }
+  for found in reports[1..reports.size - 1] { backlog.hold(found, []) }
   backlog.release(reports[reports.size - 1])
 }
 
@@ -99,6 +99,31 @@ test "a fault isn't hidden by a later one that overlaps it" {
   ]) == ["vacant: writer: pid 11 is stopped"]
 }
 
+test "a vacancy that comes back is listed at its largest, with a zombie and without" {
+  zombie = process(20, "sign", state: :zombie)
+  expect missed([
+    healthy(),
+    [logger(), writer(11)],
+    [logger()],
+    healthy(),
+    [logger(), writer(11), zombie],
+    healthy(),
+  ])
+    == [
+      "vacant: writer: nobody fills 2 of 2 places",
+      "vacant: writer: nobody fills 1 of 2 places (pid 20 is a zombie)",
+    ]
+}
+
+test "one unreadable process is listed apart from the most that there were" {
+  looks: List<List<Int>> = [[], [4], [], [5, 6], [], [7, 8, 9], []]
+  expect missed_among(looks.map(pids => report_on(healthy(), pids))).map(line => line.text()) == [
+    "unverified: logger: /log may be open in a process that can't be read",
+    "unverified: pid 4 can't be read at all",
+    "unverified: pids 7, 8, 9 can't be read at all",
+  ]
+}
+
 fn newcomer(edit rng: random.Rng, pid: Int) -> Process {
   started = match rng.below(6) {
     0 => logger(pid)
@@ -118,9 +143,10 @@ fn newcomer(edit rng: random.Rng, pid: Int) -> Process {
 fn count_like(line: Line, lines: [Line]) -> Int {
   lines
     .filter(other => {
-      other.topic == line.topic and (other.word is :unverified) == (line.word is :unverified)
+      other.trouble?.topic == line.trouble?.topic
+        and (other.word is :unverified) == (line.word is :unverified)
     })
-    .sum(other => other.count)
+    .sum(other => other.trouble?.count else panic("only trouble has a topic"))
 }
 
 test "a gap never hides how much was wrong, and nothing is made up" (seed: u32) {

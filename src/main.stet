@@ -145,7 +145,7 @@ fn watch(take lookout: Monitor, gap: Duration) -> u8 {
     var missed = List<Line>()
     if edit shown is some(earlier) {
       if gap > 0s and Clock.monotonic() - earlier.written < gap {
-        earlier.backlog.hold(found, lookout.standing.lasting)
+        earlier.backlog.hold(found, lookout.lasting())
         continue
       }
 

@@ -3,15 +3,16 @@ import tasks
 import ./audit
 import ./census
 import ./grace { Timers }
-import ./report { Report }
+import ./line_timers { LineTimers }
+import ./report { Line, Report }
 import ./roll
 import ./roster { Role }
-import ./standing { Standing }
 
 pub type Monitor {
   roles: List<Role>,
   timers: Timers,
-  pub readonly standing: Standing,
+  line_timers: LineTimers,
+  lasting_lines: List<Line> = [],
   interval: Duration,
   has_looked: Bool = false,
 }
@@ -20,10 +21,13 @@ pub fn Monitor.new(take roles: List<Role>, grace_period: Duration, interval: Dur
   Monitor {
     roles,
     timers: Timers.new(grace_period),
-    standing: Standing.new(grace_period),
+    line_timers: LineTimers.new(grace_period),
     interval,
   }
 }
+
+// The latest look's lines that have stood for the grace period, whether or not they were due.
+pub fn Monitor.lasting(self) -> [Line] { @lasting_lines }
 
 // Returns at the next look that finds the roster met, or a finding that has outlasted the grace
 // period. Returns none if the task is canceled first.
@@ -78,12 +82,12 @@ pub fn Monitor.next_report(edit self) -> Report? {
       :met => report.met(@roles, seen, taken.seats)
       :due(findings) => report.unmet(@roles, seen, findings, taken.is_smallest)
       :waiting => {
-        @standing.observe([], lines, now)
+        @lasting_lines = @line_timers.observe([], lines, now)
         continue
       }
     }
 
-    @standing.observe(found.lines, lines, now)
+    @lasting_lines = @line_timers.observe(found.lines, lines, now)
     return found
   }
 }

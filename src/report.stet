@@ -16,11 +16,37 @@ pub table Outcome | exit_code: u8 | headline: Str {
 
 pub type Word = present | vacant | extra | misplaced | intruder | unverified | note
 
-pub data Line {
-  word: Word,
-  detail: Text,
-  topic: Topic? = none,  // what it's about, if it's a line of trouble
-  count: Int = 1,        // how many findings it tells of
+// Every line has a `trouble`, apart from the notes and those that say who's present.
+pub data Line { word: Word, detail: Text, trouble: Trouble? = none }
+
+// What a line tells, for code that compares lines, so that none has to read the wording.
+pub data Trouble {
+  topic: Topic,
+  gist: Gist,
+  count: Int = 1,  // how many findings it tells of
+  points_to_zombie: Bool = false,
+}
+
+// All that a line says, apart from its pids and any zombie. Lines with one gist are alike.
+pub type Gist =
+  | vacancy(role: Size, empty: Int)
+  | unfit(role: Size, faults: List<Flaw>, wrong_parent_name: Text?)
+  | extra(roles: List<Size>, is_stopped: Bool, breaches: List<Flaw>)
+  | doubts(roles: List<Size>, flaws: List<Flaw>)  // of a member or an extra
+  | intruder(ban: BanId, name: Text, is_writing: Bool)
+  | ban_in_doubt(BanId)
+  | unreadable
+  | hidden_processes
+  | unsettled(programs: List<Text>)
+
+// Leaves out the lines that aren't of trouble.
+pub fn by_gist(lines: [Line]) -> Map<Gist, List<Line>> {
+  var groups = Map<Gist, List<Line>>()
+  for line in lines {
+    if line.trouble is some(trouble) { groups.get_or_insert(trouble.gist, []).push(line) }
+  }
+
+  groups
 }
 
 // A process chooses its own name, which mustn't be able to forge a line.
@@ -132,7 +158,7 @@ pub fn troubles(roles: [Role], seen: Snapshot, findings: [Finding]) -> List<Line
     }
   }
 
-  var lines = vacancies.map((role, empty) => vacancy_line(roles[role], :places(role), seen, empty))
+  var lines = vacancies.map((role, empty) => vacancy_line(roles, seen, role, empty))
   prove every role, empty in vacancies {
     any line in lines {
       line.word is :vacant and counts_empty(line, roles[role], empty)
@@ -167,15 +193,18 @@ fn unreadable_line(pids: [Int]) -> Line {
   Line {
     word: :unverified,
     detail: "{pid_list(pids)} can't be read at all",
-    topic: :visibility,
-    count: pids.size,
+    trouble: Trouble { topic: :visibility, gist: :unreadable, count: pids.size },
   }
 }
 
 fn hidden_line() -> Line {
   claim result.word is :unverified and result.detail.starts_with("/proc hides")
 
-  Line { word: :unverified, detail: "/proc hides other users' processes", topic: :visibility }
+  Line {
+    word: :unverified,
+    detail: "/proc hides other users' processes",
+    trouble: Trouble { topic: :visibility, gist: :hidden_processes },
+  }
 }
 
 // It has no pids, so that it stays the same as processes come and go.
@@ -191,13 +220,14 @@ fn unsettled_line(roles: [Role], seen: Snapshot) -> Line {
   Line {
     word: :unverified,
     detail: "processes change too quickly to be counted: {programs.join(", ")}",
-    topic: :visibility,
+    trouble: Trouble { topic: :visibility, gist: :unsettled(programs) },
   }
 }
 
-fn vacancy_line(role: Role, topic: Topic, seen: Snapshot, empty: Int) -> Line {
-  claim result.word is :vacant and counts_empty(result, role, empty)
+fn vacancy_line(roles: [Role], seen: Snapshot, position: Size, empty: Int) -> Line {
+  claim result.word is :vacant and counts_empty(result, roles[position], empty)
 
+  role = roles[position]
   var detail =
     "{role.name}: nobody fills {empty.with_commas()} of {role.count.with_noun("place", "places")}"
   zombie = seen.processes.last_where(process => {
@@ -205,7 +235,14 @@ fn vacancy_line(role: Role, topic: Topic, seen: Snapshot, empty: Int) -> Line {
   })
 
   if zombie is some(process) { detail.add(" (pid {process.id.pid} is a zombie)") }
-  Line { word: :vacant, detail, topic, count: empty }
+  trouble = Trouble {
+    topic: :places(position),
+    gist: :vacancy(position, empty),
+    count: empty,
+    points_to_zombie: zombie is not none,
+  }
+
+  Line { word: :vacant, detail, trouble }
 }
 
 fn unfilled_lines(
@@ -226,11 +263,14 @@ fn unfilled_lines(
     lines.push(Line {
       word,
       detail: "{roles[role].name}: {explain(roles, seen, at, faults)}",
-      topic,
+      trouble: Trouble { topic, gist: :unfit(role, faults, wrong_parent_name(seen, at, faults)) },
     })
   }
 
-  if doubt_line(roles[role].name, topic, roles, seen, at, flaws) is some(line) { lines.push(line) }
+  if doubt_line([role], roles[role].name, topic, roles, seen, at, flaws) is some(line) {
+    lines.push(line)
+  }
+
   lines
 }
 
@@ -240,25 +280,35 @@ fn extra_lines(roles: [Role], seen: Snapshot, at: Size, flaws: List<Flaw>) -> Li
 
   process = seen.processes[at]
   topic = topics.surplus_of(process, roles)
-  names = roles.filter(role => fit.answers_to(process, role)).map(role => role.name).join(" or ")
-  state = if process.state is :stopped { ", and is stopped" } else { "" }
-  breaches = flaws
-    .filter(flaw => not flaw.is_doubt())
-    .map(flaw => "; {reason(flaw, process, roles, seen)}")
-    .join("")
+  answered = roles_of(process, roles)
+  names = answered.map(role => roles[role].name).join(" or ")
+  is_stopped = process.state is :stopped
+  state = if is_stopped { ", and is stopped" } else { "" }
+  breaches = flaws.filter(flaw => not flaw.is_doubt())
+  reasons = breaches.map(flaw => "; {reason(flaw, process, roles, seen)}").join("")
   var lines: List<Line> = [
     Line {
       word: :extra,
-      detail: "{names}: pid {process.id.pid} has no place{state}{breaches}",
-      topic,
+      detail: "{names}: pid {process.id.pid} has no place{state}{reasons}",
+      trouble: Trouble { topic, gist: :extra(answered, is_stopped, breaches) },
     },
   ]
-  if doubt_line(names, topic, roles, seen, at, flaws) is some(line) { lines.push(line) }
+  if doubt_line(answered, names, topic, roles, seen, at, flaws) is some(line) { lines.push(line) }
   lines
 }
 
-// Says what couldn't be checked about a member or an extra, under the names of its roles.
+fn roles_of(process: Process, roles: [Role]) -> List<Size> {
+  var answered = List<Size>()
+  for position, role in roles {
+    if fit.answers_to(process, role) { answered.push(position) }
+  }
+
+  answered
+}
+
+// Says what couldn't be checked about a member or an extra. `names` names its `own_roles`.
 fn doubt_line(
+  own_roles: [Size],
   names: Str,
   topic: Topic,
   roles: [Role],
@@ -275,7 +325,11 @@ fn doubt_line(
 
   doubts = flaws.filter(flaw => flaw.is_doubt())
   if doubts.is_empty() { return none }
-  Line { word: :unverified, detail: "{names}: {explain(roles, seen, at, doubts)}", topic }
+  Line {
+    word: :unverified,
+    detail: "{names}: {explain(roles, seen, at, doubts)}",
+    trouble: Trouble { topic, gist: :doubts(own_roles, doubts) },
+  }
 }
 
 fn intruder_line(roles: [Role], seen: Snapshot, ban: BanId, at: Size) -> Line {
@@ -289,7 +343,7 @@ fn intruder_line(roles: [Role], seen: Snapshot, ban: BanId, at: Size) -> Line {
   Line {
     word: :intruder,
     detail: "{roles[ban.role].name}: {who} has {path} open{how}",
-    topic: :ban(ban),
+    trouble: Trouble { topic: :ban(ban), gist: :intruder(ban, printed_name(process), is_writing) },
   }
 }
 
@@ -301,7 +355,7 @@ fn ban_doubt_line(roles: [Role], ban: BanId) -> Line {
   Line {
     word: :unverified,
     detail: "{roles[ban.role].name}: {path} may be open in a process that can't be read",
-    topic: :ban(ban),
+    trouble: Trouble { topic: :ban(ban), gist: :ban_in_doubt(ban) },
   }
 }
 
@@ -332,6 +386,15 @@ fn reason(flaw: Flaw, process: Process, roles: [Role], seen: Snapshot) -> Text {
 fn parent_of(process: Process, seen: Snapshot) -> Text {
   at = process.parent else return "pid {process.parent_pid}"
   "pid {process.parent_pid} ({seen.processes[at].name.utf8_lossy()})"
+}
+
+fn wrong_parent_name(seen: Snapshot, at: Size, faults: [Flaw]) -> Text? {
+  if not faults.any(flaw => flaw is :wrong_parent(_)) { return none }
+  printed_name(seen.processes[try seen.processes[at].parent])
+}
+
+fn printed_name(process: Process) -> Text {
+  printf.replace_control_chars(process.name.utf8_lossy())
 }
 
 fn pid_list(pids: [Int]) -> Text {

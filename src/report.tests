@@ -118,7 +118,8 @@ test "a line of trouble knows what it's about, and how many findings it tells of
   seen = snapshot_of([locked(reader()), process(20, "old"), process(21, "cat", holds: ["/log"])])
   findings = roll.call(roles, seen).findings + [:unreadable(4), :unreadable(7), :hidden_processes]
   ban = Topic.ban(BanId { role: 2, at: 0 })
-  expect troubles(roles, seen, findings).map(line => (line.word, line.topic, line.count)) == [
+  lines = troubles(roles, seen, findings)
+  expect lines.map(line => (line.word, line.trouble?.topic, line.trouble?.count)) == [
     (:vacant, :places(1), 2),
     (:unverified, :places(0), 1),
     (:extra, :surplus(2), 1),
@@ -127,4 +128,54 @@ test "a line of trouble knows what it's about, and how many findings it tells of
     (:unverified, :visibility, 1),
     (:unverified, :visibility, 2),
   ]
+}
+
+// Whether the last lines of two looks are alike.
+fn are_alike(first: Snapshot, second: Snapshot, text: Str = causeway) -> Bool {
+  roles = roster.parse(text)
+  gists = [first, second].map(seen => {
+    troubles(roles, seen, roll.call(roles, seen).findings).last()?.trouble?.gist
+      else panic("there's trouble")
+  })
+
+  gists[0] == gists[1]
+}
+
+test "lines are alike whatever their pids, and however many can't be read" {
+  one = Snapshot { ..snapshot_of([]), unreadable_pids: [4] }
+  expect are_alike(one, Snapshot { ..one, unreadable_pids: [5, 17] })
+}
+
+fn writer_under(pid: Int, name: Str) -> Snapshot {
+  snapshot_of([process(pid, name), process(pid + 1, "sign", parent: pid)])
+}
+
+test "a wrong parent's name makes another line, and its pid doesn't" {
+  expect are_alike(writer_under(4, "init"), writer_under(6, "init"))
+  expect not are_alike(writer_under(4, "init"), writer_under(4, "sh"))
+}
+
+test "another number of empty places makes another line, and a zombie doesn't" {
+  short = [reader(), process(11, "sign", parent: 10)]
+  expect are_alike(snapshot_of(short), snapshot_of(short + [process(12, "sign", state: :zombie)]))
+  expect not are_alike(snapshot_of(short), snapshot_of([reader()]))
+}
+
+test "a number in a path makes another line" {
+  var seen = snapshot_of([process(2, "a")])
+  for at, path in ["/log", "/tide"] { seen.targets["/site {at}"] = :found(samples.file(path)) }
+  looks = ["/log", "/tide"].map(path => {
+    Snapshot { ..seen, processes: [process(2, "a", holds: [path])] }
+  })
+
+  expect not are_alike(looks[0], looks[1], "role a\nprogram a\nholds '/site 0'\nholds '/site 1'")
+}
+
+test "a member's doubts and an extra's are alike" {
+  unread = locked(process(2, "x"))
+  expect are_alike(
+    snapshot_of([unread]),
+    snapshot_of([unread, process(3, "x", folder: "/srv")]),
+    "role a\nprogram x\nfolder /srv",
+  )
 }
