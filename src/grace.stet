@@ -1,6 +1,6 @@
 // Times each finding from one look to the next, and decides which have lasted long enough to
 // report.
-part grace_terms, proofs/grace
+part grace_rules, grace_terms, proofs/grace
 
 import ./audit { Finding }
 import ./clocks { Clocks, Label, all_ascend, clocks_of, count_as_old, earliest, is_unique }
@@ -58,91 +58,55 @@ pub fn Timers.observe(
   claim every finding in due_in(result) { findings.has(finding) }
   claim @grace == old @grace
   claim @looks.size == (old @looks).size + 1 and (old @looks).is_prefix_of(@looks)
-  claim @looks.last() is some(look)
-    and look.time == now
-    and look.concerns == findings.map(finding => concern_for(finding, roles, seen))
-    and look.culprits == findings.filter_map(finding => culprit_for(finding, seen))
-    and look.labels == labels_for(findings, look.concerns, seen)
+  claim ends_with_look(@looks, findings, roles, seen, now)
 
-  // As many of a concern's findings are due as were there at every look of the grace period.
-  // Apart from those of a process that was at fault at all those looks, no more are, until the
-  // roster has been unmet for twice that long.
-  claim every concern: Concern {
-    count_about(concern, due_in(result), roles, seen) >= lasting_count(concern, @looks, @grace)
-  }
+  // Lasting trouble is due, and a hiccup isn't. grace_rules.stet spells each of these out.
+  claim has_all_that_lasted(due_in(result), roles, seen, @looks, @grace)
+  claim has_steady_findings(due_in(result), findings, roles, seen, @looks, @grace)
+  claim has_old_faults(due_in(result), findings, seen, @looks, @grace)
+  claim has_constant_shortages(due_in(result), @looks, now, @grace)
+  claim has_restless_mismatch(due_in(result), @looks, @grace)
+  claim adds_only_old_faults(due_in(result), roles, seen, @looks, @grace)
+  claim adds_only_shifted_faults(due_in(result), roles, seen, @looks, @grace)
+  claim spares_hiccups(result, @looks, now, @grace)
+  claim spares_brief_beside_lasting(due_in(result), findings, roles, seen, @looks, @grace)
 
-  claim if @grace > 0s
-      and not has_lasted(:unmet, @looks, @grace * 2)
-      and not has_lasted(:wrong, @looks, @grace * 2) {
-    every concern: Concern {
-      count_others(concern, due_in(result), roles, seen, @looks, @grace)
-        <= lasting_count(concern, @looks, @grace)
-    }
-  }
+  ages = @record(roles, seen, findings, now)
+  unmet_for = now - (@unmet_since else return :met)
+  wrong_for = now - (@wrong_since else now)
+  due = choose_due(findings, ages, unmet_for, wrong_for, @grace)
+  proof due_keeps_rules(due, old findings, ages, roles, seen, @looks, now, @grace)
+  if due.is_empty() { :waiting } else { :due(due) }
+}
 
-  // A process that has had the same concern all along is one of those that have lasted, and never
-  // comes on top of them. Beside a lasting mismatch, that holds however long it has gone on.
-  claim every concern: Concern {
-    if are_in_order(@looks) and is_settled(@looks, @grace) {
-      count_unshifted(concern, due_in(result), roles, seen, @looks, @grace)
-        <= lasting_count(concern, @looks, @grace)
-    }
-  }
-
-  claim every finding in findings {
-    if are_in_order(@looks) and is_steady(finding, roles, seen, @looks, @grace) {
-      due_in(result).has(finding)
-        and lasting_count(concern_for(finding, roles, seen), @looks, @grace) > 0
-    }
-  }
-
-  claim if has_lasted(:wrong, @looks, @grace * 2) {
-    due_in(result).any(finding => not finding.is_doubt())
-  }
-
-  // Nobody is called out for a hiccup on a site that's otherwise well.
-  claim every good in 0..@looks.size {
-    if is_hiccup(@looks, good, now, @grace) { result is not :due(_) }
-  }
-
-  // Nor for a brief extra beside a lasting one, or a brief vacancy beside a role's lasting fault.
-  claim every brief in findings {
-    every lasting in findings {
-      every calm in 0..@looks.size {
-        if is_brief_beside(brief, lasting, calm, roles, seen, @looks, @grace) {
-          not due_in(result).has(brief)
-        }
-      }
-    }
-  } by {
-    brief_is_not_due(brief, lasting, calm, due_in(result), roles, seen, @looks, @grace)
-  }
-
-  // And a sign that has been dark all through the grace period is never kept quiet.
-  claim every role: Size {
-    every first in 0..@looks.size {
-      if is_constant(shortage(role), @looks, first, now, @grace) {
-        due_in(result)
-          .any(finding => finding is :vacancy(short) | :unfilled(short, _, _) and short == role)
-      }
-    }
-  }
-
-  // Nor is a process that has been at fault all through it, whatever it was at each look.
-  claim every finding in findings {
-    if is_old_fault(finding, seen, @looks, @grace) { due_in(result).has(finding) }
-  }
+// Moves every clock on to this look, and returns how long each of its findings has lasted.
+fn Timers.record(
+  edit self,
+  roles: [Role],
+  seen: Snapshot,
+  findings: [Finding],
+  now: MonotonicTime,
+) -> List<Duration> {
+  claim @grace == old @grace
+  claim @looks.size == (old @looks).size + 1 and (old @looks).is_prefix_of(@looks)
+  claim ends_with_look(@looks, findings, roles, seen, now)
+  claim are_ages(result, findings, roles, seen, @looks, @grace)
 
   concerns = findings.map(finding => concern_of(finding, roles, seen))
-  spec earlier_looks = @looks
-  spec labels = labels_for(findings, concerns, seen)
-  var ages = @clocks.carry_over(findings, concerns, seen, now)
   culprits = findings.filter_map(finding => culprit_of(finding, seen))
+  is_wrong = findings.any(finding => not finding.is_doubt())
   @at_fault_since = keep_times(@at_fault_since, culprits, now)
-  @looks = proof_only(@looks + [Look { time: now, concerns, culprits, labels }])
+  @unmet_since = if findings.is_empty() { none } else { @unmet_since else now }
+  @wrong_since = if is_wrong { @wrong_since else now } else { none }
+  var ages = @clocks.carry_over(findings, concerns, seen, now)
   spec concern_ages = ages
+  raise_ages(edit ages, findings, seen, @at_fault_since, now)
+
+  // The rest is only for the proof.
+  spec labels = labels_for(findings, concerns, seen)
+  @looks = proof_only(@looks + [Look { time: now, concerns, culprits, labels }])
   prove if are_in_order(@looks) {
-    are_in_order(earlier_looks) and all_ascend(old @clocks.running, now)
+    are_in_order(old @looks) and all_ascend(old @clocks.running, now)
   }
 
   prove every at in 0..findings.size {
@@ -151,85 +115,10 @@ pub fn Timers.observe(
     }
   }
 
-  prove every at, finding in findings {
-    if are_in_order(@looks) and is_steady(finding, roles, seen, @looks, @grace) {
-      concern_ages[at] >= @grace
-    }
-  }
-
-  raise_ages(edit ages, findings, seen, @at_fault_since, now)
-  prove every at, finding in findings {
-    (ages[at] >= @grace)
-      == (concern_ages[at] >= @grace or is_old_fault(finding, seen, @looks, @grace))
-  }
-
-  prove every at in 0..findings.size {
-    if concern_ages[at] >= @grace { lasting_count(concerns[at], @looks, @grace) > 0 }
-  } by {
-    counts_lasting(concerns[at], clocks_of(@clocks.running, concerns[at]), @looks, now, @grace)
-    prove positions_of(concerns[at], concerns, range_list(0, concerns.size)).has(at)
-    prove count_as_old(concerns[at], concerns, concern_ages, @grace) > 0
-  }
-
-  spec overdue = overdue_of(findings, ages, @grace)
-  prove every concern: Concern {
-    count_others(concern, overdue, roles, seen, @looks, @grace)
-      <= lasting_count(concern, @looks, @grace)
-      <= count_about(concern, overdue, roles, seen)
-      <= count_about(concern, findings, roles, seen)
-  } by {
-    counts_overdue(concern, findings, concerns, ages, @grace, roles, seen)
-    counts_raised(concern, findings, concerns, concern_ages, ages, @grace, roles, seen, @looks)
-    counts_lasting(concern, clocks_of(@clocks.running, concern), @looks, now, @grace)
-  }
-
-  prove every concern: Concern {
-    if are_in_order(@looks) {
-      count_unshifted(concern, overdue, roles, seen, @looks, @grace)
-        <= lasting_count(concern, @looks, @grace)
-    }
-  } by {
-    counts_unshifted(concern, findings, concerns, concern_ages, ages, @grace, roles, seen, @looks)
-    counts_lasting(concern, clocks_of(@clocks.running, concern), @looks, now, @grace)
-  }
-
-  is_wrong = findings.any(finding => not finding.is_doubt())
-  @unmet_since = if findings.is_empty() { none } else { @unmet_since else now }
-  @wrong_since = if is_wrong { @wrong_since else now } else { none }
-  if findings.is_empty() { return :met }
-
-  unmet_for = now - (@unmet_since else now)
-  wrong_for = now - (@wrong_since else now)
-  due = choose_due(findings, ages, unmet_for, wrong_for, @grace)
-  prove every concern: Concern {
-    if not concern.is_doubt and lasting_count(concern, @looks, @grace) > 0 { due == overdue }
-  } by {
-    prove count_about(concern, overdue, roles, seen) > 0
-    prove overdue.any(finding => not finding.is_doubt())
-  }
-
-  prove if is_settled(@looks, @grace) { due == overdue }
-  prove every good in 0..@looks.size {
-    if is_hiccup(@looks, good, now, @grace) { due.is_empty() }
-  } by {
-    hiccup_has_not_lasted(@looks, good, now, @grace)
-    if due.first() is some(finding) {
-      prove not is_old_fault(finding, seen, @looks, @grace)
-      prove count_others(concern_for(finding, roles, seen), due, roles, seen, @looks, @grace) > 0
-    }
-  }
-
-  prove every role: Size {
-    every first in 0..@looks.size {
-      if is_constant(shortage(role), @looks, first, now, @grace) {
-        count_about(shortage(role), due, roles, seen) > 0
-      }
-    }
-  } by {
-    constant_has_lasted(shortage(role), @looks, first, now, @grace)
-  }
-
-  if due.is_empty() { :waiting } else { :due(due) }
+  proof ages_are_true(
+    ages, concern_ages, @clocks.running, findings, roles, seen, @looks, now, @grace,
+  )
+  ages
 }
 
 // Keeps the times of these processes alone, and starts those that have none.
