@@ -10,8 +10,6 @@ part of seating
 // How many matchings one search of the families may take. More seldom helps.
 const max_matchings = 40
 
-type Tree { parents: List<Size?>, children: List<List<Size>>, parents_first: List<Size> }
-
 // Each member's term in a matching. No seating within its limits costs less than `cost`.
 type Guess { won: List<Term>, cost: Int }
 
@@ -26,7 +24,7 @@ data Stake { role: Size, amount: Int }
 
 // Improves on the best seating, and raises the floor.
 fn Search.seat_families(edit self) {
-  tree = @tree() else return
+  tree = @lineage() else return
   first = @guess(tree, Limits {}, []) else panic("everyone may stay outside")
   @floor = max(@floor, first.cost)
   _ = @follow(first, tree, Limits {}, [])
@@ -42,38 +40,29 @@ fn Search.seat_families(edit self) {
 }
 
 // Leaves out each child whose price doesn't depend on its parent.
-fn Search.tree(self) -> Tree? {
-  parents = @puzzle.members.map(member => {
+fn Search.lineage(self) -> Lineage? {
+  Lineage.of(@puzzle.members.map(member => {
     if member.choices.any(choice => @puzzle.posts[choice.role].parent is not none) {
       member.parent
     } else {
       none
     }
-  })
-
-  var children = List.filled(parents.size, List<Size>())
-  for child, parent in parents {
-    if parent is some(at) { children[at].push(child) }
-  }
-
-  // A snapshot isn't taken in one instant, so a reused pid could make a loop.
-  lines = graph.Graph.of(children, (edges, brood) => for child in brood { edges.add(child) })
-  children_first = lines.reverse_toposort() catch _ { return none }
-  Tree { parents, children, parents_first: children_first.reversed().map(at => Size(at)) }
+  }))
 }
 
 // The parents that aren't held, each before its children.
-fn Tree.free_parents(self, limits: Limits) -> List<Size> {
-  @parents_first.filter(at => not @children[at].is_empty() and not limits.held.has(at))
+fn Limits.free_parents(self, tree: Lineage) -> List<Size> {
+  tree.parents_first.filter(at => not tree.children[at].is_empty() and not @held.has(at))
 }
 
-fn Tree.is_next(self, member: Size, limits: Limits) -> Bool {
-  limits.held.has(@parents[member] else return true)
+// Whether the member's parent is held, if it has one.
+fn Limits.is_next(self, member: Size, tree: Lineage) -> Bool {
+  @held.has(tree.parents[member] else return true)
 }
 
 // Follows the branches whose guess is below `goal`. Returns the least guess of one that's left
 // open.
-fn Search.explore_families(edit self, tree: Tree, take limits: Limits, goal: Int) -> Int {
+fn Search.explore_families(edit self, tree: Lineage, take limits: Limits, goal: Int) -> Int {
   var least_open = Int.max_value()
   loop {
     @matchings_left -= 1
@@ -98,7 +87,7 @@ fn Search.explore_families(edit self, tree: Tree, take limits: Limits, goal: Int
 fn Search.follow(
   edit self,
   take guess: Guess,
-  tree: Tree,
+  tree: Lineage,
   take limits: Limits,
   near: [Size?],
 ) -> List<Size> {
@@ -106,15 +95,15 @@ fn Search.follow(
     seats = @seats_of(guess.slots())
     if @consider(seats) <= guess.cost { return guess.slots() }
 
-    free = tree.free_parents(limits)
+    free = limits.free_parents(tree)
     if free.is_empty() { return guess.slots() }
 
-    next = free.filter(at => tree.is_next(at, limits))
+    next = free.filter(at => limits.is_next(at, tree))
     held_count = limits.held.size
     for member in free {
       seat = seats[member] else continue
       is_at_home = @puzzle.has_parent(member, seat, (parent, role) => seats[parent] == role)
-      if is_at_home and tree.is_next(member, limits) {
+      if is_at_home and limits.is_next(member, tree) {
         limits.held[member] = guess.won[member].slot
       }
     }
@@ -135,10 +124,10 @@ fn Search.find_flaw(
   self,
   guess: Guess,
   slots: [Size],
-  tree: Tree,
+  tree: Lineage,
   limits: Limits,
 ) -> (Size, Size)? {
-  free = tree.free_parents(limits)
+  free = limits.free_parents(tree)
   for parent in free {
     brood = tree.children[parent]
     if guess.won[parent].rebate <= brood.sum(child => guess.won[child].stake else 0) { continue }
@@ -160,7 +149,7 @@ fn Search.find_flaw(
 // Returns none if no seating keeps to the limits. Of matchings that cost the same, it takes the one
 // that moves the fewest from the seating `near`, so that each move points to a flaw in the guess.
 // If that's empty, it takes the one with the fewest parents out of place.
-fn Search.guess(self, tree: Tree, limits: Limits, near: [Size?]) -> Guess? {
+fn Search.guess(self, tree: Lineage, limits: Limits, near: [Size?]) -> Guess? {
   terms = @terms(tree, limits)
   scale = terms.size + 1  // More than all the tie-breaks together.
   least = terms.map(own => own.map(term => term.price - term.rebate).min() else 0)
@@ -188,7 +177,7 @@ fn Search.guess(self, tree: Tree, limits: Limits, near: [Size?]) -> Guess? {
 }
 
 // What each member would pay in each slot that's open to it, and get back.
-fn Search.terms(self, tree: Tree, limits: Limits) -> List<List<Term>> {
+fn Search.terms(self, tree: Lineage, limits: Limits) -> List<List<Term>> {
   open = @open_choices(limits)
   open_roles = @open_roles(open)
   var terms = List.filled(open.size, List<Term>()), stakes = List.filled(open.size, List<Stake>())

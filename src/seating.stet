@@ -7,7 +7,7 @@
 // many parents, so families.stet first seats those that can be told apart.
 part families
 
-import graph
+import ./lineage { Lineage }
 import ./matching
 import ./puzzle { Choice, Puzzle }
 import ./twins
