@@ -13,11 +13,11 @@ const max_matchings = 40
 // Each member's term in a matching. No seating within its limits costs less than `cost`.
 type Guess { won: List<Term>, cost: Int }
 
-fn Guess.slots(self) -> List<Size> { @won.map(term => term.slot) }
+fn Guess.seats(self) -> List<Size?> { @won.map(term => term.seat) }
 
-// What a member pays in a slot, which is a role, or the one after the last for no place. The price
-// includes any stake, and the rebate is for its own children's.
-data Term { slot: Size, price: Int, stake: Int? = none, rebate: Int = 0, is_wrong: Bool = false }
+// What a member pays in a seat. The price includes any stake, and the rebate is for its own
+// children's.
+data Term { seat: Size?, price: Int, stake: Int? = none, rebate: Int = 0, is_wrong: Bool = false }
 
 // What a child pays in a role on top of its price, and its parent may get back.
 data Stake { role: Size, amount: Int }
@@ -70,15 +70,15 @@ fn Search.explore_families(edit self, tree: Lineage, take limits: Limits, goal: 
     guess = @guess(tree, limits, near) else return least_open
     if guess.cost >= min(goal, @best_cost) { return min(least_open, guess.cost) }
 
-    slots = @follow(guess, tree, limits, near)
+    seats = @follow(guess, tree, limits, near)
     if max(guess.cost, @floor) >= @best_cost { return least_open }
     if @matchings_left <= 0 { return min(least_open, guess.cost) }
 
-    (member, slot) = @find_flaw(guess, slots, tree, limits) else return min(least_open, guess.cost)
+    (member, seat) = @find_flaw(guess, seats, tree, limits) else return min(least_open, guess.cost)
     var holding = limits
-    holding.held[member] = slot
+    holding.held[member] = seat
     least_open = min(least_open, @explore_families(tree, holding, goal))
-    limits.barred.add((member, slot))
+    limits.barred.add((member, seat))
   }
 }
 
@@ -90,13 +90,13 @@ fn Search.follow(
   tree: Lineage,
   take limits: Limits,
   near: [Size?],
-) -> List<Size> {
+) -> List<Size?> {
   loop {
-    seats = @seats_of(guess.slots())
-    if @consider(seats) <= guess.cost { return guess.slots() }
+    seats = guess.seats()
+    if @consider(seats) <= guess.cost { return seats }
 
     free = limits.free_parents(tree)
-    if free.is_empty() { return guess.slots() }
+    if free.is_empty() { return seats }
 
     next = free.filter(at => limits.is_next(at, tree))
     held_count = limits.held.size
@@ -104,13 +104,13 @@ fn Search.follow(
       seat = seats[member] else continue
       is_at_home = @puzzle.has_parent(member, seat, (parent, role) => seats[parent] == role)
       if is_at_home and limits.is_next(member, tree) {
-        limits.held[member] = guess.won[member].slot
+        limits.held[member] = guess.won[member].seat
       }
     }
 
     // Those that are astray come last, to take the places that the other families leave over.
     if limits.held.size == held_count {
-      for member in next { limits.held[member] = guess.won[member].slot }
+      for member in next { limits.held[member] = guess.won[member].seat }
     }
 
     @matchings_left -= 1
@@ -118,32 +118,31 @@ fn Search.follow(
   }
 }
 
-// Picks a member, and a slot to hold it in or keep it out of. That's a child whose parent gets back
+// Picks a member, and a seat to hold it in or keep it out of. That's a child whose parent gets back
 // a stake that it never paid, or else the parent whose children were most misjudged.
 fn Search.find_flaw(
   self,
   guess: Guess,
-  slots: [Size],
+  seats: [Size?],
   tree: Lineage,
   limits: Limits,
-) -> (Size, Size)? {
+) -> (Size, Size?)? {
   free = limits.free_parents(tree)
   for parent in free {
     brood = tree.children[parent]
     if guess.won[parent].rebate <= brood.sum(child => guess.won[child].stake else 0) { continue }
     if brood.first_where(one => guess.won[one].stake is none and not limits.held.has(one))
         is some(child) {
-      return (child, guess.won[child].slot)
+      return (child, guess.won[child].seat)
     }
   }
 
-  seats = @seats_of(slots)
   parent = try free.max_by(at => {
     error = tree.children[at].sum(child => @paid(child, seats) - guess.won[child].price)
     (error + guess.won[at].rebate).abs()
   })
 
-  (parent, slots[parent])
+  (parent, seats[parent])
 }
 
 // Returns none if no seating keeps to the limits. Of matchings that cost the same, it takes the one
@@ -156,27 +155,27 @@ fn Search.guess(self, tree: Lineage, limits: Limits, near: [Size?]) -> Guess? {
   bidders = List.filled_by(terms.size, member => {
     terms[member].map(term => {
       is_unlikely = match near.get(member) {
-        some(seat) => term.slot != (seat else @puzzle.posts.size)
+        some(seat) => term.seat != seat
         none => term.is_wrong and not tree.children[member].is_empty()
       }
 
       cost = (term.price - term.rebate - least[member]) * scale + Int(is_unlikely)
 
       // An estimate may always be too low, so a bid that doesn't fit is lowered.
-      matching.Bid { slot: term.slot, cost: u32.of(cost) else u32.max_value() }
+      matching.Bid { slot: term.seat, cost: u32.of(cost) else u32.max_value() }
     })
   })
 
   won = try matching.cheapest(@capacities(), bidders)
   cost = won.sum(bid => Int(bid.cost)) / scale + least.sum() + @spare_place_cost()
   chosen = List.filled_by(won.size, member => {
-    terms[member].first_where(one => one.slot == won[member].slot) else panic("it bid for its slot")
+    terms[member].first_where(one => one.seat == won[member].slot) else panic("it bid for its seat")
   })
 
   Guess { won: chosen, cost }
 }
 
-// What each member would pay in each slot that's open to it, and get back.
+// What each member would pay in each seat that's open to it, and get back.
 fn Search.terms(self, tree: Lineage, limits: Limits) -> List<List<Term>> {
   open = @open_choices(limits)
   open_roles = @open_roles(open)
@@ -203,7 +202,7 @@ fn Search.terms(self, tree: Lineage, limits: Limits) -> List<List<Term>> {
       }
 
       terms[member].push(Term {
-        slot: choice.role,
+        seat: choice.role,
         price,
         stake,
         rebate,
@@ -211,10 +210,8 @@ fn Search.terms(self, tree: Lineage, limits: Limits) -> List<List<Term>> {
       })
     }
 
-    outside = @puzzle.posts.size
-    if (limits.held.get(member) else outside) == outside
-        and not limits.barred.has((member, outside)) {
-      terms[member].push(Term { slot: outside, price: @outside_price() })
+    if limits.held.get(member) is not some(some(_)) and not limits.barred.has((member, none)) {
+      terms[member].push(Term { seat: none, price: @outside_price() })
     }
   }
 
@@ -248,8 +245,4 @@ fn Search.rebates(self, children: [Size], stakes: [List<Stake>]) -> Map<Size, In
 
 fn Search.parent_role(self, stake: Stake) -> Size {
   @puzzle.posts[stake.role].parent else panic("a stake is in a role that asks for a parent")
-}
-
-fn Search.seats_of(self, slots: [Size]) -> List<Size?> {
-  slots.map(slot => if slot == @puzzle.posts.size { none } else { slot })
 }

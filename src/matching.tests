@@ -1,4 +1,4 @@
-fn slots(capacities: [Size], bidders: [List<Bid>]) -> List<Size>? {
+fn slots(capacities: [Size], bidders: [List<Bid>]) -> List<Size?>? {
   (try cheapest(capacities, bidders)).map(bid => bid.slot)
 }
 
@@ -15,6 +15,11 @@ test "of bidders that are alike, the earlier get the cheaper slots" {
   expect slots([5, 2], [bids, bids, bids]) == [1, 1, 0]
 }
 
+test "there's always room outside" {
+  bids: List<Bid> = [Bid { slot: none, cost: 9 }, Bid { slot: 0, cost: 1 }]
+  expect slots([1], [bids, bids, bids]) == [0, none, none]
+}
+
 type Small = Int where 0 <= it <= 3
 type Offers = List<[Small?; 3]> where it.size <= 6
 
@@ -24,7 +29,7 @@ fn least_cost(capacities: [Size], bidders: [List<Bid>]) -> Int? {
   first
     .filter_map(bid => {
       var left = copy capacities
-      left[bid.slot] = try Size.of(left[bid.slot] - 1)
+      if bid.slot is some(slot) { left[slot] = try Size.of(left[slot] - 1) }
       Int(bid.cost) + try least_cost(left, bidders[1..])
     })
     .min()

@@ -37,10 +37,10 @@ pub fn search(puzzle: Puzzle, effort: Int = usual_effort) -> Seating {
   Seating { seats, is_best }
 }
 
-// What one branch of the search has decided.
+// What one branch of the search has decided. A seat is a role, or none for no place.
 type Limits {
-  held: Map<Size, Size> = Map(),      // the role that a member has to take
-  barred: Set<(Size, Size)> = Set(),  // a member, and a role that it can't take
+  held: Map<Size, Size?> = Map(),      // the seat that a member has to take
+  barred: Set<(Size, Size?)> = Set(),  // a member, and a seat that it can't take
 }
 
 // No seating within its limits costs less than `cost`. `lean` is a member and the role that its
@@ -136,7 +136,6 @@ fn Search.twins_of(self, member: Size, limits: Limits) -> List<Size> {
 fn Search.estimate(self, limits: Limits) -> Estimate? {
   open = @open_choices(limits)
   open_roles = @open_roles(open)
-  outside = @puzzle.posts.size
   var bidders = List<List<matching.Bid>>()
   for member, choices in open {
     var bids = choices.map(choice => {
@@ -147,14 +146,14 @@ fn Search.estimate(self, limits: Limits) -> Estimate? {
     })
 
     if not limits.held.has(member) {
-      bids.push(matching.Bid { slot: outside, cost: u32(@outside_price()) })
+      bids.push(matching.Bid { slot: none, cost: u32(@outside_price()) })
     }
 
     bidders.push(bids)
   }
 
   won = try matching.cheapest(@capacities(), bidders)
-  seats = @seats_of(won.map(bid => bid.slot))
+  seats = won.map(bid => bid.slot)
   cost = won.sum(bid => Int(bid.cost)) + @spare_place_cost()
   least_cost = max(max(cost, @floor), @shortfall(open, open_roles, limits) * @mismatch_cost)
   Estimate { cost: least_cost, lean: @find_lean(seats, open, limits), seats }
@@ -187,15 +186,12 @@ fn Search.shortfall(self, open: [List<Choice>], open_roles: [Set<Size>], limits:
   short
 }
 
-// Each role's places, and then room outside for everyone.
-fn Search.capacities(self) -> List<Size> {
-  @puzzle.posts.map(post => Size(post.count)) + [@puzzle.members.size]
-}
+fn Search.capacities(self) -> List<Size> { @puzzle.posts.map(post => Size(post.count)) }
 
-// How many of those aren't held.
+// How many of each role's places aren't held.
 fn Search.room(self, limits: Limits) -> List<Int> {
   var room = @capacities().map(places => Int(places))
-  for _, role in limits.held { room[role] -= 1 }
+  for _, seat in limits.held { room[seat else continue] -= 1 }
   room
 }
 
@@ -204,7 +200,7 @@ fn Search.open_choices(self, limits: Limits) -> List<List<Choice>> {
   room = @room(limits)
   List.filled_by(@puzzle.members.size, member => {
     @puzzle.members[member].choices.filter(choice => match limits.held.get(member) {
-      some(role) => choice.role == role
+      some(seat) => seat == choice.role
       none => room[choice.role] > 0 and not limits.barred.has((member, choice.role))
     })
   })
