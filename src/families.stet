@@ -1,19 +1,21 @@
 // Seats parents by what their children stand to gain.
 //
-// The plain estimate lets every child assume the best of its parent, so it can't see that a parent
-// belongs in just one role, and has to try them in turn. Here a child pays as if it were astray,
-// and its parent gets a rebate in each role for the children that it could save there. No real
-// seating beats that matching either, and where parents can be told apart, it seats them all at
-// once.
+// The hopeful matching in branching.stet lets every child assume the best of its parent, so it
+// can't see that a parent belongs in just one role. Here a child pays as if it were astray, and its
+// parent gets a rebate in each role for the children that it could save there. No real seating
+// beats this matching either, and where parents can be told apart, it seats them all at once.
 part of seating
 
 // How many matchings one search of the families may take. More seldom helps.
 const max_matchings = 40
 
-// Each member's term in a matching. No seating within its limits costs less than `cost`.
-type Guess { won: List<Term>, cost: Int }
+type FamilySearch { tree: Lineage, matchings_left: Int = 0 }
 
-fn Guess.seats(self) -> List<Size?> { @won.map(term => term.seat) }
+// A matching in which children pay stakes and parents get rebates. `won` has each member's term. No
+// seating within its limits costs less than `cost`.
+type RebatedMatch { won: List<Term>, cost: Int }
+
+fn RebatedMatch.seats(self) -> List<Size?> { @won.map(term => term.seat) }
 
 // What a member pays in a seat. The price includes any stake, and the rebate is for its own
 // children's.
@@ -23,24 +25,25 @@ data Term { seat: Size?, price: Int, stake: Int? = none, rebate: Int = 0, is_wro
 data Stake { role: Size, amount: Int }
 
 // Improves on the best seating, and raises the floor.
-fn Search.seat_families(edit self) {
-  tree = @lineage() else return
-  first = @guess(tree, Limits {}, []) else panic("everyone may stay outside")
-  @floor = max(@floor, first.cost)
-  _ = @follow(first, tree, Limits {}, [])
+fn seat_families(edit board: Board) {
+  var families = FamilySearch { tree: board.lineage() else return }
+  first =
+    board.match_with_rebates(families.tree, Limits {}, []) else panic("everyone may stay outside")
+  board.floor = max(board.floor, first.cost)
+  _ = families.follow(edit board, first, Limits {}, [])
 
-  // Showing that there's some mismatch comes first, since the plain search never gives up on that.
-  for goal in [@mismatch_cost, Int.max_value()] {
-    if @floor >= min(goal, @best_cost) { continue }
-    @matchings_left = max_matchings
-    least_open = @explore_families(tree, Limits {}, goal)
-    @floor = max(@floor, min(least_open, @best_cost))
-    if @floor < goal { return }
+  // Showing that there's some mismatch comes first, since the branching never gives up on that.
+  for goal in [board.mismatch_cost, Int.max_value()] {
+    if board.floor >= min(goal, board.best_cost) { continue }
+    families.matchings_left = max_matchings
+    least_open = families.explore(edit board, Limits {}, goal)
+    board.floor = max(board.floor, min(least_open, board.best_cost))
+    if board.floor < goal { return }
   }
 }
 
 // Leaves out each child whose price doesn't depend on its parent.
-fn Search.lineage(self) -> Lineage? {
+fn Board.lineage(self) -> Lineage? {
   Lineage.of(@puzzle.members.map(member => {
     if member.choices.any(choice => @puzzle.posts[choice.role].parent is not none) {
       member.parent
@@ -60,69 +63,69 @@ fn Limits.is_next(self, member: Size, tree: Lineage) -> Bool {
   @held.has(tree.parents[member] else return true)
 }
 
-// Follows the branches whose guess is below `goal`. Returns the least guess of one that's left
-// open.
-fn Search.explore_families(edit self, tree: Lineage, take limits: Limits, goal: Int) -> Int {
+// Follows the branches that cost less than `goal`. Returns the least cost of one that's left open.
+fn FamilySearch.explore(edit self, edit board: Board, take limits: Limits, goal: Int) -> Int {
   var least_open = Int.max_value()
   loop {
     @matchings_left -= 1
-    near = @best
-    guess = @guess(tree, limits, near) else return least_open
-    if guess.cost >= min(goal, @best_cost) { return min(least_open, guess.cost) }
+    near = board.best
+    rebated = board.match_with_rebates(@tree, limits, near) else return least_open
+    if rebated.cost >= min(goal, board.best_cost) { return min(least_open, rebated.cost) }
 
-    seats = @follow(guess, tree, limits, near)
-    if max(guess.cost, @floor) >= @best_cost { return least_open }
-    if @matchings_left <= 0 { return min(least_open, guess.cost) }
+    seats = @follow(edit board, rebated, limits, near)
+    if max(rebated.cost, board.floor) >= board.best_cost { return least_open }
+    if @matchings_left <= 0 { return min(least_open, rebated.cost) }
 
-    (member, seat) = @find_flaw(guess, seats, tree, limits) else return min(least_open, guess.cost)
+    (member, seat) =
+      board.find_misjudged(rebated, seats, @tree, limits) else return min(least_open, rebated.cost)
     var holding = limits
     holding.held[member] = seat
-    least_open = min(least_open, @explore_families(tree, holding, goal))
+    least_open = min(least_open, @explore(edit board, holding, goal))
     limits.barred.add((member, seat))
   }
 }
 
-// Makes a real seating of a guess, and keeps it if it's the best. A child that pays as if it were
-// astray sits anywhere, so the parents are held a generation at a time, and the rest matched again.
-fn Search.follow(
+// Makes a real seating of a matching, and keeps it if it's the best. A child that pays as if it
+// were astray sits anywhere, so the parents are held a generation at a time, and the rest matched
+// again.
+fn FamilySearch.follow(
   edit self,
-  take guess: Guess,
-  tree: Lineage,
+  edit board: Board,
+  take rebated: RebatedMatch,
   take limits: Limits,
   near: [Size?],
 ) -> List<Size?> {
   loop {
-    seats = guess.seats()
-    if @consider(seats) <= guess.cost { return seats }
+    seats = rebated.seats()
+    if board.consider(seats) <= rebated.cost { return seats }
 
-    free = limits.free_parents(tree)
+    free = limits.free_parents(@tree)
     if free.is_empty() { return seats }
 
-    next = free.filter(at => limits.is_next(at, tree))
+    next = free.filter(at => limits.is_next(at, @tree))
     held_count = limits.held.size
     for member in free {
       seat = seats[member] else continue
-      is_at_home = @puzzle.has_parent(member, seat, (parent, role) => seats[parent] == role)
-      if is_at_home and limits.is_next(member, tree) {
-        limits.held[member] = guess.won[member].seat
-      }
+      is_at_home = board.puzzle.has_parent(member, seat, (parent, role) => seats[parent] == role)
+      if is_at_home and limits.is_next(member, @tree) { limits.held[member] = seats[member] }
     }
 
     // Those that are astray come last, to take the places that the other families leave over.
     if limits.held.size == held_count {
-      for member in next { limits.held[member] = guess.won[member].seat }
+      for member in next { limits.held[member] = seats[member] }
     }
 
     @matchings_left -= 1
-    guess = @guess(tree, limits, near) else panic("they're held where they sat")
+    rebated =
+      board.match_with_rebates(@tree, limits, near) else panic("they're held where they sat")
   }
 }
 
 // Picks a member, and a seat to hold it in or keep it out of. That's a child whose parent gets back
 // a stake that it never paid, or else the parent whose children were most misjudged.
-fn Search.find_flaw(
+fn Board.find_misjudged(
   self,
-  guess: Guess,
+  rebated: RebatedMatch,
   seats: [Size?],
   tree: Lineage,
   limits: Limits,
@@ -130,25 +133,28 @@ fn Search.find_flaw(
   free = limits.free_parents(tree)
   for parent in free {
     brood = tree.children[parent]
-    if guess.won[parent].rebate <= brood.sum(child => guess.won[child].stake else 0) { continue }
-    if brood.first_where(one => guess.won[one].stake is none and not limits.held.has(one))
+    if rebated.won[parent].rebate <= brood.sum(child => rebated.won[child].stake else 0) {
+      continue
+    }
+
+    if brood.first_where(one => rebated.won[one].stake is none and not limits.held.has(one))
         is some(child) {
-      return (child, guess.won[child].seat)
+      return (child, rebated.won[child].seat)
     }
   }
 
   parent = try free.max_by(at => {
-    error = tree.children[at].sum(child => @paid(child, seats) - guess.won[child].price)
-    (error + guess.won[at].rebate).abs()
+    error = tree.children[at].sum(child => @paid(child, seats) - rebated.won[child].price)
+    (error + rebated.won[at].rebate).abs()
   })
 
   (parent, seats[parent])
 }
 
 // Returns none if no seating keeps to the limits. Of matchings that cost the same, it takes the one
-// that moves the fewest from the seating `near`, so that each move points to a flaw in the guess.
+// that moves the fewest from the seating `near`, so that each move points to a misjudged member.
 // If that's empty, it takes the one with the fewest parents out of place.
-fn Search.guess(self, tree: Lineage, limits: Limits, near: [Size?]) -> Guess? {
+fn Board.match_with_rebates(self, tree: Lineage, limits: Limits, near: [Size?]) -> RebatedMatch? {
   terms = @terms(tree, limits)
   scale = terms.size + 1  // More than all the tie-breaks together.
   least = terms.map(own => own.map(term => term.price - term.rebate).min() else 0)
@@ -161,7 +167,7 @@ fn Search.guess(self, tree: Lineage, limits: Limits, near: [Size?]) -> Guess? {
 
       cost = (term.price - term.rebate - least[member]) * scale + Int(is_unlikely)
 
-      // An estimate may always be too low, so a bid that doesn't fit is lowered.
+      // A lower bound may always be too low, so a bid that doesn't fit is lowered.
       matching.Bid { slot: term.seat, cost: u32.of(cost) else u32.max_value() }
     })
   })
@@ -172,11 +178,11 @@ fn Search.guess(self, tree: Lineage, limits: Limits, near: [Size?]) -> Guess? {
     terms[member].first_where(one => one.seat == won[member].slot) else panic("it bid for its seat")
   })
 
-  Guess { won: chosen, cost }
+  RebatedMatch { won: chosen, cost }
 }
 
 // What each member would pay in each seat that's open to it, and get back.
-fn Search.terms(self, tree: Lineage, limits: Limits) -> List<List<Term>> {
+fn Board.terms(self, tree: Lineage, limits: Limits) -> List<List<Term>> {
   open = @open_choices(limits)
   open_roles = @open_roles(open)
   var terms = List.filled(open.size, List<Term>()), stakes = List.filled(open.size, List<Stake>())
@@ -220,7 +226,7 @@ fn Search.terms(self, tree: Lineage, limits: Limits) -> List<List<Term>> {
 
 // For each role, the most that these children could get back with their parent in it. Each child
 // has one place, and each of their roles only so many.
-fn Search.rebates(self, children: [Size], stakes: [List<Stake>]) -> Map<Size, Int> {
+fn Board.rebates(self, children: [Size], stakes: [List<Stake>]) -> Map<Size, Int> {
   var by_child = Map<Size, Int>()
   for child in children {
     var largest = Map<Size, Int>()
@@ -243,6 +249,6 @@ fn Search.rebates(self, children: [Size], stakes: [List<Stake>]) -> Map<Size, In
   by_place
 }
 
-fn Search.parent_role(self, stake: Stake) -> Size {
+fn Board.parent_role(self, stake: Stake) -> Size {
   @puzzle.posts[stake.role].parent else panic("a stake is in a role that asks for a parent")
 }

@@ -146,7 +146,7 @@ test "of too many parents, those with the most children are seated" {
   expect score(given, found.seats) == (685, 435) and found.is_best
 }
 
-// Each pool has an odd number of places, and each brood is even, which no estimate can see.
+// Each pool has an odd number of places, and each brood is even, which no matching can see.
 test "the search says when it has given up on a smaller mismatch" {
   var given = Puzzle { posts: [], members: [] }
   add_pools(edit given, [(7, 127), (7, 127), (7, 167)], List.filled_by(21, at => 2 * at))
