@@ -59,7 +59,7 @@ pub spec fn is_in_order(roles: [Role], seen: Snapshot, seats: [Size?], at: Int) 
 }
 
 spec fn breaks_a_ban(process: Process, seat: Size?, roles: [Role], seen: Snapshot) -> Bool {
-  any ban: BanId { bans.is_broken_by(ban, process, seat, roles, seen) }
+  any ban: BanId { bans.is_broken_by(ban, process, seat, roles, seen.targets) }
 }
 
 spec fn is_under(process: Process, parent_role: Size?, seats: [Size?]) -> Bool {
@@ -202,7 +202,7 @@ fn breaches(
   claim result.is_empty() == not breaks_a_ban(process, seat, roles, seen)
   claim has_breaches(result, process, seat, roles, seen)
 
-  bans.broken_by(process, seat, ban_ids, roles, seen).map(ban => Flaw.breaking(ban))
+  bans.broken_by(process, seat, ban_ids, roles, seen.targets).map(ban => Flaw.breaking(ban))
 }
 
 // What couldn't be checked, for any of the roles that the process answers to.
@@ -276,7 +276,7 @@ fn intruders(ban: BanId, roles: [Role], seen: Snapshot, seats: [Size?]) -> List<
     }
 
     if seats[at] is none
-        and bans.uses_file(process, bans.ban_at(ban, roles), seen)
+        and bans.uses_file(process, bans.ban_at(ban, roles), seen.targets)
         and not roles.any(role => fit.answers_to(process, role)) {
       found.push(at)
     }
@@ -307,7 +307,7 @@ spec fn is_intruder(ban: BanId, roles: [Role], seen: Snapshot, seats: [Size?], a
   process = seen.processes.get(at) else return false
   seats.get(at) is some(none)
     and (every role in roles { not fit.is_candidate(process, role) })
-    and bans.is_broken_by(ban, process, none, roles, seen)
+    and bans.is_broken_by(ban, process, none, roles, seen.targets)
 }
 
 spec fn is_extra(roles: [Role], seen: Snapshot, seats: [Size?], at: Int) -> Bool {
@@ -336,7 +336,7 @@ spec fn has_breaches(
   seen: Snapshot,
 ) -> Bool {
   every ban: BanId {
-    flaws.has(:breaking(ban)) == bans.is_broken_by(ban, process, seat, roles, seen)
+    flaws.has(:breaking(ban)) == bans.is_broken_by(ban, process, seat, roles, seen.targets)
   }
 }
 
@@ -428,6 +428,6 @@ pub spec fn vacancy_count(found: [Finding], role: Int) -> Int {
 pub proof fn keeps_ban(roles: [Role], seen: Snapshot, seats: [Size?], ban: BanId, at: Int) {
   require satisfies(roles, seen, seats), 0 <= at < seats.size
 
-  claim not bans.is_broken_by(ban, seen.processes[at], seats[at], roles, seen)
+  claim not bans.is_broken_by(ban, seen.processes[at], seats[at], roles, seen.targets)
   claim not bans.may_be_broken(ban, roles, seen, seats)
 }

@@ -1,7 +1,7 @@
 // Which bans a process breaks, and which can't be checked. That depends on its own seat, and on no
 // other process's.
 import ./roster { Ban, BanId, Role }
-import ./snapshot { Process, Snapshot }
+import ./snapshot { Process, Snapshot, Targets }
 
 // Every ban, in order of role and then of path.
 pub fn listed(roles: [Role]) -> List<BanId> {
@@ -32,10 +32,10 @@ pub fn covers(id: BanId, seat: Size?, roles: [Role]) -> Bool {
 }
 
 // Whether the process has the file open in a way that the ban forbids to those that it covers.
-pub fn uses_file(process: Process, ban: Ban, seen: Snapshot) -> Bool {
-  claim result == is_seen_using(process, ban, seen)
+pub fn uses_file(process: Process, ban: Ban, targets: Targets) -> Bool {
+  claim result == is_seen_using(process, ban, targets)
 
-  :found(file) = seen.target(ban.path) else return false
+  :found(file) = snapshot.target_of(ban.path, targets) else return false
   can_hold_files(process)
     and (process.written_files.has(file)
       or (not ban.allows_reading and process.open_files.has(file)))
@@ -47,15 +47,15 @@ pub fn broken_by(
   seat: Size?,
   ids: [BanId],
   roles: [Role],
-  seen: Snapshot,
+  targets: Targets,
 ) -> List<BanId> {
   claim if are_all(ids, roles) {
     every id: BanId {
-      result.has(id) == is_broken_by(id, process, seat, roles, seen)
+      result.has(id) == is_broken_by(id, process, seat, roles, targets)
     }
   }
 
-  ids.filter(id => uses_file(process, ban_at(id, roles), seen) and covers(id, seat, roles))
+  ids.filter(id => uses_file(process, ban_at(id, roles), targets) and covers(id, seat, roles))
 }
 
 pub fn hides_files(process: Process) -> Bool {
@@ -101,11 +101,11 @@ pub spec fn is_broken_by(
   process: Process,
   seat: Size?,
   roles: [Role],
-  seen: Snapshot,
+  targets: Targets,
 ) -> Bool {
   exists(id, roles)
     and is_covered(id, seat, roles)
-    and is_seen_using(process, roles[id.role].bans[id.at], seen)
+    and is_seen_using(process, roles[id.role].bans[id.at], targets)
 }
 
 // The path may exist, and either it or a process that the ban covers is hidden or couldn't be read.
@@ -130,8 +130,8 @@ spec fn is_covered(id: BanId, seat: Size?, roles: [Role]) -> Bool {
   seat != id.role and every sharer in owner.shares_with { seat != sharer }
 }
 
-spec fn is_seen_using(process: Process, ban: Ban, seen: Snapshot) -> Bool {
-  some(:found(file)) = seen.targets.get(ban.path) else return false
+spec fn is_seen_using(process: Process, ban: Ban, targets: Targets) -> Bool {
+  some(:found(file)) = targets.get(ban.path) else return false
   is_writing = process.written_files.has(file)
   is_open = is_writing or process.open_files.has(file)
   has_files(process) and if ban.allows_reading { is_writing } else { is_open }

@@ -194,16 +194,15 @@ fn Census.read_newcomers_again(edit self) {
 fn Census.lost_intruders(self) -> List<Process> {
   roles = @reader.roles
   ids = bans.listed(roles)
-  paths = Snapshot { processes: [], targets: @reader.targets }
   var broken = Set<BanId>(), lost = List<Process>()
   for _, entry in @known {
     if not entry.is_claimed {
-      broken.extend(bans.broken_by(entry.process, none, ids, roles, paths))
+      broken.extend(bans.broken_by(entry.process, none, ids, roles, @reader.targets))
     }
   }
 
   for _, process in reverse @ended_strangers {
-    breaches = bans.broken_by(process, none, ids, roles, paths)
+    breaches = bans.broken_by(process, none, ids, roles, @reader.targets)
     if breaches.all(ban => broken.has(ban)) { continue }
     broken.extend(breaches)
     lost.push(process)

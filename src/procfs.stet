@@ -5,7 +5,7 @@ import io
 import system
 import ./fit
 import ./roster { Role }
-import ./snapshot { FileId, Identity, Process, State, Target }
+import ./snapshot { FileId, Identity, Process, State, Target, Targets }
 
 pub data NotMounted {}
 
@@ -28,11 +28,7 @@ const kernel_thread_flag = 0x20_0000
 
 // Reads no more than the roster asks about. That's quicker, and unless a file is banned, it keeps
 // an unrelated process that's stuck on a dead disk from holding up the checker.
-pub type Reader {
-  pub readonly roles: [Role],
-  pub readonly targets: Map<Text, Target>,
-  banned: Set<FileId>,
-}
+pub type Reader { pub readonly roles: [Role], pub readonly targets: Targets, banned: Set<FileId> }
 
 // A process without its folder and its files, which take far longer to read.
 pub type Outline { pub readonly process: Process, thread: Path, has_first_thread: Bool }
@@ -57,10 +53,10 @@ pub fn has_gone(pid: Int) -> Bool {
   not (io.exists("/proc/{pid}") catch _ { true })
 }
 
-fn look_up_paths(roles: [Role]) -> Map<Text, Target> {
+fn look_up_paths(roles: [Role]) -> Targets {
   claim never uses files except [file_details.metadata]
 
-  var targets = Map<Text, Target>()
+  var targets = Targets()
   for role in roles {
     if role.folder is some(path) { targets[path] = look_up(system.any_path(path)) }
 
@@ -71,7 +67,7 @@ fn look_up_paths(roles: [Role]) -> Map<Text, Target> {
   targets
 }
 
-fn banned_files(roles: [Role], targets: Map<Text, Target>) -> Set<FileId> {
+fn banned_files(roles: [Role], targets: Targets) -> Set<FileId> {
   var files = Set<FileId>()
   for role in roles {
     for ban in role.bans {

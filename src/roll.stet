@@ -93,7 +93,7 @@ fn choices_of(
   ban_ids: [BanId],
   ban_counts: [Int],
 ) -> List<Choice> {
-  broken_as_extra = bans.broken_by(process, none, ban_ids, roles, seen)
+  broken_as_extra = bans.broken_by(process, none, ban_ids, roles, seen.targets)
   var choices = List<Choice>()
   for position, role in roles {
     if not fit.answers_to(process, role) { continue }

@@ -32,17 +32,21 @@ pub data Process {
 // What a path in the roster leads to.
 pub type Target = found(FileId) | missing | unreadable
 
+pub type Targets = Map<Text, Target>
+
 pub data Snapshot {
   processes: List<Process>,  // as `family_tree` returns them
-  targets: Map<Text, Target>,
+  targets: Targets,
   // Processes that exist, but might be running anything.
   unreadable_pids: List<Int> = [],
   // True if /proc leaves out other users' processes, as it does under hidepid=invisible.
   is_partial: Bool = false,
 }
 
-pub fn Snapshot.target(self, path: Str) -> Target {
-  @targets.get(path) else panic("every path in the roster is looked up")
+pub fn Snapshot.target(self, path: Str) -> Target { target_of(path, @targets) }
+
+pub fn target_of(path: Str, targets: Targets) -> Target {
+  targets.get(path) else panic("every path in the roster is looked up")
 }
 
 // Puts the oldest process first, whatever order they were listed in, and links each to its parent.
