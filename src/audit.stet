@@ -14,14 +14,14 @@ pub type Finding =
   | ban_in_doubt(BanId)
   | unreadable(pid: Int)
   | hidden_processes
-  | unsettled  // some process is fleeting
+  | fleeting_processes
 
 // Whether this only says that something couldn't be checked, and not that it's wrong.
 pub fn Finding.is_doubt(self) -> Bool {
   match self {
     :vacancy(_) | :extra(_, _) | :intruder(_, _) => false
     :unfilled(_, _, flaws) => flaws.all(flaw => flaw.is_doubt())
-    :ban_in_doubt(_) | :unreadable(_) | :hidden_processes | :unsettled => true
+    :ban_in_doubt(_) | :unreadable(_) | :hidden_processes | :fleeting_processes => true
   }
 }
 
@@ -30,13 +30,13 @@ pub spec fn satisfies(roles: [Role], seen: Snapshot, seats: [Size?]) -> Bool {
   seats.size == seen.processes.size
     and seen.unreadable_pids.is_empty()
     and not seen.is_partial
-    and not is_unsettled(seen)
+    and not has_fleeting(seen)
     and (every role in 0..roles.size { seats.count(seat => seat == role) == roles[role].count })
     and (every at in 0..seats.size { is_in_order(roles, seen, seats, at) })
     and are_bans_clear(roles, seen, seats)
 }
 
-spec fn is_unsettled(seen: Snapshot) -> Bool {
+spec fn has_fleeting(seen: Snapshot) -> Bool {
   any process in seen.processes { process.is_fleeting }
 }
 
@@ -96,20 +96,20 @@ pub fn findings(roles: [Role], seen: Snapshot, seats: [Size?]) -> List<Finding> 
 // What the look couldn't read or count at all.
 fn blind_spots(seen: Snapshot) -> List<Finding> {
   claim result.is_empty()
-    == (seen.unreadable_pids.is_empty() and not seen.is_partial and not is_unsettled(seen))
+    == (seen.unreadable_pids.is_empty() and not seen.is_partial and not has_fleeting(seen))
   claim every finding in result {
     (finding is :unreadable(pid) and seen.unreadable_pids.has(pid))
       or (finding is :hidden_processes and seen.is_partial)
-      or (finding is :unsettled and is_unsettled(seen))
+      or (finding is :fleeting_processes and has_fleeting(seen))
   }
 
   claim every pid in seen.unreadable_pids { result.has(:unreadable(pid)) }
   claim if seen.is_partial { result.has(:hidden_processes) }
-  claim if is_unsettled(seen) { result.has(:unsettled) }
+  claim if has_fleeting(seen) { result.has(:fleeting_processes) }
 
   var found = seen.unreadable_pids.map(pid => Finding.unreadable(pid))
   if seen.is_partial { found.push(:hidden_processes) }
-  if seen.processes.any(process => process.is_fleeting) { found.push(:unsettled) }
+  if seen.processes.any(process => process.is_fleeting) { found.push(:fleeting_processes) }
   found
 }
 
@@ -377,7 +377,7 @@ spec fn describes(
       and flaws.any(flaw => flaw.is_doubt()) == fit.is_unread(process, roles[role], seen)
       and has_breaches(flaws, process, role, roles, seen)
     :vacancy(_) | :intruder(_, _) | :ban_in_doubt(_) | :unreadable(_) => false
-    :hidden_processes | :unsettled => false
+    :hidden_processes | :fleeting_processes => false
   }
 }
 
@@ -389,7 +389,7 @@ pub spec fn is_true(finding: Finding, roles: [Role], seen: Snapshot, seats: [Siz
     :ban_in_doubt(ban) => bans.may_be_broken(ban, roles, seen, seats)
     :unreadable(pid) => seen.unreadable_pids.has(pid)
     :hidden_processes => seen.is_partial
-    :unsettled => is_unsettled(seen)
+    :fleeting_processes => has_fleeting(seen)
   }
 }
 
@@ -406,7 +406,7 @@ pub spec fn is_complete(found: [Finding], roles: [Role], seen: Snapshot, seats: 
     and has_ban_findings(found, roles, seen, seats)
     and (every pid in seen.unreadable_pids { found.has(:unreadable(pid)) })
     and (not seen.is_partial or found.has(:hidden_processes))
-    and (not is_unsettled(seen) or found.has(:unsettled))
+    and (not has_fleeting(seen) or found.has(:fleeting_processes))
 }
 
 spec fn has_ban_findings(found: [Finding], roles: [Role], seen: Snapshot, seats: [Size?]) -> Bool {

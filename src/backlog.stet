@@ -132,7 +132,7 @@ fn rough(gist: Gist) -> Gist {
     :unfit(role, faults, parent) => :unfit(role, faults, parent.map(name => without_counts(name)))
     :intruder(ban, name, is_writing) => :intruder(ban, without_counts(name), is_writing)
     :extra(_, _, _) | :doubts(_, _) | :ban_in_doubt(_) => gist
-    :unreadable | :hidden_processes | :unsettled(_) => gist
+    :unreadable | :hidden_processes | :fleeting_processes(_) => gist
   }
 }
 

@@ -4,6 +4,13 @@
 // It reads everyone, and lists /proc again until nobody has come or gone. Then it checks on
 // everyone once more. Whoever is the same before and after that last listing was there at the time
 // of it.
+//
+// Here a member is any process that answers to a role. The census has three words for the rest:
+// - A *fleeting* member may or may not have been there at the last listing. The snapshot marks it.
+// - An *unidentified* process was listed, but ended before it could be told whether it was a
+//   member.
+// - A *brief* member came and went within a few listings. It shows that an unidentified process
+//   could have been a member, and then stands in for one, as fleeting.
 import ./bans
 import ./fit
 import ./procfs { Reader }
@@ -14,13 +21,13 @@ import ./snapshot { Process, Snapshot }
 const max_listings = 40  // in each try
 const max_tries = 10
 
-// A process that's in no more listings than this could easily have been missed.
+// A member that's in no more listings than this is brief.
 const brief_listings = 3
 
 type Entry {
   process: Process,
-  is_claimed: Bool,  // it answers to a role
-  arrival: Int,      // how many listings came before its first
+  is_member: Bool,
+  arrival: Int,  // how many listings came before its first
 }
 
 type Census {
@@ -31,20 +38,23 @@ type Census {
   unreadable: Set<Int> = Set(),
   ended_strangers: List<Process> = [],
   brief_members: List<Process> = [],
-  // How many of the latest listing have ended unidentified, or might have become a member first.
-  missed_count: Int = 0,
 }
+
+// What came of reading one process.
+data Reading { fate: Fate, was_zombie: Bool = false }
+
+type Fate = present(Process) | gone(outline: Process?) | unreadable
 
 pub fn take_snapshot(roles: [Role]) -> Snapshot {
   listing = procfs.list_pids()
   is_partial = not listing.has(1)  // There's always a pid 1, so it's only left out when others are.
   reader = Reader.new(roles)
   var census = Census { reader, listing }
-  for pid in listing { census.admit(pid, arrival: 0) }
+  for pid in listing { census.admit(pid, read_process(reader, pid), arrival: 0) }
 
   var fleeting = List<Process>()
   for _ in 0..max_tries {
-    fleeting = census.settle()
+    fleeting = census.try_to_count()
     if fleeting.is_empty() { break }
   }
 
@@ -63,38 +73,57 @@ pub fn take_snapshot(roles: [Role]) -> Snapshot {
   }
 }
 
-// One try. Returns those that answer to a role, and may or may not have been there at its last
-// listing.
-fn Census.settle(edit self) -> List<Process> {
-  for _ in 0..max_listings {
-    if not @catch_up() { break }
-  }
+// Returns the fleeting members, which are none if this try has succeeded.
+fn Census.try_to_count(edit self) -> List<Process> {
+  var unidentified_count = @catch_up(), fleeting = List<Process>()
 
   // Only a member's end spoils a try, and newcomers are the likeliest to end, so those go first.
-  order = @known.map((pid, entry) => (entry.arrival == 0, not entry.is_claimed, pid))
-  var changed = List<Process>()
+  order = @known.map((pid, entry) => (entry.arrival == 0, not entry.is_member, pid))
   for (_, _, pid) in order.sorted() {
-    missed_before = @missed_count
-    changed.push(@check_on(pid) else continue)
-    @missed_count = missed_before  // This one is known.
+    if @is_unchanged(pid) { continue }
+    before = @known[pid]
+    reading = read_process(@reader, pid)
+    @update(pid, reading)
+    match member_among(before, @known.get(pid)) {
+      some(member) => fleeting.push(member)
+      none => unidentified_count += reading.unidentified_count()
+    }
   }
 
-  // Nothing says what the missed were. They're unrelated, unless members are seen to be as brief.
-  brief = @brief_members.filter(one => changed.all(other => other.id != one.id))
-  changed + brief.last_items(@missed_count)
+  brief = @brief_members.filter(one => fleeting.all(other => other.id != one.id))
+  fleeting + brief.last_items(unidentified_count)
 }
 
-// Lists /proc again, and returns whether anyone has come or gone.
-fn Census.catch_up(edit self) -> Bool {
-  @missed_count = 0
+// The process as it was when it last answered to a role, if it ever did.
+fn member_among(before: Entry, after: read Entry?) -> Process? {
+  if after is some(entry) and entry.is_member { return entry.process }
+  if before.is_member { before.process } else { none }
+}
+
+// Lists /proc until nobody has come or gone. Returns how many in the last listing are unidentified.
+fn Census.catch_up(edit self) -> Int {
+  var unidentified_count = 0
+  for _ in 0..max_listings {
+    listing = procfs.list_pids()
+    if listing == @listing { return 0 }
+    unidentified_count = @move_to(listing).sum(reading => reading.unidentified_count())
+  }
+
+  unidentified_count
+}
+
+// Brings the census up to date with a new listing, and returns the readings that this took.
+fn Census.move_to(edit self, take listing: List<Int>) -> List<Reading> {
   earlier = Set.of(@listing)
-  listing = procfs.list_pids()
-  if listing == @listing { return false }
+  var readings = List<Reading>()
 
   // Oldest first, so that if an intruder ends before its turn, its replacement has the file by
   // then.
   for pid in listing {
-    if not earlier.has(pid) { @admit(pid, @listing_count) }
+    if earlier.has(pid) { continue }
+    reading = read_process(@reader, pid)
+    @admit(pid, reading, @listing_count)
+    readings.push(reading)
   }
 
   for pid in earlier.difference(Set.of(listing)) {
@@ -104,65 +133,65 @@ fn Census.catch_up(edit self) -> Bool {
 
   // A newcomer is often a copy of its parent at first, and only then becomes a member.
   for pid in listing {
-    if @known.get(pid) is some(entry) and entry.arrival > 0 and not entry.is_claimed {
-      _ = @check_on(pid)
-    }
+    is_new_stranger = @known.get(pid) is some(entry) and entry.arrival > 0 and not entry.is_member
+    if not is_new_stranger or @is_unchanged(pid) { continue }
+    reading = read_process(@reader, pid)
+    @update(pid, reading)
+    readings.push(reading)
   }
 
   @listing = listing
   @listing_count += 1
-  true
+  readings
 }
 
-fn Census.admit(edit self, pid: Int, arrival: Int) {
-  outline = @reader.read_outline(pid) catch _ {
-    if procfs.has_gone(pid) { @missed_count += 1 } else { @unreadable.add(pid) }
-    return
+fn read_process(reader: Reader, pid: Int) -> Reading {
+  outline = reader.read_outline(pid) catch _ { return Reading { fate: unread_fate(pid, none) } }
+  was_zombie = outline.process.state is :zombie
+  process = reader.read_details(outline) catch _ {
+    return Reading { fate: unread_fate(pid, outline.process), was_zombie }
   }
 
-  if outline.process.state is :zombie { @missed_count += 1 }
-  process = @reader.read_details(outline) catch _ {
-    if procfs.has_gone(pid) {
-      @missed_count += 1
-      @note_end(outline.process, arrival)
-    } else {
-      @unreadable.add(pid)
-    }
+  Reading { fate: :present(process), was_zombie }
+}
 
-    return
+fn unread_fate(pid: Int, take outline: Process?) -> Fate {
+  if procfs.has_gone(pid) { :gone(outline) } else { :unreadable }
+}
+
+// One that has ended might have become a member first. A zombie that's reaped while it's being read
+// counts twice, which can only add to the doubt.
+fn Reading.unidentified_count(self) -> Int { Int(@was_zombie) + Int(@fate is :gone(_)) }
+
+fn Census.admit(edit self, pid: Int, take reading: Reading, arrival: Int) {
+  match take reading.fate {
+    :present(process) => @known[pid] = Entry { is_member: @is_member(process), process, arrival }
+    :gone(outline) => if outline is some(process) { @note_end(process, arrival) }
+    :unreadable => @unreadable.add(pid)
   }
+}
 
-  @known[pid] = Entry { is_claimed: @is_claimed(process), process, arrival }
+// Replaces what's known of a process that has changed.
+fn Census.update(edit self, pid: Int, reading: Reading) {
+  before = @known.swap_remove(pid) else panic("only a known process is updated")
+  @admit(pid, reading, before.arrival)
+  is_alive = reading.fate is :present(process) and process.state is not :zombie
+  if not is_alive { @note_end(before.process, before.arrival) }
 }
 
 // A zombie that's left over still tells what it was, unless that takes its arguments.
 fn Census.note_end(edit self, process: Process, arrival: Int) {
   // It may have been read before it opened its files, or after it closed them.
   alive = Process { ..process, state: :running, has_unread_files: true }
-  if not @is_claimed(alive) {
+  if not @is_member(alive) {
     @ended_strangers.push(process)
   } else if arrival > 0 and @listing_count - arrival <= brief_listings {
     @brief_members.push_unique(alive)
   }
 }
 
-fn Census.is_claimed(self, process: Process) -> Bool {
+fn Census.is_member(self, process: Process) -> Bool {
   @reader.roles.any(role => fit.answers_to(process, role))
-}
-
-// Reads the process again if it has changed. Then returns it, if it answers to a role or did.
-fn Census.check_on(edit self, pid: Int) -> Process? {
-  if @is_unchanged(pid) { return none }
-
-  before = @known.swap_remove(pid) else panic("only a known process is checked on")
-  @admit(pid, before.arrival)
-  if @known.get(pid) is some(entry) and entry.process.state is not :zombie {
-    if entry.is_claimed { return entry.process }
-  } else {
-    @note_end(before.process, before.arrival)
-  }
-
-  if before.is_claimed { before.process } else { none }
 }
 
 fn Census.is_unchanged(self, pid: Int) -> Bool {
@@ -183,7 +212,7 @@ fn are_alike(before: Process, after: Process, roles: [Role]) -> Bool {
 // A member that was read as soon as it appeared hadn't had time to open its files.
 fn Census.read_newcomers_again(edit self) {
   for pid, edit entry in @known {
-    if entry.arrival == 0 or not entry.is_claimed { continue }
+    if entry.arrival == 0 or not entry.is_member { continue }
     process = @reader.read_details(@reader.read_outline(pid)) catch _ { continue }
     if are_alike(entry.process, process, @reader.roles) { entry.process = process }
   }
@@ -196,7 +225,7 @@ fn Census.lost_intruders(self) -> List<Process> {
   ids = bans.listed(roles)
   var broken = Set<BanId>(), lost = List<Process>()
   for _, entry in @known {
-    if not entry.is_claimed {
+    if not entry.is_member {
       broken.extend(bans.broken_by(entry.process, none, ids, roles, @reader.targets))
     }
   }

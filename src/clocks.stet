@@ -422,7 +422,7 @@ fn label_of(finding: Finding, concern: Concern, seen: Snapshot) -> Label {
   process: Identity? = match finding {
     :unfilled(_, at, _) | :extra(at, _) | :intruder(_, at) => seen.processes[at].id
     :unreadable(pid) => Identity { started: 0, pid }
-    :vacancy(_) | :ban_in_doubt(_) | :hidden_processes | :unsettled => none
+    :vacancy(_) | :ban_in_doubt(_) | :hidden_processes | :fleeting_processes => none
   }
 
   Label { concern, process }
@@ -444,7 +444,7 @@ pub spec fn label_for(finding: Finding, concern: Concern, seen: Snapshot) -> Lab
   process: Identity? = match finding {
     :unfilled(_, at, _) | :extra(at, _) | :intruder(_, at) => seen.processes.get(at)?.id
     :unreadable(pid) => Identity { started: 0, pid }
-    :vacancy(_) | :ban_in_doubt(_) | :hidden_processes | :unsettled => none
+    :vacancy(_) | :ban_in_doubt(_) | :hidden_processes | :fleeting_processes => none
   }
 
   Label { concern, process }

@@ -270,7 +270,7 @@ fn entry_for(finding: Finding, seen: Snapshot) -> Entry {
     }
     :ban_in_doubt(ban) => Entry { matter: "unsure of {ban}" }
     :unreadable(pid) => Entry { matter: "unsure of /proc", pid }
-    :hidden_processes | :unsettled => Entry { matter: "unsure of /proc" }
+    :hidden_processes | :fleeting_processes => Entry { matter: "unsure of /proc" }
   }
 }
 

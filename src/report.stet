@@ -37,7 +37,7 @@ pub type Gist =
   | ban_in_doubt(BanId)
   | unreadable
   | hidden_processes
-  | unsettled(programs: List<Text>)
+  | fleeting_processes(programs: List<Text>)
 
 // Leaves out the lines that aren't of trouble.
 pub fn by_gist(lines: [Line]) -> Map<Gist, List<Line>> {
@@ -154,7 +154,7 @@ pub fn troubles(roles: [Role], seen: Snapshot, findings: [Finding]) -> List<Line
       :ban_in_doubt(ban) => details.push(ban_doubt_line(roles, ban))
       :unreadable(pid) => unreadable_pids.push(pid)
       :hidden_processes => details.push(hidden_line())
-      :unsettled => details.push(unsettled_line(roles, seen))
+      :fleeting_processes => details.push(fleeting_line(roles, seen))
     }
   }
 
@@ -208,7 +208,7 @@ fn hidden_line() -> Line {
 }
 
 // It has no pids, so that it stays the same as processes come and go.
-fn unsettled_line(roles: [Role], seen: Snapshot) -> Line {
+fn fleeting_line(roles: [Role], seen: Snapshot) -> Line {
   claim result.word is :unverified and result.detail.starts_with("processes change")
 
   fleeting = seen.processes.filter(process => process.is_fleeting)
@@ -220,7 +220,7 @@ fn unsettled_line(roles: [Role], seen: Snapshot) -> Line {
   Line {
     word: :unverified,
     detail: "processes change too quickly to be counted: {programs.join(", ")}",
-    trouble: Trouble { topic: :visibility, gist: :unsettled(programs) },
+    trouble: Trouble { topic: :visibility, gist: :fleeting_processes(programs) },
   }
 }
 
@@ -449,7 +449,8 @@ spec fn calls_for(finding: Finding, word: Word) -> Bool {
     :extra(_, flaws) =>
       word is :extra or (word is :unverified and flaws.any(flaw => flaw.is_doubt()))
     :intruder(_, _) => word is :intruder
-    :ban_in_doubt(_) | :unreadable(_) | :hidden_processes | :unsettled => word is :unverified
+    :ban_in_doubt(_) | :unreadable(_) | :hidden_processes | :fleeting_processes =>
+      word is :unverified
   }
 }
 
@@ -470,7 +471,7 @@ spec fn is_about(
     :ban_in_doubt(ban) => doubts_ban(line, ban, roles)
     :unreadable(pid) => mentions(line, pid)
     :hidden_processes => line.detail.starts_with("/proc hides")
-    :unsettled => line.detail.starts_with("processes change")
+    :fleeting_processes => line.detail.starts_with("processes change")
   }
 }
 

@@ -20,7 +20,7 @@ pub fn concern_of(finding: Finding, roles: [Role], seen: Snapshot) -> Concern {
     :vacancy(role) | :unfilled(role, _, _) => :places(role)
     :extra(at, _) => surplus_of(seen.processes[at], roles)
     :intruder(ban, _) | :ban_in_doubt(ban) => :ban(ban)
-    :unreadable(_) | :hidden_processes | :unsettled => :visibility
+    :unreadable(_) | :hidden_processes | :fleeting_processes => :visibility
   }
 
   Concern { topic, is_doubt: finding.is_doubt() }
@@ -39,7 +39,7 @@ pub spec fn concern_for(finding: Finding, roles: [Role], seen: Snapshot) -> Conc
     :vacancy(role) | :unfilled(role, _, _) => :places(role)
     :extra(at, _) => :surplus(program_of(at, roles, seen))
     :intruder(ban, _) | :ban_in_doubt(ban) => :ban(ban)
-    :unreadable(_) | :hidden_processes | :unsettled => :visibility
+    :unreadable(_) | :hidden_processes | :fleeting_processes => :visibility
   }
 
   Concern { topic, is_doubt: finding.is_doubt() }
