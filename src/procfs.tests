@@ -98,23 +98,6 @@ test "details that are denied are unread, and not wrong" {
   expect flaws_as(reader) == [:unread_folder, :unread_files("/srv/tide")]
 }
 
-test "a process that can't be identified is listed as unreadable" {
-  boot()
-  start(20, "tide")
-  start(21, "tide")
-  Fs.denied = [each("/proc/20/stat", "/proc/20/cmdline")]
-  write("/proc/21/stat", "21 (tide) S 1")
-  seen = take_snapshot([reader])
-  expect seen.processes.size == 1 and seen.unreadable_pids == [20, 21]
-}
-
-test "a process that ends after the listing is left out" {
-  boot()
-  Fs.list.answer_next(:ok(["1", "20"]))
-  seen = take_snapshot([reader])
-  expect seen.processes.size == 1 and seen.unreadable_pids == []
-}
-
 test "a pid that passes to another process while it's read isn't trusted" {
   boot()
   start(20, "tide", folder: "/srv", holds: ["/srv/tide"])
@@ -133,13 +116,6 @@ test "a process whose first thread has ended is read through another" {
   write("/proc/20/task/21/cmdline", "tide\0")
   link("/proc/20/task/21/cwd", "/srv")
   expect flaws_as(Role { ..reader, holds: [] }) == []
-}
-
-test "a /proc that hides processes, or isn't mounted, is noticed" {
-  io.make_folders("/proc")
-  expect take_snapshot([reader]) fails NotMounted {}
-  start(20, "tide")
-  expect take_snapshot([reader]).is_partial
 }
 
 // A snapshot leaves out what the roster doesn't ask about, which mustn't change the answer.
@@ -261,11 +237,4 @@ test "a stranger's files are found though its first thread has ended, even durin
   files = Reader.new(roles)
   stranger = files.read_details(files.read_outline(20))
   expect stranger.state == :running and stranger.written_files.keys() == [log_file()]
-}
-
-test "under a ban, a process that replaces another during the look is read too" {
-  boot()
-  start(21, "tee", writes: ["/srv/log"])
-  Fs.list.answer_next(:ok(["1", "20"]))
-  expect take_snapshot([logger()]).processes.map(process => process.id.pid) == [1, 21]
 }

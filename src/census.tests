@@ -1,13 +1,50 @@
-// These tests change a fake /proc while it's being read.
+// These tests take looks at a fake /proc. procfs.tests has the reading of each process.
 import io
 import random
 import sim
 import system { At, FakeDisk }
 import tasks
 import ./fake_proc { boot, end, start, status_line, write }
+import ./monitor { Monitor }
 import ./roster
 
 with Fs, Disk, FileInfo, FileControl = FakeDisk.new()
+
+const reader = Role { name: "reader", program: "tide", folder: "/srv", holds: ["/srv/tide"] }
+
+test "a process that can't be read at all is listed as unreadable" {
+  boot()
+  start(20, "tide")
+  start(21, "tide")
+  Fs.denied = [each("/proc/20/stat", "/proc/20/cmdline")]
+  write("/proc/21/stat", "21 (tide) S 1")
+  seen = take_snapshot([reader])
+  expect seen.processes.size == 1 and seen.unreadable_pids == [20, 21]
+}
+
+test "a process that ends after the listing is left out" {
+  boot()
+  Fs.list.answer_next(:ok(["1", "20"]))
+  seen = take_snapshot([reader])
+  expect seen.processes.size == 1 and seen.unreadable_pids == []
+}
+
+test "a process that replaces another during the look is read too" {
+  boot()
+  logger = roster.parse("role logger\nprogram log\nwrites-alone /srv/log")[0]
+  start(21, "tee", writes: ["/srv/log"])
+  Fs.list.answer_next(:ok(["1", "20"]))
+  expect take_snapshot([each(reader, logger)]).processes.map(process => process.id.pid) == [1, 21]
+}
+
+test "a /proc that hides processes, or isn't mounted, is noticed" {
+  io.make_folders("/proc")
+  expect take_snapshot([reader]) fails procfs.NotMounted {}
+  start(20, "tide")
+  expect take_snapshot([reader]).is_partial
+}
+
+// The rest change /proc while it's being read.
 
 // Reading a file or listing a folder takes a millisecond, so other tasks get a turn within a look.
 type SlowDisk {}
