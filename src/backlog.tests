@@ -1,7 +1,5 @@
 import random
-import ./roll
-import ./roster
-import ./samples { locked, process, snapshot_of }
+import ./samples { locked, process, report_on, snapshot_of }
 import ./snapshot { Process, Snapshot }
 
 const causeway = """
@@ -24,13 +22,8 @@ fn writers() -> List<Process> { [writer(11), writer(12)] }
 
 fn healthy() -> List<Process> { [logger()] + writers() }
 
-// What a look reports if there's no grace period.
-fn report_on(processes: [Process], unreadable_pids: [Int] = []) -> Report {
-  roles = roster.parse(causeway)
-  seen = Snapshot { ..snapshot_of(processes), unreadable_pids }
-  taken = roll.call(roles, seen)
-  if taken.findings.is_empty() { return report.met(roles, seen, taken.seats) }
-  report.unmet(roles, seen, taken.findings, taken.is_smallest)
+fn look_at(processes: [Process], unreadable_pids: [Int] = []) -> Report {
+  report_on(causeway, Snapshot { ..snapshot_of(processes), unreadable_pids })
 }
 
 // The first report is printed, the last comes after the gap, and the others fall within it. No
@@ -42,7 +35,7 @@ fn missed_among(reports: [Report]) -> List<Line> {
 }
 
 fn missed(looks: [List<Process>]) -> List<Text> {
-  missed_among(looks.map(processes => report_on(processes))).map(line => line.text())
+  missed_among(looks.map(processes => look_at(processes))).map(line => line.text())
 }
 
 test "each trouble that comes and goes within a gap is kept, as it was when it fell due" {
@@ -117,7 +110,7 @@ test "a vacancy that comes back is listed at its largest, with a zombie and with
 
 test "one unreadable process is listed apart from the most that there were" {
   looks: List<List<Int>> = [[], [4], [], [5, 6], [], [7, 8, 9], []]
-  expect missed_among(looks.map(pids => report_on(healthy(), pids))).map(line => line.text()) == [
+  expect missed_among(looks.map(pids => look_at(healthy(), pids))).map(line => line.text()) == [
     "unverified: logger: /log may be open in a process that can't be read",
     "unverified: pid 4 can't be read at all",
     "unverified: pids 7, 8, 9 can't be read at all",
@@ -155,7 +148,7 @@ test "a gap never hides how much was wrong, and nothing is made up" (seed: u32) 
     processes.retain(_ => rng.below(5) > 0)
     if rng.below(4) > 0 { processes.push(newcomer(edit rng, pid)) }
     if rng.below(6) == 0 { processes = healthy() }
-    reports.push(report_on(processes))
+    reports.push(look_at(processes))
   }
 
   told = reports[0].lines + reports[reports.size - 1].lines

@@ -1,6 +1,4 @@
-import ./roll
-import ./report
-import ./samples { locked, process, snapshot_of }
+import ./samples { locked, process, report_on, snapshot_of, trouble_in, trouble_with }
 
 const site = """
   role reader
@@ -15,14 +13,7 @@ fn staff() -> List<Process> {
   [process(10, "tide", holds: ["/tide"]), process(11, "log", writes: ["/log"])]
 }
 
-fn lines_of(text: Str, seen: Snapshot) -> List<Text> {
-  roles = roster.parse(text)
-  report.unmet(roles, seen, roll.call(roles, seen).findings, true).lines.map(line => line.text())
-}
-
-fn lines_for(processes: [Process], text: Str = site) -> List<Text> {
-  lines_of(text, snapshot_of(processes))
-}
+fn lines_for(processes: [Process], text: Str = site) -> List<Text> { trouble_with(text, processes) }
 
 test "a stranger with a banned file is an intruder, even if it's stopped" {
   expect lines_for(
@@ -77,9 +68,9 @@ test "a ban has one doubt, however many processes can't be read" {
 }
 
 test "a process that's hidden or wholly unreadable leaves every ban in doubt" {
-  expect lines_of(site, Snapshot { ..snapshot_of(staff()), is_partial: true })
+  expect trouble_in(report_on(site, Snapshot { ..snapshot_of(staff()), is_partial: true }))
     == [log_doubt, tide_doubt, "unverified: /proc hides other users' processes"]
-  expect lines_of(site, Snapshot { ..snapshot_of(staff()), unreadable_pids: [7] })
+  expect trouble_in(report_on(site, Snapshot { ..snapshot_of(staff()), unreadable_pids: [7] }))
     == [log_doubt, tide_doubt, "unverified: pid 7 can't be read at all"]
 }
 

@@ -1,5 +1,5 @@
 import random
-import ./samples { locked, process, snapshot_of }
+import ./samples { locked, pick, process, snapshot_of }
 
 const writer = Role { name: "writer", program: "sign", folder: "/srv", holds: ["/north", "/log"] }
 
@@ -69,8 +69,6 @@ fn command_line_for(edit rng: random.Rng, program: Str) -> List<Text> {
     else => ["north: reading {own_file}"]
   }
 }
-
-fn pick(edit rng: random.Rng, words: [Str]) -> Text { words[rng.below(words.size)] }
 
 test "however a program is started or titled, it's known by its own name and no other" (seed: u32) {
   var rng = random.new(seed)

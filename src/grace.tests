@@ -1,7 +1,7 @@
 import random
 import ./report
 import ./roll
-import ./samples { locked, process, snapshot_of }
+import ./samples { locked, process, snapshot_of, trouble_in }
 import ./snapshot { Process }
 
 const two_roles = "role reader\nprogram tide\nfolder /srv\nrole writer\nprogram sign\ncount 2"
@@ -23,7 +23,7 @@ fn changes(seconds: Int, running: fn(Int) -> List<Process>, text: Str = two_role
     said = match timers.observe(roles, seen, findings, start + 1s * second) {
       :met => "ok"
       :waiting => continue
-      :due(due) => report.unmet(roles, seen, due, true).lines.map(line => line.text()).join(" + ")
+      :due(due) => trouble_in(report.unmet(roles, seen, due, true)).join(" + ")
     }
 
     if said != last { found.push("{second} {said}") }

@@ -6,6 +6,7 @@ import sim
 import system { FakeDisk, FakeEnv, FakeLog, FakeStdout }
 import tasks
 import ./fake_proc { boot, end, start, write }
+import ./samples
 import ./sites
 
 with Env = FakeEnv.new(),
@@ -779,7 +780,7 @@ fn without_pid(line: Str) -> Text {
 fn trouble_now() -> List<Text> {
   var lookout = Monitor.new(roster.parse(shared_program), 0s, 1s) catch _ { panic("it's a roster") }
   found = (lookout.next_report() catch _ { none }) else panic("the fake /proc can be read")
-  found.lines.filter(line => line.word is not :present).map(line => without_pid(line.text()))
+  samples.trouble_in(found).map(line => without_pid(line))
 }
 
 // Starts and ends processes at random. Returns what's wrong at first, and after each change.

@@ -1,5 +1,5 @@
 import ./roll
-import ./samples { locked, process, snapshot_of }
+import ./samples { locked, process, report_on, snapshot_of, trouble_with }
 
 const causeway = """
   role reader
@@ -19,15 +19,12 @@ fn writers() -> List<Process> {
 }
 
 fn lines_for(processes: [Process], text: Str = causeway) -> List<Text> {
-  roles = roster.parse(text)
-  seen = snapshot_of(processes)
-  troubles(roles, seen, roll.call(roles, seen).findings).map(line => line.text())
+  trouble_with(text, processes)
 }
 
 test "a full roster lists who is present" {
-  roles = roster.parse("{causeway}\nrole retired\nprogram old\ncount 0")
-  seen = snapshot_of([reader()] + writers())
-  expect attendance(roles, seen, roll.call(roles, seen).seats).map(line => line.text())
+  text = "{causeway}\nrole retired\nprogram old\ncount 0"
+  expect report_on(text, snapshot_of([reader()] + writers())).lines.map(line => line.text())
     == ["present: reader: pid 10", "present: writer: pids 11, 12"]
 }
 
@@ -132,10 +129,8 @@ test "a line of trouble knows what it's about, and how many findings it tells of
 
 // Whether the last lines of two looks are alike.
 fn are_alike(first: Snapshot, second: Snapshot, text: Str = causeway) -> Bool {
-  roles = roster.parse(text)
   gists = [first, second].map(seen => {
-    troubles(roles, seen, roll.call(roles, seen).findings).last()?.trouble?.gist
-      else panic("there's trouble")
+    report_on(text, seen).lines.last()?.trouble?.gist else panic("there's trouble")
   })
 
   gists[0] == gists[1]

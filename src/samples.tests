@@ -1,5 +1,9 @@
-// Processes and snapshots for the other tests.
+// Processes, snapshots and reports for the other tests.
+import random
 import ./fit
+import ./report { Report }
+import ./roll
+import ./roster
 import ./snapshot { FileId, Identity, Process, Snapshot, State, Target }
 
 const existing_paths: List<Text> = ["/", "/srv", "/tide", "/north", "/south", "/log"]
@@ -50,3 +54,22 @@ pub fn snapshot_of(processes: [Process]) -> Snapshot {
   targets["/private"] = :unreadable
   Snapshot { processes: snapshot.family_tree(processes), targets }
 }
+
+// What one look at this roster reports, if there's no grace period.
+pub fn report_on(text: Str, seen: Snapshot) -> Report {
+  roles = roster.parse(text)
+  taken = roll.call(roles, seen)
+  if taken.findings.is_empty() { return report.met(roles, seen, taken.seats) }
+  report.unmet(roles, seen, taken.findings, taken.is_smallest)
+}
+
+// A report's lines, apart from those that say who's present.
+pub fn trouble_in(found: Report) -> List<Text> {
+  found.lines.filter(line => line.word is not :present).map(line => line.text())
+}
+
+pub fn trouble_with(text: Str, processes: [Process]) -> List<Text> {
+  trouble_in(report_on(text, snapshot_of(processes)))
+}
+
+pub fn pick(edit rng: random.Rng, words: [Str]) -> Text { words[rng.below(words.size)] }

@@ -1,7 +1,7 @@
 // Random sites, and a model of the roll call that's written from the spec's words. The model knows
 // each worker's whole program name, and calls none of the real code.
 import random
-import ./samples { locked, process }
+import ./samples { locked, pick, process }
 import ./snapshot { Identity, Process, State }
 
 pub data Wish {
@@ -115,8 +115,6 @@ fn is_complete(wishes: [Wish], workers: [Worker], given: [Int?], is_trusting: Bo
 
   true
 }
-
-fn pick(edit rng: random.Rng, words: [Str]) -> Text { words[rng.below(words.size)] }
 
 fn some_files(edit rng: random.Rng) -> List<Text> {
   ["/north", "/south"].filter_map(path => if rng.below(4) == 0 { copy path } else { none })
