@@ -4,7 +4,7 @@ import random
 import sim
 import system { At, FakeDisk }
 import tasks
-import ./fake_proc { boot, end, start, status_line, write }
+import ./fake_proc { boot, end, exec, set_state, start, status_line, wait, write }
 import ./monitor { Monitor }
 import ./roster
 
@@ -63,8 +63,6 @@ SlowDisk is Fs {
   forward begin, write, list_with_stat, stat_path, prefetch, mkdir, mkdir_above, rename, remove
 }
 
-fn wait(pause: Duration) -> Bool { tasks.sleep(pause) == :woke }
-
 // The first report on this roster, while `events` runs.
 fn report_during(text: Str, grace: Duration, events: concurrent fn() fails io.Error) -> Text {
   sim.set_max_delay(0ms)
@@ -78,7 +76,7 @@ fn report_during(text: Str, grace: Duration, events: concurrent fn() fails io.Er
         if not tasks.is_canceled() { panic("the fake /proc wasn't changed: {e}") }
       }
 
-      _ = wait(1h)
+      _ = tasks.sleep(1h)
     },
   )
   (found else panic("there's a report within an hour")).text()
@@ -103,9 +101,9 @@ test "a member and its replacement aren't both counted" {
   start(11, "sign")
   start_strangers(20)
   found = report_during(logger_and_signs, 300ms, () => {
-    _ = wait(40.5ms)
+    wait(40.5ms)
     end(11)
-    _ = wait(20ms)
+    wait(20ms)
     start(200, "sign")
   })
 
@@ -118,9 +116,9 @@ test "a duplicate that keeps being replaced is an extra" {
   start(200, "sign")
   start_strangers(50)
   found = report_during("role sign\nprogram sign", 300ms, () => {
-    _ = wait(500us)
+    wait(500us)
     for pid in 200..300 {
-      if not wait(40ms) { return }
+      wait(40ms)
       start(pid + 1, "sign")
       end(pid)
     }
@@ -133,9 +131,9 @@ test "a pool whose members are replaced at once is never short" {
   boot()
   for pid in 200..220 { start(pid, "work", holds: ["/srv/log"]) }
   found = report_during("role worker\nprogram work\ncount 20\nholds /srv/log", 0s, () => {
-    _ = wait(500us)
+    wait(500us)
     for pid in 219..300 {
-      if not wait(40ms) { return }
+      wait(40ms)
       end(pid)
       start(pid + 1, "work", holds: ["/srv/log"])
     }
@@ -151,13 +149,13 @@ test "an intruder that keeps being replaced is named once, though each opens the
   start(200, "tee", writes: ["/srv/log"])
   start_strangers(20)
   found = report_during("role logger\nprogram log\nwrites-alone /srv/log", 1s, () => {
-    _ = wait(500us)
+    wait(500us)
     for pid in 200..300 {
       start(pid + 1, "tee")
-      if not wait(lag) { return }
+      wait(lag)
       fake_proc.open(pid + 1, 0, "/srv/log", "01")
       end(pid)
-      if not wait(30ms) { return }
+      wait(30ms)
     }
   })
 
@@ -169,10 +167,10 @@ test "a newcomer isn't blamed for having been read before it opened its files" {
   start(10, "log", holds: ["/srv/log"])
   start_strangers(20)
   found = report_during("role logger\nprogram log\nholds /srv/log", 0s, () => {
-    _ = wait(20.5ms)
+    wait(20.5ms)
     end(10)
     start(200, "log")
-    _ = wait(25ms)
+    wait(25ms)
     fake_proc.open(200, 0, "/srv/log", "0")
   })
 
@@ -183,9 +181,9 @@ test "a pool that changes faster than it can be read is unverified, beside any o
   boot()
   for pid in 200..203 { start(pid, "sign") }
   found = report_during("role logger\nprogram log\nrole sign\nprogram sign\ncount 3", 0s, () => {
-    _ = wait(500us)
+    wait(500us)
     for pid in 200..9000 {
-      if not wait(3ms) { return }
+      wait(3ms)
       end(pid)
       start(pid + 3, "sign")
     }
@@ -212,11 +210,6 @@ data Turnover {
 // Gives out each pid once. They wrap around, as Linux's do.
 fn pid_for(turn: Int) -> Int { 1000 + (turn + 990) % 1000 }
 
-fn run_worker(pid: Int) {
-  write("/proc/{pid}/stat", status_line(pid, "work", started: pid))
-  write("/proc/{pid}/cmdline", "work\0")
-}
-
 fn keep_replacing(seed: u32, turnover: Turnover) {
   var rng = random.new(seed), zombie: Int? = none
   var members = List.filled_by(turnover.size, turn => pid_for(turn))
@@ -224,23 +217,23 @@ fn keep_replacing(seed: u32, turnover: Turnover) {
     pause = if turnover.is_hectic { 8ms + 1ms * rng.below(8) } else { 150ms + 1ms * rng.below(150) }
     newcomer = pid_for(turn)
     if turnover.has_launcher { start(newcomer, "sh") }
-    if not wait(pause) { return }
+    wait(pause)
 
     for is_start in [turnover.starts_first, not turnover.starts_first] {
       if is_start {
-        if turnover.has_launcher { run_worker(newcomer) } else { start(newcomer, "work") }
+        if turnover.has_launcher { exec(newcomer, "work") } else { start(newcomer, "work") }
       } else {
         if zombie.take() is some(pid) { end(pid) }
         pid = members.remove(rng.below(members.size))
         if turnover.leaves_zombies {
-          write("/proc/{pid}/stat", status_line(pid, "work", "Z", started: pid))
+          set_state(pid, "Z")
           zombie = pid
         } else {
           end(pid)
         }
       }
 
-      if not wait(1ms * rng.below(3)) { return }
+      wait(1ms * rng.below(3))
     }
 
     members.push(newcomer)
@@ -252,7 +245,7 @@ fn keep_passing_by() {
   for pid in 2000..4000 {
     io.make_folders("/proc/{pid}/fd")
     Fs.files["/proc/{pid}/stat"] = status_line(pid, "cron", started: pid).bytes
-    if not wait(1ms) { return }
+    wait(1ms)
     end(pid)
   }
 }
@@ -283,7 +276,7 @@ test "however a pool's members are replaced, the report says what was so all alo
   for turn in 0..turnover.size { start(pid_for(turn), "work") }
   start_strangers(rng.below(10))
   found = report_during(text, 600ms, () => {
-    _ = wait(500us)
+    wait(500us)
     _ = tasks.all(
       () => keep_replacing(seed, turnover),
       () => if has_passers_by { keep_passing_by() },

@@ -2,6 +2,7 @@
 import file_details
 import io
 import system
+import tasks
 import ./fit
 import ./sites { Site }
 
@@ -42,13 +43,23 @@ pub fn start(
   state: Str = "S",
   writes: [Str] = [],
 ) {
-  name = fit.short_name(command.cut(' ').0).utf8_lossy()
-  write("/proc/{pid}/stat", status_line(pid, name, state, parent, started: pid))
-  write("/proc/{pid}/cmdline", if state == "Z" { "" } else { "{command} ".replace(" ", "\0") })
+  exec(pid, command, parent, state)
   link("/proc/{pid}/cwd", folder)
   io.make_folders("/proc/{pid}/fd")
   for descriptor, path in holds { open(pid, descriptor, path, "0100000") }
   for at, path in writes { open(pid, holds.size + at, path, "0100001") }
+}
+
+// Has a process run another program, with the same folder and files.
+pub fn exec(pid: Int, command: Str, parent: Int = 1, state: Str = "S") {
+  name = fit.short_name(command.cut(' ').0).utf8_lossy()
+  write("/proc/{pid}/stat", status_line(pid, name, state, parent, started: pid))
+  write("/proc/{pid}/cmdline", if state == "Z" { "" } else { "{command} ".replace(" ", "\0") })
+}
+
+pub fn set_state(pid: Int, letter: Str) {
+  (head, some(fields)) = io.read_text("/proc/{pid}/stat").cut_last(')') else panic("it has a name")
+  write("/proc/{pid}/stat", "{head}) {letter}{fields[2..]}")
 }
 
 // The flags are open(2)'s, in octal.
@@ -58,6 +69,11 @@ pub fn open(pid: Int, descriptor: Int, path: Str, flags: Str) {
 }
 
 pub fn end(pid: Int) { io.remove_tree("/proc/{pid}") }
+
+// Lets time pass between two changes. It fails if it's canceled, as they would.
+pub fn wait(pause: Duration) {
+  if tasks.sleep(pause) is not :woke { fail io.error("/proc", :canceled) }
+}
 
 // Starts each of a drawn site's workers, on a machine that has been booted.
 pub fn staff(site: Site) {

@@ -5,7 +5,7 @@ import shlex
 import sim
 import system { FakeDisk, FakeEnv, FakeLog, FakeStdout }
 import tasks
-import ./fake_proc { boot, end, start, write }
+import ./fake_proc { boot, end, set_state, start, wait, write }
 import ./samples
 import ./sites
 
@@ -328,8 +328,6 @@ fn watch_site_during(events: concurrent fn() fails io.Error, options: Str) -> Te
   )
   output.replace("{today}T", "")
 }
-
-fn wait(pause: Duration) { expect tasks.sleep(pause) == :woke }
 
 test "a watch prints each lasting change once, and no hiccup" {
   output = watch_during(() => {
@@ -688,10 +686,6 @@ fn open_shared_site() {
   write("/etc/roster", shared_program)
   start(10, "script 1", holds: ["/srv/log"])
   for pid in [11, 12] { start(pid, "script 2", folder: "/srv") }
-}
-
-fn set_state(pid: Int, letter: Str) {
-  write("/proc/{pid}/stat", fake_proc.status_line(pid, "script", letter, started: pid))
 }
 
 // The `earlier` lines of a watch whose first gap outlasts `events`. Those begin after its first
