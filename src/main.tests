@@ -188,6 +188,13 @@ test "a check ignores the gap" {
   expect Clock.monotonic() - began == duration
 }
 
+test "a watch with no interval exits with 2" {
+  boot()
+  write("/etc/roster", no_terminal)
+  expect rollcall("watch /etc/roster --interval 0s") == (2, "")
+  expect Log.lines == ["rollcall: --interval: has to be more than 0s (see --help)"]
+}
+
 test "a gap may be 0s" {
   boot()
   write("/etc/roster", no_terminal)

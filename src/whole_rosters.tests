@@ -42,7 +42,52 @@ test "a gap doesn't hold back a mistake in the roster" {
   expect Log.lines == ["rollcall: /etc/roster:3: there's no role gauge-reader"]
 }
 
+test "a roster is refused with the line of its mistake" {
+  (text, message) = each(
+    (
+      "role reader\n  program rc-no-reader\n  parent writer\nrole writer\n  program rc-no-writer\n  parent reader\n",
+      ":3: role reader is its own ancestor",
+    ),
+    (
+      "role worker\n  program rc-no-worker\n  count 4194305\n",
+      ":3: expected a count from 0 to 4194304",
+    ),
+    (
+      "role logger\n  program rc-no-logger\nrole logger\n  program rc-no-script\n",
+      ":3: there's already a role logger",
+    ),
+    (
+      "role logger\n  program rc-no-logger\n  holds tide.log\n",
+      ":3: expected a path that begins with /",
+    ),
+    ("# Nobody has been hired yet.\n", ": there are no roles"),
+  )
+  expect check_now([text]) == (2, "rollcall: /etc/roster{message}")
+}
+
 // Empty sites.
+
+test "a roster may be saved on Windows, and quote its names" {
+  expected = """
+    mismatch: the roster isn't met
+      vacant: north #1: nobody fills 2 of 2 places
+      vacant: south writer: nobody fills 1 of 1 place
+
+    """
+  expect check_now([
+    "\u{feff}# Saved on Windows\r\nrole 'south writer'  # by the slipway\r",
+    "  program rc-no-writer\r\n  arguments --sign \"south end\"\r\n\r",
+    "role \"north #1\"\r\n  program rc-no-writer\r\n  count 2\r\n",
+  ]) == (1, expected)
+}
+
+test "a role is vacant even if its parent's role has no places" {
+  expect check_now([
+    "role writer\n  program rc-no-writer\n  parent reader",
+    "role reader\n  program rc-no-reader\n  parent keeper",
+    "role keeper\n  program rc-no-keeper\n  count 0\n",
+  ]) == all_vacant(["reader", "writer"])
+}
 
 test "every place of an empty site is vacant, under a ban or in a large pool" {
   (text, lines) = each(
