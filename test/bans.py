@@ -4,11 +4,10 @@ import ctypes
 import os
 import pathlib
 import signal
-import subprocess
-import sys
 import time
 
-from live import HERE, check, end, expect, named, program, start, state, wait_until
+from live import HERE, UNPRIVILEGED, check, end, expect, named, program, start
+from live import start_threaded, start_unreadable, state, wait_until
 
 GAUGE, LOG = HERE / "gauge", HERE / "log"
 os.mkfifo(GAUGE)
@@ -112,11 +111,7 @@ expect_mismatch(
 end(sign)
 
 # An intruder whose first thread has ended.
-code = f"""import ctypes, threading, time
-c = ctypes.CDLL(None); c.prctl(15, b'threaded', 0, 0, 0); log = open('log', 'a')
-threading.Thread(target=time.sleep, args=[300]).start(); c.pthread_exit(0)"""
-threaded = start(sys.executable, "-c", code)
-wait_until(lambda: state(threaded.pid) == "Z")
+threaded = start_threaded("threaded", "log = open('log', 'a')")
 expect_mismatch(f"intruder: logger: pid {threaded.pid} (threaded) has {LOG} open for writing")
 end(threaded)
 
@@ -126,8 +121,6 @@ logger = start_with("log", LOG, os.O_RDONLY)
 expect_mismatch(f"misplaced: logger: pid {logger.pid} doesn't hold {LOG} open for writing")
 
 # A stranger that isn't dumpable can't be read, by a checker that has no capabilities.
-code = "import ctypes, time; ctypes.CDLL(None).prctl(4, 0, 0, 0, 0); print(flush=True); time.sleep(300)"
-start(sys.executable, "-c", code, stdout=subprocess.PIPE).stdout.readline()
-through = ["setpriv", "--bounding-set=-all", "--inh-caps=-all"] if os.geteuid() == 0 else []
+start_unreadable(named("secret"))
 retired = f"role logger\nprogram {named('none')}\ncount 0\nwrites-alone '{LOG}'"
-expect(check(retired, grace="200ms", through=through), (3, DOUBTS[:1]))
+expect(check(retired, grace="200ms", through=UNPRIVILEGED), (3, DOUBTS[:1]))

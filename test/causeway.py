@@ -4,10 +4,10 @@ import os
 import shutil
 import signal
 import subprocess
-import sys
 import time
 
-from live import HERE, PROGRAM, check, end, expect, named, program, start, state, wait_until
+from live import HERE, UNPRIVILEGED, Watch, check, end, expect, named, program, start
+from live import start_threaded, start_unreadable, state, wait_until
 
 for name in ["tide", "north", "south", "log"]:
     (HERE / name).touch()
@@ -69,22 +69,13 @@ elsewhere = ROSTER.replace(f"folder '{HERE}'", "folder /")
 expect(check(elsewhere), (1, [f"misplaced: reader: pid {reader.pid} isn't working in /"]))
 
 # A watch sees the log replaced under the logger.
-(HERE / "watched").write_text(ROSTER)
-options = ["--grace", "100ms", "--interval", "20ms"]
-watch = start("timeout", "120", PROGRAM, "watch", "watched", *options, stdout=subprocess.PIPE, text=True)
-
-
-def next_report(line_count):
-    headline = watch.stdout.readline().split(" ", 1)[1].strip()
-    return headline, [watch.stdout.readline().strip() for _ in range(line_count)]
-
-
-expect(next_report(4), ("ok: the roster is met", all_present()[1]))
+watch = Watch(ROSTER, grace="100ms")
+expect(watch.next_report(4), ["ok: the roster is met", *all_present()[1]])
 (HERE / "new").touch()
 (HERE / "new").rename(HERE / "log")
 stale = f"misplaced: logger: pid {logger.pid} doesn't hold {HERE}/log open"
-expect(next_report(1), ("mismatch: the roster isn't met", [stale]))
-end(watch)
+expect(watch.next_report(1), ["mismatch: the roster isn't met", stale])
+end(watch.process)
 end(logger)
 logger = start_logger()
 expect(check(ROSTER), all_present())
@@ -113,31 +104,19 @@ for title in ["NAME: idle", "NAME[2]", "north: reading /etc/NAME.conf"]:
     expect(check(f"role a\nprogram {long_names[0]}"), (1, [f"extra: a: pid {titled.pid} has no place"]))
     end(titled)
 
-
-def start_python(name, code):
-    """Runs `code` in a process of this name, which prints a line when it's ready."""
-    setup = f"import ctypes, threading, time; c = ctypes.CDLL(None); c.prctl(15, b'{name}', 0, 0, 0)"
-    child = start(sys.executable, "-c", f"{setup}; {code}", stdout=subprocess.PIPE)
-    child.stdout.readline()
-    return child
-
-
 # A process whose first thread has ended is still running.
 name = named("thread")
-code = "threading.Thread(target=time.sleep, args=[300]).start(); print(flush=True); c.pthread_exit(0)"
-threaded = start_python(name, code)
-wait_until(lambda: state(threaded.pid) == "Z")
+threaded = start_threaded(name)
 expect(check(f"role a\nprogram {name}\nfolder '{HERE}'"), (0, [f"present: a: pid {threaded.pid}"]))
 
 # A process that isn't dumpable can't be read, by a checker that has no capabilities.
 name = named("secret")
-secret = start_python(name, "c.prctl(4, 0, 0, 0, 0); print(flush=True); time.sleep(300)")
-through = ["setpriv", "--bounding-set=-all", "--inh-caps=-all"] if os.geteuid() == 0 else []
+secret = start_unreadable(name)
 reasons = (
     "has a working folder that can't be read; "
     "has open files that can't be read, so may not hold /dev/null"
 )
 expect(
-    check(f"role a\nprogram {name}\nfolder '{HERE}'\nholds /dev/null", through=through),
+    check(f"role a\nprogram {name}\nfolder '{HERE}'\nholds /dev/null", through=UNPRIVILEGED),
     (3, [f"unverified: a: pid {secret.pid} {reasons}"]),
 )

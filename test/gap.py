@@ -4,25 +4,16 @@ import os
 import signal
 import subprocess
 import time
-from datetime import datetime, timedelta
+from datetime import timedelta
 
-from live import HERE, PROGRAM, end, expect, named, program, start
+from live import HERE, PROGRAM, Watch, end, expect, named, program, start
 
 usage = subprocess.run([PROGRAM, "--help"], capture_output=True, text=True, check=True).stdout
 assert "--gap DURATION" in usage, usage
 
 (HERE / "log").touch()
-(HERE / "watched").write_text(f"role logger\nprogram {named('log')}\nholds '{HERE}/log'")
 logger = start(program("log"), "300")
-options = ["--grace", "500ms", "--interval", "20ms", "--gap", "3s"]
-watch = start("timeout", "120", PROGRAM, "watch", "watched", *options, stdout=subprocess.PIPE, text=True)
-times = []
-
-
-def next_report(line_count):
-    printed, headline = watch.stdout.readline().strip().split(" ", 1)
-    times.append(datetime.fromisoformat(printed.removesuffix("Z")))
-    return [headline] + [watch.stdout.readline().strip() for _ in range(line_count)]
+watch = Watch(f"role logger\nprogram {named('log')}\nholds '{HERE}/log'", grace="500ms", gap="3s")
 
 
 def without_log():
@@ -30,22 +21,22 @@ def without_log():
 
 
 # The logger keeps restarting without its log, and is then mended.
-expect(next_report(1), without_log())
+expect(watch.next_report(1), without_log())
 for _ in range(30):
     end(logger)
     logger = start(program("log"), "300")
-expect(next_report(1), without_log())
+expect(watch.next_report(1), without_log())
 end(logger)
 with open(HERE / "log") as log:
     logger = start(program("log"), "300", stdin=log)
 all_present = ["ok: the roster is met", f"present: logger: pid {logger.pid}"]
-expect(next_report(1), all_present)
+expect(watch.next_report(1), all_present)
 
 # It's stopped and resumed within the next gap.
 os.kill(logger.pid, signal.SIGSTOP)
 time.sleep(1.5)
 os.kill(logger.pid, signal.SIGCONT)
-expect(next_report(2), all_present + [f"earlier: vacant: logger: pid {logger.pid} is stopped"])
+expect(watch.next_report(2), all_present + [f"earlier: vacant: logger: pid {logger.pid} is stopped"])
 
-for earlier, later in zip(times, times[1:]):
-    assert later - earlier >= timedelta(seconds=3), times
+for earlier, later in zip(watch.times, watch.times[1:]):
+    assert later - earlier >= timedelta(seconds=3), watch.times
