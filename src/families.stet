@@ -189,6 +189,7 @@ fn Board.terms(self, tree: Lineage, limits: Limits) -> List<List<Term>> {
   for _, member in reverse tree.parents_first {
     rebates = @rebates(tree.children[member], stakes)
     best_rebate = open[member].filter_map(choice => rebates.get(choice.role)).max() else 0
+    terms[member].reserve(open[member].size + 1)
     for choice in open[member] {
       has_parent =
         @puzzle.has_parent(member, choice.role, (parent, role) => open_roles[parent].has(role))

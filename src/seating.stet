@@ -80,10 +80,9 @@ fn Board.room(self, limits: Limits) -> List<Int> {
 fn Board.open_choices(self, limits: Limits) -> List<List<Choice>> {
   room = @room(limits)
   List.filled_by(@puzzle.members.size, member => {
-    @puzzle.members[member].choices.filter(choice => match limits.held.get(member) {
-      some(seat) => seat == choice.role
-      none => room[choice.role] > 0 and not limits.barred.has((member, choice.role))
-    })
+    choices = @puzzle.members[member].choices
+    if limits.held.get(member) is some(seat) { return choices.filter(one => seat == one.role) }
+    choices.filter(one => room[one.role] > 0 and not limits.barred.has((member, one.role)))
   })
 }
 
