@@ -78,7 +78,6 @@ proof fn ages_are_true(
     if concern_ages[at] >= grace { lasting_count(concerns[at], looks, grace) > 0 }
   } by {
     counts_lasting(concerns[at], clocks_of(running, concerns[at]), looks, now, grace)
-    prove positions_of(concerns[at], concerns, range_list(0, concerns.size)).has(at)
     prove count_as_old(concerns[at], concerns, concern_ages, grace) > 0
   }
 
@@ -101,7 +100,6 @@ proof fn ages_are_true(
     }
   } by {
     counts_unshifted(concern, findings, concerns, concern_ages, ages, grace, roles, seen, looks)
-    counts_lasting(concern, clocks_of(running, concern), looks, now, grace)
   }
 }
 
