@@ -39,6 +39,7 @@ Rules 5, 6, 8 and 10 leave out a process that's too brief for a look to catch, a
 ### Bans
 - A stopped or misplaced member is within its role. An extra is within none, so `shares-with` doesn't exempt it. The checker is covered like any other process.
 - When the smallest mismatch is chosen, a member has one unmet condition for each banned path that it has open, however many roles ban it, and one for each ban that it leaves in doubt by being unreadable. An extra has none.
+- Zombies, kernel threads and paths that don't exist leave no ban in doubt.
 - An intruder that ends during a look still counts, unless another is breaking that ban.
 
 ### The grace period
@@ -53,7 +54,7 @@ Rules 5, 6, 8 and 10 leave out a process that's too brief for a look to catch, a
 - An intruder's line ends `open for writing` whenever the process has the file open for writing, under either kind of ban. A member's or an extra's line always says `open, which is ROLE's`, even where only its writing is banned.
 
 ### Gaps
-- A gap counts from when its report has been written. Time that the machine spends suspended doesn't count.
+- Only printing starts a gap, which counts from when its report has been written. Time that the machine spends suspended doesn't count.
 - Two kinds of trouble in a gap get `earlier` lines, in this order. Either is left out if the report after the gap, or the last one printed, tells of as much like it. Trouble that comes back alike but for its pids is listed once, at its largest.
   - **Trouble that was new, and is over,** however briefly it was due, worded as when it fell due. It's new when a report has more findings in some group than the report before it had, printed or not. So a fault that goes on under changing pids, or changes from vacant to misplaced, isn't new. Here a role's vacancies are alike whatever their number, unless only one of them points to a zombie, and so are processes whose names differ by a number between two words. One wholly unreadable process isn't like several.
   - **Any other line that stood for the grace period,** counted from the first look that found it, due or not, so with a grace period of 0s one look is enough. Here another number of empty places makes another line, and a zombie doesn't.

@@ -126,12 +126,13 @@ Trouble that outlasts the grace period, but comes and goes within a gap, isn't l
 - A look at a thousand members takes well under a second, or a second or two if each has a role of its own, so long as each parent can be told apart by its own settings or its children's.
 - With several faults at once, among three generations or parents that share a role, the search may give up on making the mismatch smaller. The report then says that it was cut short.
 - The search never gives up while the roster might be met, and nothing is printed while it runs. It can take exponential time if dozens of parents, in three or more roles, can't be told apart.
-- While a banned file exists, each look asks about every open file of every process. That takes about 3 seconds for each million, so give `watch` a longer `--interval` on a busy machine. Any process's file on a dead network disk can then hold a look up.
+- While a banned file exists, each look asks about every open file of every process. That takes about 3 seconds for each million, so give `watch` a longer `--interval` on a busy machine. Any process's file on a dead network disk can then hold a look up. With no ban, a look only reads the files of the processes that the roster names.
 - Ten roles with the largest count take 4 GB, and a thousand bans that are nearly all broken take 8 s.
 
 ## What's proved
 Each look assigns processes to roles, lists what's wrong with that assignment (its *findings*), and reports the findings that have lasted long enough (those that are *due*). The proofs begin with what was read from /proc and the roster, and end with what's printed. They're about the assignment that the search found, so they rule out a false ok, but not a false alarm.
 
+- **The right processes are checked.** A process answers to a role exactly when it isn't a zombie and has the role's program and arguments, going by the guess at a long name. It's never taken for the child of a younger process that has inherited its parent's pid.
 - **An ok can be trusted.** A report says ok exactly when all of these hold:
   - Each role has its count, no process has two places, and no other process answers to a role.
   - Each member is running, was seen in its folder with its files open, and has its parent in the right role.
